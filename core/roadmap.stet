@@ -4,6 +4,15 @@
 // both. Its true cost is never less than its optimistic cost.
 pub data Edge { from: Int, to: Int, optimistic_cost: Int, is_one_way: Bool = false }
 
+// Whether the edge can be crossed in that direction.
+pub fn Edge.leads(self, from: Int, to: Int) -> Bool {
+  (@from == from and @to == to) or (not @is_one_way and @from == to and @to == from)
+}
+
+pub fn Edge.other_end(self, node: Int) -> Int {
+  if node == @from { @to } else { @from }
+}
+
 // What checking an edge showed.
 pub type Answer = cost(Int) | blocked
 
@@ -49,6 +58,8 @@ pub fn Roadmap.new(node_count: Size, edges: [Edge]) -> Roadmap fails Refusal {
 
   Roadmap { edges, statuses: List.filled(edges.size, Status.unasked), touching }
 }
+
+pub fn Roadmap.node_count(self) -> Size { @touching.size }
 
 pub fn Roadmap.status(self, edge: Int) -> Status fails Refusal {
   @statuses.get(edge) else fail :unknown_edge(edge)
