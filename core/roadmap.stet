@@ -18,6 +18,9 @@ pub type Answer = cost(Int) | blocked
 
 pub type Status = unasked | asked | answered(Answer)
 
+// edges[i] leads from nodes[i] to nodes[i + 1]. The cost is wide enough that it can't overflow.
+pub data Route { nodes: List<Int>, edges: List<Int>, cost: i128 }
+
 // Why a call was refused.
 pub type Refusal =
   | unknown_node(Int)
@@ -64,6 +67,17 @@ pub fn Roadmap.node_count(self) -> Size { @touching.size }
 pub fn Roadmap.status(self, edge: Int) -> Status fails Refusal {
   @statuses.get(edge) else fail :unknown_edge(edge)
 }
+
+// The least that an edge could cost, given its answer so far, or none if it's blocked.
+pub fn Roadmap.least_cost(self, edge: Int) -> Int? {
+  match @statuses[edge] {
+    :unasked | :asked => @edges[edge].optimistic_cost
+    :answered(:cost(cost)) => cost
+    :answered(:blocked) => none
+  }
+}
+
+pub fn Roadmap.is_checked(self, edge: Int) -> Bool { @statuses[edge] is :answered(_) }
 
 pub fn Roadmap.answer(edit self, edge: Int, answer: Answer) fails Refusal {
   status = @status(edge)

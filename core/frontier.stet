@@ -1,0 +1,52 @@
+// The state of an A* search: the best way found to each node, and the order to expand them in.
+
+// Ways are compared by cost, and then by how many checks they still need. Without the second part,
+// the caller would be asked about a new route that only ties with one that they've already checked.
+pub data Weight { cost: i128, unchecked: Int }
+
+pub Weight is Ordered
+
+// `via` is the way's last edge, which only the start lacks. A node is open until it's expanded.
+pub data Label { weight: Weight, via: Int?, is_open: Bool }
+
+type Entry { priority: Weight, node: Int }
+
+fn is_sooner(a: Entry, b: Entry) -> Bool { a.priority < b.priority }
+
+pub type Frontier {
+  pub readonly labels: List<Label?>,
+  pub readonly estimates: List<i128>,
+  // Each open node has an entry. One that's out of date stays until it reaches the front.
+  queue: Heap<Entry>,
+}
+
+pub fn Frontier.new(take estimates: List<i128>) -> Frontier {
+  Frontier { labels: List<Label?>.filled(estimates.size, none), estimates, queue: Heap() }
+}
+
+// Records a way to a node, and queues the node to be expanded.
+pub fn Frontier.open(edit self, node: Int, weight: Weight, via: Int?) {
+  @labels[node] = Label { weight, via, is_open: true }
+  @queue.push(Entry { priority: priority_of(weight, @estimates[node]), node }, is_sooner)
+}
+
+// Closes the most promising open node and returns it, or returns none if no open node could lead
+// to a better way to the goal.
+pub fn Frontier.close_next(edit self, goal: Int) -> Int? {
+  limit = @labels[goal].map(label => priority_of(label.weight, @estimates[goal]))
+  while @queue.peek() is some(entry) {
+    if limit is some(best) and best <= entry.priority { return none }
+    @queue.pop(is_sooner)
+    label = @labels[entry.node] else continue
+    if label.is_open and priority_of(label.weight, @estimates[entry.node]) == entry.priority {
+      @labels[entry.node] = Label { ..label, is_open: false }
+      return entry.node
+    }
+  }
+
+  none
+}
+
+fn priority_of(weight: Weight, estimate: i128) -> Weight {
+  Weight { ..weight, cost: weight.cost + estimate }
+}

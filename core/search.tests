@@ -1,0 +1,52 @@
+import ./roadmap { Edge }
+
+fn two_way(node_count: Size, edges: [(Int, Int, Int)]) -> Roadmap {
+  Roadmap(node_count, edges.map(((from, to, optimistic_cost)) => Edge {
+    from,
+    to,
+    optimistic_cost,
+  }))
+}
+
+// Edges 0 and 1 lead from node 0 to node 3 for a cost of 20, and edges 2 and 3 do for 30.
+fn diamond() -> Roadmap { two_way(4, [(0, 1, 10), (1, 3, 10), (0, 2, 15), (2, 3, 15)]) }
+
+fn best(roadmap: Roadmap, start: Int, goal: Int) -> Route? {
+  var search = Search(roadmap, start, goal)
+  search.best_route(roadmap)
+}
+
+expect best(diamond(), 0, 3) == Route { nodes: [0, 1, 3], edges: [0, 1], cost: 20 }
+expect best(diamond(), 3, 0) == Route { nodes: [3, 1, 0], edges: [1, 0], cost: 20 }
+expect best(diamond(), 2, 2) == Route { nodes: [2], edges: [], cost: 0 }
+expect best(two_way(3, [(0, 1, 1)]), 0, 2) is none
+
+test "an answer takes the place of the optimistic cost" {
+  var roadmap = diamond()
+  roadmap.answer(0, :cost(19))
+  expect best(roadmap, 0, 3)?.cost == 29
+  roadmap.answer(1, :blocked)
+  expect best(roadmap, 0, 3) == Route { nodes: [0, 2, 3], edges: [2, 3], cost: 30 }
+}
+
+test "of two routes that tie, the one that needs fewer checks wins" {
+  checked = each(0..4)
+  var roadmap = two_way(4, [(0, 1, 5), (1, 3, 5), (0, 2, 5), (2, 3, 5)])
+  roadmap.answer(checked, :cost(5))
+  expect best(roadmap, 0, 3) is some(route) and route.edges.has(checked)
+}
+
+test "a one-way edge isn't crossed backward" {
+  roadmap = Roadmap(2, [Edge { from: 0, to: 1, optimistic_cost: 1, is_one_way: true }])
+  expect best(roadmap, 0, 1) is not none and best(roadmap, 1, 0) is none
+}
+
+test "loops and parallel edges are allowed" {
+  roadmap = two_way(2, [(0, 0, 0), (0, 1, 7), (1, 0, 6), (1, 1, 0)])
+  expect best(roadmap, 0, 1) == Route { nodes: [0, 1], edges: [2], cost: 6 }
+}
+
+test "a route can cost more than an Int holds" {
+  most = Int.max_value()
+  expect best(two_way(3, [(0, 1, most), (1, 2, most)]), 0, 2)?.cost == i128(most) * 2
+}
