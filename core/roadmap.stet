@@ -79,6 +79,12 @@ pub fn Roadmap.least_cost(self, edge: Int) -> Int? {
 
 pub fn Roadmap.is_checked(self, edge: Int) -> Bool { @statuses[edge] is :answered(_) }
 
+pub fn Roadmap.ask(edit self, edge: Int) {
+  require @statuses.get(edge) == :unasked
+
+  @statuses[edge] = :asked
+}
+
 pub fn Roadmap.answer(edit self, edge: Int, answer: Answer) fails Refusal {
   status = @status(edge)
   optimistic_cost = @edges[edge].optimistic_cost
