@@ -1,0 +1,201 @@
+// Drives a planner at random, and judges each thing that it says by a slow, plain model.
+
+import lazypath { Answer, Edge, Planner, Route, Step }
+import random
+
+// A route's cost, and how many of its edges are unchecked.
+type Score = (Int, Int)
+
+type Model {
+  node_count: Size,
+  edges: List<Edge>,
+  answers: Map<Int, Answer> = Map(),
+  // The edges that have been asked about since they were last withdrawn.
+  asked: Set<Int> = Set(),
+}
+
+fn Model.extended(self, score: Score, edge: Int) -> Score? {
+  match @answers.get(edge) {
+    none => (score.0 + @edges[edge].optimistic_cost, score.1 + 1)
+    some(:cost(cost)) => (score.0 + cost, score.1)
+    some(:blocked) => none
+  }
+}
+
+fn directions(edge: Edge) -> List<(Int, Int)> {
+  if edge.is_one_way {
+    [(edge.from, edge.to)]
+  } else {
+    [(edge.from, edge.to), (edge.to, edge.from)]
+  }
+}
+
+// Bellman-Ford, from scratch.
+fn Model.best_score(self, start: Int, goal: Int) -> Score? {
+  var scores = Map.of_pairs([(start, (0, 0))]), has_changed = true
+  while has_changed {
+    has_changed = false
+    for id, edge in @edges {
+      for (from, to) in directions(edge) {
+        before = scores.get(from) else continue
+        score = @extended(before, id) else continue
+        if scores.get(to) is some(known) and known <= score { continue }
+        scores[to] = score
+        has_changed = true
+      }
+    }
+  }
+
+  scores.get(goal)
+}
+
+fn Model.expect_best(self, route: Route, start: Int, goal: Int) {
+  expect route.nodes.first() == start and route.nodes.last() == goal
+  expect route.nodes.size == route.edges.size + 1
+  expect Set.of(route.nodes).size == route.nodes.size
+
+  var score = (0, 0)
+  for i, edge in route.edges {
+    expect directions(@edges[edge]).has((route.nodes[i], route.nodes[i + 1]))
+    score = @extended(score, edge) else panic("the route has a blocked edge")
+  }
+
+  expect @best_score(start, goal) == score and route.cost == score.0
+}
+
+type Trial { planner: Planner, model: Model, start: Int, goal: Int }
+
+fn Trial.new(node_count: Size, edges: [Edge]) -> Trial {
+  Trial {
+    planner: Planner(node_count, edges),
+    model: Model { node_count, edges },
+    start: 0,
+    goal: node_count - 1,
+  }
+}
+
+fn Trial.next(edit self) -> Step {
+  tentative = @planner.tentative_route(@start, @goal)
+  step = @planner.next(@start, @goal)
+  route = tentative else {
+    expect step == :unreachable and @model.best_score(@start, @goal) is none
+    return step
+  }
+
+  @model.expect_best(route, @start, @goal)
+  unanswered = route.edges.filter(edge => not @model.answers.has(edge))
+  unasked = unanswered.filter(edge => not @model.asked.has(edge))
+  if step is :check(question) {
+    expect unasked.has(question.edge)
+    @model.asked.add(question.edge)
+  } else {
+    expect unasked.is_empty()
+    expect step == if unanswered.is_empty() { Step.found(route) } else { Step.waiting(unanswered) }
+  }
+
+  step
+}
+
+// An answer, relative to the edge's optimistic cost.
+type Reply = as_hoped | one_more | three_more | blocked | too_low
+
+fn Trial.answer(edit self, edge: Int, reply: Reply) {
+  hoped = @model.edges[edge].optimistic_cost
+  answer: Answer = match reply {
+    :as_hoped => :cost(hoped)
+    :one_more => :cost(hoped + 1)
+    :three_more => :cost(hoped + 3)
+    :blocked => :blocked
+    :too_low => :cost(hoped - 1)
+  }
+
+  if reply is :too_low {
+    expect @planner.answer(edge, answer) fails :below_optimistic(_, _, _)
+  } else if @model.answers.get(edge) is some(earlier) and earlier != answer {
+    expect @planner.answer(edge, answer) fails :already_answered(_)
+  } else {
+    @planner.answer(edge, answer)
+    @model.answers[edge] = answer
+  }
+}
+
+fn Trial.withdraw(edit self, edge: Int) {
+  @planner.withdraw(edge)
+  _ = @model.answers.swap_remove(edge)
+  _ = @model.asked.swap_remove(edge)
+}
+
+// A number picks one of the nodes or edges that there are.
+type Action = ask | ask_and_answer(Reply) | answer(u8, Reply) | withdraw(u8) | query(u8, u8)
+
+fn Trial.act(edit self, action: Action) {
+  edge_count = @model.edges.size
+  match action {
+    :ask => _ = @next()
+    :ask_and_answer(reply) => if @next() is :check(question) { @answer(question.edge, reply) }
+    :answer(pick, reply) => if edge_count > 0 { @answer(Int(pick) % edge_count, reply) }
+    :withdraw(pick) => if edge_count > 0 { @withdraw(Int(pick) % edge_count) }
+    :query(start, goal) => {
+      @start = Int(start) % @model.node_count
+      @goal = Int(goal) % @model.node_count
+    }
+  }
+
+  for edge in 0..edge_count {
+    expect match @planner.status(edge) {
+      :answered(answer) => @model.answers.get(edge) == answer
+      :asked => not @model.answers.has(edge) and @model.asked.has(edge)
+      :unasked => not @model.answers.has(edge) and not @model.asked.has(edge)
+    }
+  }
+}
+
+// With so few nodes and costs, there are many ties, loops, parallel edges and free cycles.
+type Few = Int where 0 <= it < 4
+
+test "a tiny graph agrees with the model" (links: [(Few, Few, Few, Bool)], actions: [Action]) {
+  var trial = Trial(4, links.map(((from, to, optimistic_cost, is_one_way)) => Edge {
+    from,
+    to,
+    optimistic_cost,
+    is_one_way,
+  }))
+
+  for action in actions { trial.act(action) }
+  trial.act(:ask)
+}
+
+// The query seldom changes, so that one search lives through many answers and withdrawals.
+fn random_action(edit rng: random.Rng) -> Action {
+  reply = if rng.below(3) == 0 { Reply.as_hoped } else { Reply.all[rng.below(Reply.all.size)] }
+  pick = u8(rng.below(256))
+  match rng.below(50) {
+    0 => :query(pick, u8(rng.below(256)))
+    1..=4 => :ask
+    5..=12 => :answer(pick, reply)
+    13..=32 => :withdraw(pick)
+    else => :ask_and_answer(reply)
+  }
+}
+
+test "a long run on a larger graph agrees with the model" {
+  var rng = random.new(each(0..100))
+  node_count = 2 + rng.below(30)
+  cost_limit = 1 + rng.below(8)
+  var edges = List<Edge>()
+  for _ in 0..node_count * 3 {
+    // Edges are short, so that routes are long.
+    from = rng.below(node_count)
+    to = (from + rng.below(7) - 3).floor_mod(node_count)
+    edges.push(Edge {
+      from,
+      to,
+      optimistic_cost: rng.below(cost_limit),
+      is_one_way: rng.below(4) == 0,
+    })
+  }
+
+  var trial = Trial(node_count, edges)
+  trial.goal = node_count / 2
+  for _ in 0..400 { trial.act(random_action(edit rng)) }
+}
