@@ -27,7 +27,8 @@ pub type Step =
   // Every route has a blocked edge, if there's any route at all.
   | unreachable
 
-// A graph and the answers about its edges, which all queries share.
+// A graph and the answers about its edges, which all queries share. It keeps the latest query's
+// search and repairs it as answers come, so it's quickest to finish one query before the next.
 pub type Planner { roadmap: Roadmap, search: Search? }
 
 pub fn Planner.new(node_count: Size, edges: [Edge]) -> Planner fails Refusal {
@@ -67,13 +68,13 @@ pub fn Planner.tentative_route(edit self, start: Int, goal: Int) -> Route? fails
 // cost below the optimistic one, and an answer that differs from one that hasn't been withdrawn.
 pub fn Planner.answer(edit self, edge: Int, answer: Answer) fails Refusal {
   @roadmap.answer(edge, answer)
-  @search = none
+  if edit @search is some(search) { search.repair(@roadmap, edge) }
 }
 
 // Forgets an edge's answer, or a question that you won't answer, so that it can be asked again.
 pub fn Planner.withdraw(edit self, edge: Int) fails Refusal {
   @roadmap.withdraw(edge)
-  @search = none
+  if edit @search is some(search) { search.repair(@roadmap, edge) }
 }
 
 pub fn Planner.status(self, edge: Int) -> Status fails Refusal { @roadmap.status(edge) }

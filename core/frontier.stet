@@ -16,7 +16,7 @@ fn is_sooner(a: Entry, b: Entry) -> Bool { a.priority < b.priority }
 pub type Frontier {
   pub readonly labels: List<Label?>,
   pub readonly estimates: List<i128>,
-  // Each open node has an entry. One that's out of date stays until it reaches the front.
+  // Each open node has an entry. One that's out of date is skipped when it reaches the front.
   queue: Heap<Entry>,
 }
 
@@ -28,6 +28,24 @@ pub fn Frontier.new(take estimates: List<i128>) -> Frontier {
 pub fn Frontier.open(edit self, node: Int, weight: Weight, via: Int?) {
   @labels[node] = Label { weight, via, is_open: true }
   @queue.push(Entry { priority: priority_of(weight, @estimates[node]), node }, is_sooner)
+
+  // Entries behind the goal's never reach the front, so each repair would add to the pile.
+  if @queue.size > 2 * @labels.size { @rebuild_queue() }
+}
+
+fn Frontier.rebuild_queue(edit self) {
+  @queue.clear()
+  for node, label in @labels {
+    if label is some(Label { weight, is_open: true, .. }) {
+      @queue.push(Entry { priority: priority_of(weight, @estimates[node]), node }, is_sooner)
+    }
+  }
+}
+
+pub fn Frontier.forget(edit self, node: Int) { @labels[node] = none }
+
+pub fn Frontier.is_closed(self, node: Int) -> Bool {
+  @labels[node] is some(label) and not label.is_open
 }
 
 // Closes the most promising open node and returns it, or returns none if no open node could lead

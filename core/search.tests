@@ -50,3 +50,30 @@ test "a route can cost more than an Int holds" {
   most = Int.max_value()
   expect best(two_way(3, [(0, 1, most), (1, 2, most)]), 0, 2)?.cost == i128(most) * 2
 }
+
+test "a repair keeps the labels that didn't rely on the edge" {
+  var roadmap = two_way(5, [(0, 1, 1), (1, 2, 1), (2, 3, 1), (3, 4, 1), (2, 4, 5)])
+  var search = Search(roadmap, 0, 4)
+  expect search.best_route(roadmap)?.cost == 4
+
+  roadmap.answer(2, :blocked)
+  search.repair(roadmap, 2)
+  expect [0, 1, 2].all(node => search.frontier.is_closed(node))
+  expect search.frontier.labels[3] is none
+  expect search.best_route(roadmap)?.cost == 7
+
+  roadmap.withdraw(2)
+  search.repair(roadmap, 2)
+  expect search.best_route(roadmap)?.cost == 4
+}
+
+test "a cycle that costs nothing doesn't keep itself reachable" {
+  var roadmap = two_way(5, [(0, 1, 1), (1, 2, 0), (2, 3, 0), (3, 1, 0), (3, 4, 1)])
+  for edge in 1..=3 { roadmap.answer(edge, :cost(0)) }
+  var search = Search(roadmap, 0, 4)
+  expect search.best_route(roadmap)?.cost == 2
+
+  roadmap.answer(0, :blocked)
+  search.repair(roadmap, 0)
+  expect search.best_route(roadmap) is none
+}
