@@ -7,12 +7,14 @@ pub module
 
 import ./core/roadmap { Roadmap }
 import ./core/search { Search }
+import ./core/strategy as strategies
 
 pub type Edge = roadmap.Edge
 pub type Answer = roadmap.Answer
 pub type Status = roadmap.Status
 pub type Route = roadmap.Route
 pub type Refusal = roadmap.Refusal
+pub type Strategy = strategies.Strategy
 
 // An edge to check, with its ends and its optimistic cost as they were given.
 pub data Question { edge: Int, from: Int, to: Int, optimistic_cost: Int }
@@ -29,18 +31,20 @@ pub type Step =
 
 // A graph and the answers about its edges, which all queries share. It keeps the latest query's
 // search and repairs it as answers come, so it's quickest to finish one query before the next.
-pub type Planner { roadmap: Roadmap, search: Search? }
+pub type Planner { roadmap: Roadmap, search: Search?, pub readonly question_count: Int }
 
 pub fn Planner.new(node_count: Size, edges: [Edge]) -> Planner fails Refusal {
-  Planner { roadmap: Roadmap(node_count, edges), search: none }
+  Planner { roadmap: Roadmap(node_count, edges), search: none, question_count: 0 }
 }
 
 // Says what to do next to get from start to goal. Each question is put only once, so answer it or
 // withdraw it. Until you do, further calls propose the best route's other edges.
-pub fn Planner.next(edit self, start: Int, goal: Int) -> Step fails Refusal {
+pub fn Planner.next(edit self, start: Int, goal: Int, strategy: Strategy = :near_blocked) -> Step
+    fails Refusal {
   route = @tentative_route(start, goal) else return :unreachable
-  if route.edges.first_where(edge => @roadmap.statuses[edge] is :unasked) is some(edge) {
+  if strategies.choose(strategy, @roadmap, route.edges, @question_count) is some(edge) {
     @roadmap.ask(edge)
+    @question_count += 1
     Edge { from, to, optimistic_cost, .. } = @roadmap.edges[edge]
     return :check(Question { edge, from, to, optimistic_cost })
   }

@@ -14,7 +14,7 @@ const lower = Route { nodes: [0, 2, 3], edges: [2, 3], cost: 30 }
 // Expects to be asked about these edges in turn on the way from 0 to 3, and answers.
 fn converse(edit planner: Planner, exchanges: [(Int, Answer)]) {
   for (edge, answer) in exchanges {
-    expect planner.next(0, 3) is :check(question) and question.edge == edge
+    expect planner.next(0, 3, :forward) is :check(question) and question.edge == edge
     planner.answer(edge, answer)
   }
 }

@@ -77,6 +77,8 @@ pub fn Roadmap.least_cost(self, edge: Int) -> Int? {
   }
 }
 
+pub fn Roadmap.is_unasked(self, edge: Int) -> Bool { @statuses[edge] is :unasked }
+
 pub fn Roadmap.is_checked(self, edge: Int) -> Bool { @statuses[edge] is :answered(_) }
 
 pub fn Roadmap.ask(edit self, edge: Int) {

@@ -1,6 +1,6 @@
 // Drives a planner at random, and judges each thing that it says by a slow, plain model.
 
-import lazypath { Answer, Edge, Planner, Route, Step }
+import lazypath { Answer, Edge, Planner, Route, Step, Strategy }
 import random
 
 // A route's cost, and how many of its edges are unchecked.
@@ -74,9 +74,9 @@ fn Trial.new(node_count: Size, edges: [Edge]) -> Trial {
   }
 }
 
-fn Trial.next(edit self) -> Step {
+fn Trial.next(edit self, strategy: Strategy) -> Step {
   tentative = @planner.tentative_route(@start, @goal)
-  step = @planner.next(@start, @goal)
+  step = @planner.next(@start, @goal, strategy)
   route = tentative else {
     expect step == :unreachable and @model.best_score(@start, @goal) is none
     return step
@@ -126,13 +126,20 @@ fn Trial.withdraw(edit self, edge: Int) {
 }
 
 // A number picks one of the nodes or edges that there are.
-type Action = ask | ask_and_answer(Reply) | answer(u8, Reply) | withdraw(u8) | query(u8, u8)
+type Action =
+  | ask(Strategy)
+  | ask_and_answer(Strategy, Reply)
+  | answer(u8, Reply)
+  | withdraw(u8)
+  | query(u8, u8)
 
 fn Trial.act(edit self, action: Action) {
   edge_count = @model.edges.size
   match action {
-    :ask => _ = @next()
-    :ask_and_answer(reply) => if @next() is :check(question) { @answer(question.edge, reply) }
+    :ask(strategy) => _ = @next(strategy)
+    :ask_and_answer(strategy, reply) => if @next(strategy) is :check(question) {
+      @answer(question.edge, reply)
+    }
     :answer(pick, reply) => if edge_count > 0 { @answer(Int(pick) % edge_count, reply) }
     :withdraw(pick) => if edge_count > 0 { @withdraw(Int(pick) % edge_count) }
     :query(start, goal) => {
@@ -162,19 +169,20 @@ test "a tiny graph agrees with the model" (links: [(Few, Few, Few, Bool)], actio
   }))
 
   for action in actions { trial.act(action) }
-  trial.act(:ask)
+  trial.act(:ask(:forward))
 }
 
 // The query seldom changes, so that one search lives through many answers and withdrawals.
 fn random_action(edit rng: random.Rng) -> Action {
   reply = if rng.below(3) == 0 { Reply.as_hoped } else { Reply.all[rng.below(Reply.all.size)] }
+  strategy = Strategy.all[rng.below(Strategy.all.size)]
   pick = u8(rng.below(256))
   match rng.below(50) {
     0 => :query(pick, u8(rng.below(256)))
-    1..=4 => :ask
+    1..=4 => :ask(strategy)
     5..=12 => :answer(pick, reply)
     13..=32 => :withdraw(pick)
-    else => :ask_and_answer(reply)
+    else => :ask_and_answer(strategy, reply)
   }
 }
 

@@ -1,0 +1,57 @@
+// Chooses which edge of the best route to ask about.
+
+import ./roadmap { Roadmap }
+
+// A strategy affects how many checks a query takes, and never what the final route costs.
+pub type Strategy =
+  // The edge nearest the start.
+  | forward
+  // The edge nearest the goal.
+  | backward
+  // Each of those in turn.
+  | alternate
+  // The middle of the longest stretch that hasn't been asked about.
+  | bisect
+  // The highest optimistic cost, since a long edge has more room to hit something.
+  | costliest
+  // The edge whose ends touch the most blocked edges, since an obstacle seldom blocks just one.
+  // If none touches any, it bisects.
+  | near_blocked
+
+// Returns one of a route's edges that hasn't been asked about, if there's any. `turn` is the number
+// of questions so far.
+pub fn choose(strategy: Strategy, roadmap: Roadmap, edges: [Int], turn: Int) -> Int? {
+  unasked = edges.filter(edge => roadmap.is_unasked(edge))
+  match strategy {
+    :forward => unasked.first()
+    :backward => unasked.last()
+    :alternate => if turn % 2 == 0 { unasked.first() } else { unasked.last() }
+    :bisect => bisect(roadmap, edges)
+    :costliest => unasked.max_by(edge => roadmap.edges[edge].optimistic_cost)
+    :near_blocked => {
+      suspect = try unasked.max_by(edge => blocked_neighbors(roadmap, edge))
+      if blocked_neighbors(roadmap, suspect) > 0 { suspect } else { bisect(roadmap, edges) }
+    }
+  }
+}
+
+fn bisect(roadmap: Roadmap, edges: [Int]) -> Int? {
+  var middle: Int? = none, longest = 0, stretch = 0
+  for at, edge in edges {
+    stretch = if roadmap.is_unasked(edge) { stretch + 1 } else { 0 }
+    if stretch > longest {
+      longest = stretch
+      middle = edges[at - stretch / 2]
+    }
+  }
+
+  middle
+}
+
+fn blocked_neighbors(roadmap: Roadmap, edge: Int) -> Int {
+  blocked_at(roadmap, roadmap.edges[edge].from) + blocked_at(roadmap, roadmap.edges[edge].to)
+}
+
+fn blocked_at(roadmap: Roadmap, node: Int) -> Size {
+  roadmap.touching[node].count(edge => roadmap.statuses[edge] is :answered(:blocked))
+}
