@@ -16,6 +16,8 @@ pub type Route = roadmap.Route
 pub type Refusal = roadmap.Refusal
 pub type Strategy = strategies.Strategy
 
+pub const default_strategy: Strategy = :near_blocked
+
 // An edge to check, with its ends and its optimistic cost as they were given.
 pub data Question { edge: Int, from: Int, to: Int, optimistic_cost: Int }
 
@@ -29,6 +31,15 @@ pub type Step =
   // Every route has a blocked edge, if there's any route at all.
   | unreachable
 
+// `find_route` can't finish without the answers to questions that `next` has put.
+pub data Unanswered { edges: List<Int> }
+
+Unanswered is Shown {
+  fn text(self) -> Text {
+    "the questions about edges {@edges} have to be answered or withdrawn"
+  }
+}
+
 // A graph and the answers about its edges, which all queries share. It keeps the latest query's
 // search and repairs it as answers come, so it's quickest to finish one query before the next.
 pub type Planner { roadmap: Roadmap, search: Search?, pub readonly question_count: Int }
@@ -37,9 +48,34 @@ pub fn Planner.new(node_count: Size, edges: [Edge]) -> Planner fails Refusal {
   Planner { roadmap: Roadmap(node_count, edges), search: none, question_count: 0 }
 }
 
+// Runs a whole query, calling `check` for each question. Returns the final route, or none if the
+// goal is unreachable.
+//
+// If `check` fails or its answer is refused, this withdraws that question and fails. The earlier
+// answers are kept, so calling it again carries on from there.
+pub fn Planner.find_route<E>(
+  edit self,
+  start: Int,
+  goal: Int,
+  check: fn(Question) -> Answer fails E,
+  strategy: Strategy = default_strategy,
+) -> Route? fails Refusal | Unanswered | E {
+  loop {
+    match @next(start, goal, strategy) {
+      :check(question) => @answer(question.edge, check(question)) catch failure {
+        @withdraw(question.edge)
+        fail failure
+      }
+      :waiting(edges) => fail Unanswered { edges }
+      :found(route) => return route
+      :unreachable => return none
+    }
+  }
+}
+
 // Says what to do next to get from start to goal. Each question is put only once, so answer it or
 // withdraw it. Until you do, further calls propose the best route's other edges.
-pub fn Planner.next(edit self, start: Int, goal: Int, strategy: Strategy = :near_blocked) -> Step
+pub fn Planner.next(edit self, start: Int, goal: Int, strategy: Strategy = default_strategy) -> Step
     fails Refusal {
   route = @tentative_route(start, goal) else return :unreachable
   if strategies.choose(strategy, @roadmap, route.edges, @question_count) is some(edge) {

@@ -80,3 +80,52 @@ test "a query has to name nodes that exist" {
   expect planner.next(node, 3) fails :unknown_node(_)
   expect planner.next(0, node) fails :unknown_node(_)
 }
+
+fn clear(question: Question) -> Answer { :cost(question.optimistic_cost) }
+
+test "find_route runs a query, and a second run asks nothing" {
+  strategy = each(Strategy.all)
+  var planner = diamond(), asked = List<Int>()
+  route = planner.find_route(0, 3, question => {
+    asked.push(question.edge)
+    if question.edge == 1 { :blocked } else { clear(question) }
+  }, strategy)
+
+  expect route == lower
+  expect Set.of(asked).size == asked.size and planner.question_count == asked.size
+  expect planner.find_route(0, 3, _ => :blocked, strategy) == lower
+  expect planner.question_count == asked.size
+}
+
+test "find_route returns none if every route is blocked" {
+  var planner = diamond()
+  expect planner.find_route(0, 3, _ => :blocked) is none
+  expect planner.question_count == 2
+}
+
+data SensorDown {}
+
+test "find_route carries on after a check that failed" {
+  var planner = diamond()
+  expect planner.find_route(0, 3, question => {
+    if question.edge == 1 { fail SensorDown {} }
+    clear(question)
+  }, :forward) fails SensorDown {}
+
+  expect planner.status(0) == :answered(:cost(10)) and planner.status(1) == :unasked
+  expect planner.find_route(0, 3, clear) == upper
+}
+
+test "find_route carries on after an answer that was refused" {
+  var planner = diamond()
+  expect planner.find_route(0, 3, _ => :cost(9), :forward) fails Refusal.below_optimistic(0, 9, 10)
+  expect planner.find_route(0, 3, clear) == upper
+}
+
+test "find_route doesn't repeat a question that next has put" {
+  var planner = diamond()
+  expect planner.next(0, 3, :forward) is :check(_)
+  expect planner.find_route(0, 3, clear) fails Unanswered { edges: [0] }
+  planner.answer(0, :cost(10))
+  expect planner.find_route(0, 3, clear) == upper
+}
