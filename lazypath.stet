@@ -16,7 +16,7 @@ pub type Route = roadmap.Route
 pub type Refusal = roadmap.Refusal
 pub type Strategy = strategies.Strategy
 
-pub const default_strategy: Strategy = :near_blocked
+pub const default_strategy: Strategy = :bisect
 
 // An edge to check, with its ends and its optimistic cost as they were given.
 pub data Question { edge: Int, from: Int, to: Int, optimistic_cost: Int }

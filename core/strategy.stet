@@ -14,9 +14,6 @@ pub type Strategy =
   | bisect
   // The highest optimistic cost, since a long edge has more room to hit something.
   | costliest
-  // The edge whose ends touch the most blocked edges, since an obstacle seldom blocks just one.
-  // If none touches any, it bisects.
-  | near_blocked
 
 // Returns one of a route's edges that hasn't been asked about, if there's any. `turn` is the number
 // of questions so far.
@@ -28,10 +25,6 @@ pub fn choose(strategy: Strategy, roadmap: Roadmap, edges: [Int], turn: Int) -> 
     :alternate => if turn % 2 == 0 { unasked.first() } else { unasked.last() }
     :bisect => bisect(roadmap, edges)
     :costliest => unasked.max_by(edge => roadmap.edges[edge].optimistic_cost)
-    :near_blocked => {
-      suspect = try unasked.max_by(edge => blocked_neighbors(roadmap, edge))
-      if blocked_neighbors(roadmap, suspect) > 0 { suspect } else { bisect(roadmap, edges) }
-    }
   }
 }
 
@@ -46,12 +39,4 @@ fn bisect(roadmap: Roadmap, edges: [Int]) -> Int? {
   }
 
   middle
-}
-
-fn blocked_neighbors(roadmap: Roadmap, edge: Int) -> Int {
-  blocked_at(roadmap, roadmap.edges[edge].from) + blocked_at(roadmap, roadmap.edges[edge].to)
-}
-
-fn blocked_at(roadmap: Roadmap, node: Int) -> Size {
-  roadmap.touching[node].count(edge => roadmap.statuses[edge] is :answered(:blocked))
 }
