@@ -81,6 +81,11 @@ pub fn Roadmap.is_unasked(self, edge: Int) -> Bool { @statuses[edge] is :unasked
 
 pub fn Roadmap.is_checked(self, edge: Int) -> Bool { @statuses[edge] is :answered(_) }
 
+// Whether an edge was found to cost just what was hoped.
+pub fn Roadmap.is_confirmed(self, edge: Int) -> Bool {
+  @statuses[edge] == :answered(:cost(@edges[edge].optimistic_cost))
+}
+
 pub fn Roadmap.ask(edit self, edge: Int) {
   require @statuses.get(edge) == :unasked
 

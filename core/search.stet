@@ -7,25 +7,38 @@ import ./estimate
 import ./frontier { Frontier, Weight }
 import ./roadmap { Edge, Roadmap, Route }
 
-pub type Search { pub readonly start: Int, pub readonly goal: Int, frontier: Frontier }
+pub type Search {
+  pub readonly start: Int,
+  pub readonly goal: Int,
+  frontier: Frontier,
+  // The last route that was found, for as long as no other can have overtaken it.
+  route: Route?,
+}
 
 pub fn Search.new(roadmap: Roadmap, start: Int, goal: Int) -> Search {
   var frontier = Frontier(estimate.costs_to_goal(roadmap, start, goal))
   frontier.open(start, Weight { cost: 0, unchecked: 0 }, none)
-  Search { start, goal, frontier }
+  Search { start, goal, frontier, route: none }
 }
 
 // Returns a cheapest route with the fewest unchecked edges, or none if every route is blocked.
 pub fn Search.best_route(edit self, roadmap: Roadmap) -> Route? {
+  if @route is some(route) { return route }
   while @frontier.close_next(@goal) is some(node) {
     for edge in roadmap.touching[node] { @relax(roadmap, edge, node) }
   }
 
-  if @frontier.labels[@goal] is none { none } else { @trace(roadmap) }
+  if @frontier.labels[@goal] is not none { @route = @trace(roadmap) }
+  @route
 }
 
 // Brings the search up to date after one edge's answer was given or withdrawn.
 pub fn Search.repair(edit self, roadmap: Roadmap, edge: Int) {
+  // Confirming an edge saves the best route a check, and can't save any other route more.
+  if @route is some(route) and not (roadmap.is_confirmed(edge) and route.edges.has(edge)) {
+    @route = none
+  }
+
   Edge { from, to, .. } = roadmap.edges[edge]
   if @is_undermined(roadmap, to, edge) { @cut_branch(roadmap, to) }
   if @is_undermined(roadmap, from, edge) { @cut_branch(roadmap, from) }

@@ -77,3 +77,16 @@ test "a cycle that costs nothing doesn't keep itself reachable" {
   search.repair(roadmap, 0)
   expect search.best_route(roadmap) is none
 }
+
+test "confirming the best route's edges needs no more searching" {
+  var roadmap = diamond()
+  var search = Search(roadmap, 0, 3)
+  route = search.best_route(roadmap)
+  roadmap.answer(0, :cost(10))
+  search.repair(roadmap, 0)
+  expect search.route == route
+
+  roadmap.answer(1, :cost(11))
+  search.repair(roadmap, 1)
+  expect search.route is none
+}
