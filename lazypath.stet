@@ -42,7 +42,11 @@ Unanswered is Shown {
 
 // A graph and the answers about its edges, which all queries share. It keeps the latest query's
 // search and repairs it as answers come, so it's quickest to finish one query before the next.
-pub type Planner { roadmap: Roadmap, search: Search?, pub readonly question_count: Int }
+pub type Planner {
+  internal readonly roadmap: Roadmap,
+  search: Search?,
+  pub readonly question_count: Int,
+}
 
 pub fn Planner.new(node_count: Size, edges: [Edge]) -> Planner fails Refusal {
   Planner { roadmap: Roadmap(node_count, edges), search: none, question_count: 0 }
@@ -77,6 +81,14 @@ pub fn Planner.find_route<E>(
 // withdraw it. Until you do, further calls propose the best route's other edges.
 pub fn Planner.next(edit self, start: Int, goal: Int, strategy: Strategy = default_strategy) -> Step
     fails Refusal {
+  claim succeeds == (@roadmap.has_node(start) and @roadmap.has_node(goal))
+  claim if succeeds and result is :check(question) {
+    (old @roadmap).statuses.get(question.edge) == :unasked
+      and @roadmap.has_update(old @roadmap, question.edge, :asked)
+  } else {
+    @roadmap == old @roadmap
+  }
+
   route = @tentative_route(start, goal) else return :unreachable
   if strategies.choose(strategy, @roadmap, route.edges, @question_count) is some(edge) {
     @roadmap.ask(edge)
@@ -92,8 +104,11 @@ pub fn Planner.next(edit self, start: Int, goal: Int, strategy: Strategy = defau
 // Returns the route that's cheapest if every unchecked edge has its optimistic cost, or none if the
 // goal is unreachable. It may turn out to be blocked, but no final route will cost less.
 pub fn Planner.tentative_route(edit self, start: Int, goal: Int) -> Route? fails Refusal {
-  if not 0 <= start < @roadmap.node_count() { fail :unknown_node(start) }
-  if not 0 <= goal < @roadmap.node_count() { fail :unknown_node(goal) }
+  claim succeeds == (@roadmap.has_node(start) and @roadmap.has_node(goal))
+  claim @roadmap == old @roadmap
+
+  if not @roadmap.has_node(start) { fail :unknown_node(start) }
+  if not @roadmap.has_node(goal) { fail :unknown_node(goal) }
   var search = match @search.take() {
     some(last) if last.start == start and last.goal == goal => last
     else => Search(@roadmap, start, goal)
@@ -107,12 +122,20 @@ pub fn Planner.tentative_route(edit self, start: Int, goal: Int) -> Route? fails
 // Records an edge's true cost, or that it's blocked, whether or not you were asked. It refuses a
 // cost below the optimistic one, and an answer that differs from one that hasn't been withdrawn.
 pub fn Planner.answer(edit self, edge: Int, answer: Answer) fails Refusal {
+  claim succeeds == (old @roadmap).accepts(edge, answer)
+  claim if succeeds { @roadmap.has_update(old @roadmap, edge, :answered(answer)) }
+  claim if fails { identical(self, old self) }
+
   @roadmap.answer(edge, answer)
   if edit @search is some(search) { search.repair(@roadmap, edge) }
 }
 
 // Forgets an edge's answer, or a question that you won't answer, so that it can be asked again.
 pub fn Planner.withdraw(edit self, edge: Int) fails Refusal {
+  claim succeeds == @roadmap.has_edge(edge)
+  claim if succeeds { @roadmap.has_update(old @roadmap, edge, :unasked) }
+  claim if fails { identical(self, old self) }
+
   @roadmap.withdraw(edge)
   if edit @search is some(search) { search.repair(@roadmap, edge) }
 }

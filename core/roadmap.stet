@@ -48,10 +48,49 @@ pub type Roadmap {
   // For each node, the edges that have an end there, whichever way they lead.
   pub readonly touching: List<List<Int>>,
 }
+  claim @statuses.size == @edges.size
+  claim every edge in @edges {
+    0 <= edge.from < @touching.size and 0 <= edge.to < @touching.size and edge.optimistic_cost >= 0
+  }
+  claim every id, edge in @edges { @touching[edge.from].has(id) and @touching[edge.to].has(id) }
+  claim every node, ids in @touching {
+    every id in ids {
+      0 <= id < @edges.size and (@edges[id].from == node or @edges[id].to == node)
+    }
+  }
+  claim every id, status in @statuses {
+    if status is :answered(:cost(cost)) { cost >= @edges[id].optimistic_cost }
+  }
 
 pub fn Roadmap.new(node_count: Size, edges: [Edge]) -> Roadmap fails Refusal {
+  claim succeeds == every edge in edges {
+    0 <= edge.from < node_count and 0 <= edge.to < node_count and edge.optimistic_cost >= 0
+  }
+
+  claim if succeeds { result.edges == edges and result.node_count() == node_count }
+  claim if succeeds {
+    every status in result.statuses { status is :unasked }
+  }
+
   var touching = List.filled(node_count, List<Int>())
   for id, edge in edges {
+    invariant touching.size == node_count
+    invariant every i in 0..id {
+      0 <= edges[i].from < node_count
+        and 0 <= edges[i].to < node_count
+        and edges[i].optimistic_cost >= 0
+    }
+
+    invariant every i in 0..id {
+      touching[edges[i].from].has(i) and touching[edges[i].to].has(i)
+    }
+
+    invariant every node, ids in touching {
+      every i in ids {
+        0 <= i < id and (edges[i].from == node or edges[i].to == node)
+      }
+    }
+
     if not 0 <= edge.from < node_count { fail :unknown_node(edge.from) }
     if not 0 <= edge.to < node_count { fail :unknown_node(edge.to) }
     if edge.optimistic_cost < 0 { fail :negative_cost(id) }
@@ -63,6 +102,10 @@ pub fn Roadmap.new(node_count: Size, edges: [Edge]) -> Roadmap fails Refusal {
 }
 
 pub fn Roadmap.node_count(self) -> Size { @touching.size }
+
+pub fn Roadmap.has_node(self, node: Int) -> Bool { 0 <= node < @touching.size }
+
+pub fn Roadmap.has_edge(self, edge: Int) -> Bool { 0 <= edge < @edges.size }
 
 pub fn Roadmap.status(self, edge: Int) -> Status fails Refusal {
   @statuses.get(edge) else fail :unknown_edge(edge)
@@ -89,10 +132,15 @@ pub fn Roadmap.is_confirmed(self, edge: Int) -> Bool {
 pub fn Roadmap.ask(edit self, edge: Int) {
   require @statuses.get(edge) == :unasked
 
+  claim @has_update(old self, edge, :asked)
+
   @statuses[edge] = :asked
 }
 
 pub fn Roadmap.answer(edit self, edge: Int, answer: Answer) fails Refusal {
+  claim succeeds == (old self).accepts(edge, answer)
+  claim if succeeds { @has_update(old self, edge, :answered(answer)) } else { self == old self }
+
   status = @status(edge)
   optimistic_cost = @edges[edge].optimistic_cost
   if answer is :cost(cost) and cost < optimistic_cost {
@@ -104,6 +152,23 @@ pub fn Roadmap.answer(edit self, edge: Int, answer: Answer) fails Refusal {
 }
 
 pub fn Roadmap.withdraw(edit self, edge: Int) fails Refusal {
-  if not 0 <= edge < @edges.size { fail :unknown_edge(edge) }
+  claim succeeds == (0 <= edge < @edges.size)
+  claim if succeeds { @has_update(old self, edge, :unasked) } else { self == old self }
+
+  if not @has_edge(edge) { fail :unknown_edge(edge) }
   @statuses[edge] = :unasked
+}
+
+// Whether this is the earlier roadmap with one edge's status set, and nothing else changed.
+pub spec fn Roadmap.has_update(self, earlier: Roadmap, edge: Int, status: Status) -> Bool {
+  0 <= edge < earlier.statuses.size
+    and @edges == earlier.edges
+    and @touching == earlier.touching
+    and @statuses == earlier.statuses.with_item_at(edge, status)
+}
+
+pub spec fn Roadmap.accepts(self, edge: Int, answer: Answer) -> Bool {
+  0 <= edge < @edges.size
+    and (if answer is :cost(cost) { cost >= @edges[edge].optimistic_cost })
+    and (if @statuses[edge] is :answered(earlier) { answer == earlier })
 }

@@ -18,6 +18,8 @@ pub type Strategy =
 // Returns one of a route's edges that hasn't been asked about, if there's any. `turn` is the number
 // of questions so far.
 pub fn choose(strategy: Strategy, roadmap: Roadmap, edges: [Int], turn: Int) -> Int? {
+  claim is_choice(roadmap, edges, result)
+
   unasked = edges.filter(edge => roadmap.is_unasked(edge))
   match strategy {
     :forward => unasked.first()
@@ -29,8 +31,14 @@ pub fn choose(strategy: Strategy, roadmap: Roadmap, edges: [Int], turn: Int) -> 
 }
 
 fn bisect(roadmap: Roadmap, edges: [Int]) -> Int? {
+  claim is_choice(roadmap, edges, result)
+
   var middle: Int? = none, longest = 0, stretch = 0
   for at, edge in edges {
+    invariant 0 <= stretch <= at and stretch <= longest and (longest == 0) == (middle is none)
+    invariant every i in at - stretch..at { roadmap.statuses.get(edges[i]) == :unasked }
+    invariant is_choice(roadmap, edges[..at], middle)
+
     stretch = if roadmap.is_unasked(edge) { stretch + 1 } else { 0 }
     if stretch > longest {
       longest = stretch
@@ -39,4 +47,12 @@ fn bisect(roadmap: Roadmap, edges: [Int]) -> Int? {
   }
 
   middle
+}
+
+spec fn is_choice(roadmap: Roadmap, edges: [Int], choice: Int?) -> Bool {
+  if choice is some(edge) {
+    edges.has(edge) and roadmap.statuses.get(edge) == :unasked
+  } else {
+    every edge in edges { roadmap.statuses.get(edge) != :unasked }
+  }
 }
