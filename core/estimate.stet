@@ -11,15 +11,34 @@ fn is_nearer(a: Entry, b: Entry) -> Bool { a.cost < b.cost }
 //
 // It looks no further from the goal than the start is, and gives all that's beyond the same bound.
 pub fn costs_to_goal(roadmap: Roadmap, start: Int, goal: Int) -> List<i128> {
+  claim is_consistent(roadmap, result)
+
   var costs = List<i128?>.filled(roadmap.node_count(), none), queue = Heap<Entry>()
   var radius: i128 = 0
   costs[goal] = 0
   queue.push(Entry { cost: 0, node: goal }, is_nearer)
   while queue.pop(is_nearer) is some(nearest) {
+    invariant costs.size == roadmap.node_count() and is_heap(queue.items(), is_nearer)
+    invariant every entry in queue.items() { entry.cost >= radius }
+    invariant every to in 0..costs.size {
+      is_queued(costs, queue.items(), to) or is_relaxed(roadmap, costs, to, roadmap.touching[to])
+    }
+
     if costs[nearest.node] != nearest.cost { continue }
     radius = nearest.cost
     if nearest.node == start { break }
-    for id in roadmap.touching[nearest.node] {
+    for at, id in roadmap.touching[nearest.node] {
+      invariant costs.size == roadmap.node_count() and is_heap(queue.items(), is_nearer)
+      invariant every entry in queue.items() { entry.cost >= radius }
+      invariant costs[nearest.node] == nearest.cost
+      invariant every to in 0..costs.size {
+        to == nearest.node
+          or is_queued(costs, queue.items(), to)
+          or is_relaxed(roadmap, costs, to, roadmap.touching[to])
+      }
+
+      invariant is_relaxed(roadmap, costs, nearest.node, roadmap.touching[nearest.node][..at])
+
       edge = roadmap.edges[id]
       node = edge.other_end(nearest.node)
       if not edge.leads(node, nearest.node) { continue }
@@ -31,4 +50,31 @@ pub fn costs_to_goal(roadmap: Roadmap, start: Int, goal: Int) -> List<i128> {
   }
 
   costs.map(cost => min(cost else radius, radius))
+}
+
+// No edge lowers the estimate by more than it costs, which is what A* needs of its estimates.
+pub spec fn is_consistent(roadmap: Roadmap, estimates: [i128]) -> Bool {
+  estimates.size == roadmap.node_count() and every edge in roadmap.edges {
+    estimates[edge.from] <= edge.optimistic_cost + estimates[edge.to]
+      and (edge.is_one_way or estimates[edge.to] <= edge.optimistic_cost + estimates[edge.from])
+  }
+}
+
+spec fn is_queued(costs: [i128?], entries: [Entry], node: Int) -> Bool {
+  require 0 <= node < costs.size
+
+  any entry in entries { entry.node == node and costs[node] == entry.cost }
+}
+
+// Whether a node's cost has been passed back along these edges.
+spec fn is_relaxed(roadmap: Roadmap, costs: [i128?], to: Int, ids: [Int]) -> Bool {
+  require costs.size == roadmap.node_count(), 0 <= to < costs.size
+
+  every id in ids {
+    if costs[to] is some(cost)
+        and roadmap.edges.get(id) is some(edge)
+        and edge.leads(edge.other_end(to), to) {
+      costs[edge.other_end(to)] is some(known) and known <= cost + edge.optimistic_cost
+    }
+  }
 }

@@ -19,13 +19,24 @@ pub type Frontier {
   // Each open node has an entry. One that's out of date is skipped when it reaches the front.
   queue: Heap<Entry>,
 }
+  claim @labels.size == @estimates.size
+  claim is_heap(@queue.items(), is_sooner)
+  claim every node, label in @labels {
+    if label is some(Label { weight, is_open: true, .. }) {
+      any entry in @queue.items() { entry.stands_for(node, weight, @estimates[node]) }
+    }
+  }
 
 pub fn Frontier.new(take estimates: List<i128>) -> Frontier {
+  claim result.estimates == old estimates and every label in result.labels { label is none }
+
   Frontier { labels: List<Label?>.filled(estimates.size, none), estimates, queue: Heap() }
 }
 
 // Records a way to a node, and queues the node to be expanded.
 pub fn Frontier.open(edit self, node: Int, weight: Weight, via: Int?) {
+  claim @labels == (old @labels).with_item_at(node, Label { weight, via, is_open: true })
+
   @labels[node] = Label { weight, via, is_open: true }
   @queue.push(Entry { priority: priority_of(weight, @estimates[node]), node }, is_sooner)
 
@@ -36,6 +47,13 @@ pub fn Frontier.open(edit self, node: Int, weight: Weight, via: Int?) {
 fn Frontier.rebuild_queue(edit self) {
   @queue.clear()
   for node, label in @labels {
+    invariant is_heap(@queue.items(), is_sooner)
+    invariant every done in 0..node {
+      if @labels[done] is some(Label { weight, is_open: true, .. }) {
+        any entry in @queue.items() { entry.stands_for(done, weight, @estimates[done]) }
+      }
+    }
+
     if label is some(Label { weight, is_open: true, .. }) {
       @queue.push(Entry { priority: priority_of(weight, @estimates[node]), node }, is_sooner)
     }
@@ -51,6 +69,13 @@ pub fn Frontier.is_closed(self, node: Int) -> Bool {
 // Closes the most promising open node and returns it, or returns none if no open node could lead
 // to a better way to the goal.
 pub fn Frontier.close_next(edit self, goal: Int) -> Int? {
+  claim if result is some(node) {
+    (old @labels).get(node) is some(some(label))
+      and @labels == (old @labels).with_item_at(node, Label { ..label, is_open: false })
+  } else {
+    @labels == old @labels and @is_settled(goal)
+  }
+
   limit = @labels[goal].map(label => priority_of(label.weight, @estimates[goal]))
   while @queue.peek() is some(entry) {
     if limit is some(best) and best <= entry.priority { return none }
@@ -67,4 +92,24 @@ pub fn Frontier.close_next(edit self, goal: Int) -> Int? {
 
 fn priority_of(weight: Weight, estimate: i128) -> Weight {
   Weight { ..weight, cost: weight.cost + estimate }
+}
+
+// Whether the goal has a label that no way through this node, having cost so much, could beat.
+pub spec fn Frontier.rules_out(self, goal: Int, node: Int, cost: Int) -> Bool {
+  0 <= node < @labels.size
+    and 0 <= goal < @labels.size
+    and @labels[goal] is some(best)
+    and best.weight.cost + @estimates[goal] <= cost + @estimates[node]
+}
+
+pub spec fn Frontier.is_settled(self, goal: Int) -> Bool {
+  every node, label in @labels {
+    if label is some(Label { weight, is_open: true, .. }) { @rules_out(goal, node, weight.cost) }
+  }
+}
+
+spec fn Entry.stands_for(self, node: Int, weight: Weight, estimate: i128) -> Bool {
+  @node == node
+    and @priority.cost == weight.cost + estimate
+    and @priority.unchecked == weight.unchecked
 }
