@@ -6,7 +6,7 @@
 pub module
 
 import ./core/roadmap { Roadmap }
-import ./core/search { Search }
+import ./core/search { Search, same_costs_stay_valid }
 import ./core/strategy as strategies
 
 pub type Edge = roadmap.Edge
@@ -47,6 +47,7 @@ pub type Planner {
   search: Search?,
   pub readonly question_count: Int,
 }
+  claim if @search is some(search) { search.is_valid(@roadmap) }
 
 pub fn Planner.new(node_count: Size, edges: [Edge]) -> Planner fails Refusal {
   Planner { roadmap: Roadmap(node_count, edges), search: none, question_count: 0 }
@@ -91,7 +92,12 @@ pub fn Planner.next(edit self, start: Int, goal: Int, strategy: Strategy = defau
 
   route = @tentative_route(start, goal) else return :unreachable
   if strategies.choose(strategy, @roadmap, route.edges, @question_count) is some(edge) {
+    spec before = @roadmap
     @roadmap.ask(edge)
+    prove if @search is some(search) { search.is_valid(@roadmap) } by {
+      if @search is some(search) { same_costs_stay_valid(search, before, @roadmap) }
+    }
+
     @question_count += 1
     Edge { from, to, optimistic_cost, .. } = @roadmap.edges[edge]
     return :check(Question { edge, from, to, optimistic_cost })
@@ -106,6 +112,13 @@ pub fn Planner.next(edit self, start: Int, goal: Int, strategy: Strategy = defau
 pub fn Planner.tentative_route(edit self, start: Int, goal: Int) -> Route? fails Refusal {
   claim succeeds == (@roadmap.has_node(start) and @roadmap.has_node(goal))
   claim @roadmap == old @roadmap
+  claim if succeeds {
+    if result is some(route) {
+      @roadmap.is_cheapest(route, start, goal)
+    } else {
+      @roadmap.is_unreachable(start, goal)
+    }
+  }
 
   if not @roadmap.has_node(start) { fail :unknown_node(start) }
   if not @roadmap.has_node(goal) { fail :unknown_node(goal) }
@@ -127,7 +140,7 @@ pub fn Planner.answer(edit self, edge: Int, answer: Answer) fails Refusal {
   claim if fails { identical(self, old self) }
 
   @roadmap.answer(edge, answer)
-  if edit @search is some(search) { search.repair(@roadmap, edge) }
+  if edit @search is some(search) { search.repair(@roadmap, edge, proof_only(old @roadmap)) }
 }
 
 // Forgets an edge's answer, or a question that you won't answer, so that it can be asked again.
@@ -137,7 +150,7 @@ pub fn Planner.withdraw(edit self, edge: Int) fails Refusal {
   claim if fails { identical(self, old self) }
 
   @roadmap.withdraw(edge)
-  if edit @search is some(search) { search.repair(@roadmap, edge) }
+  if edit @search is some(search) { search.repair(@roadmap, edge, proof_only(old @roadmap)) }
 }
 
 pub fn Planner.status(self, edge: Int) -> Status fails Refusal { @roadmap.status(edge) }

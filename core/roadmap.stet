@@ -172,3 +172,35 @@ pub spec fn Roadmap.accepts(self, edge: Int, answer: Answer) -> Bool {
     and (if answer is :cost(cost) { cost >= @edges[edge].optimistic_cost })
     and (if @statuses[edge] is :answered(earlier) { answer == earlier })
 }
+
+// Whether a route leads from start to goal along the graph's edges, whatever is known of them.
+pub spec fn Roadmap.connects(self, route: Route, start: Int, goal: Int) -> Bool {
+  route.nodes.size == route.edges.size + 1
+    and route.nodes[0] == start
+    and route.nodes[route.edges.size] == goal
+    and every i, edge in route.edges {
+      @has_edge(edge) and @edges[edge].leads(route.nodes[i], route.nodes[i + 1])
+    }
+}
+
+// Whether a route connects start to goal by edges that aren't known to be blocked.
+pub spec fn Roadmap.is_possible(self, route: Route, start: Int, goal: Int) -> Bool {
+  @connects(route, start, goal) and every edge in route.edges { @least_cost(edge) is not none }
+}
+
+// The least that these edges could cost together. It's only used of a possible route.
+pub spec fn Roadmap.least_total(self, edges: [Int]) -> Int {
+  edges.sum(edge => if @has_edge(edge) { @least_cost(edge) else 0 } else { 0 })
+}
+
+pub spec fn Roadmap.is_cheapest(self, route: Route, start: Int, goal: Int) -> Bool {
+  @is_possible(route, start, goal)
+    and route.cost == @least_total(route.edges)
+    and every other: Route {
+      if @is_possible(other, start, goal) { route.cost <= @least_total(other.edges) }
+    }
+}
+
+pub spec fn Roadmap.is_unreachable(self, start: Int, goal: Int) -> Bool {
+  every route: Route { not @is_possible(route, start, goal) }
+}

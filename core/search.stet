@@ -3,8 +3,10 @@
 // Its labels form a tree from the start. When an edge changes, only the branch below that edge is
 // worked out again.
 
+part search_proof
+
 import ./estimate
-import ./frontier { Frontier, Weight }
+import ./frontier { Frontier, Label, Weight }
 import ./roadmap { Edge, Roadmap, Route }
 
 pub type Search {
@@ -16,6 +18,9 @@ pub type Search {
 }
 
 pub fn Search.new(roadmap: Roadmap, start: Int, goal: Int) -> Search {
+  proved require roadmap.has_node(start), roadmap.has_node(goal)
+  claim result.is_valid(roadmap) and result.start == start and result.goal == goal
+
   var frontier = Frontier(estimate.costs_to_goal(roadmap, start, goal))
   frontier.open(start, Weight { cost: 0, unchecked: 0 }, none)
   Search { start, goal, frontier, route: none }
@@ -23,9 +28,37 @@ pub fn Search.new(roadmap: Roadmap, start: Int, goal: Int) -> Search {
 
 // Returns a cheapest route with the fewest unchecked edges, or none if every route is blocked.
 pub fn Search.best_route(edit self, roadmap: Roadmap) -> Route? {
+  proved require @is_valid(roadmap)
+  claim @is_valid(roadmap)
+  claim if result is some(route) {
+    roadmap.is_cheapest(route, @start, @goal)
+  } else {
+    roadmap.is_unreachable(@start, @goal)
+  }
+
   if @route is some(route) { return route }
   while @frontier.close_next(@goal) is some(node) {
-    for edge in roadmap.touching[node] { @relax(roadmap, edge, node) }
+    invariant @is_valid(roadmap)
+
+    for at, edge in roadmap.touching[node] {
+      invariant @is_well_formed(roadmap) and every other: Int { @is_supported(roadmap, other) }
+      invariant every id: Int {
+        every from: Int { from == node or @is_relaxed(roadmap, id, from) }
+      }
+
+      invariant every id in roadmap.touching[node][..at] { @is_relaxed(roadmap, id, node) }
+
+      @relax(roadmap, edge, node)
+    }
+  }
+
+  prove every other: Route {
+    if roadmap.is_possible(other, @start, @goal) {
+      @frontier.labels[@goal] is some(label)
+        and label.weight.cost <= roadmap.least_total(other.edges)
+    }
+  } by {
+    nothing_beats_goal(self, roadmap, other, other.edges.size)
   }
 
   if @frontier.labels[@goal] is not none { @route = @trace(roadmap) }
@@ -33,13 +66,40 @@ pub fn Search.best_route(edit self, roadmap: Roadmap) -> Route? {
 }
 
 // Brings the search up to date after one edge's answer was given or withdrawn.
-pub fn Search.repair(edit self, roadmap: Roadmap, edge: Int) {
+pub fn Search.repair(edit self, roadmap: Roadmap, edge: Int, before: ProofOnly<Roadmap>) {
+  proved require @is_valid(before),
+    roadmap.has_edge(edge),
+    roadmap.has_update(before, edge, roadmap.statuses[edge])
+  proved require if roadmap.is_confirmed(edge) {
+    roadmap.least_cost(edge) == before.least_cost(edge)
+  }
+
+  claim @is_valid(roadmap)
+
+  prove if roadmap.is_confirmed(edge) { @is_valid(roadmap) } by {
+    same_costs_stay_valid(self, before, roadmap)
+  }
+
   // Confirming an edge saves the best route a check, and can't save any other route more.
   if @route is some(route) and not (roadmap.is_confirmed(edge) and route.edges.has(edge)) {
     @route = none
   }
 
   Edge { from, to, .. } = roadmap.edges[edge]
+  prove @is_well_formed(roadmap)
+  prove every id: Int {
+    every node: Int {
+      if id != edge and (old self).is_relaxed(before, id, node) { @is_relaxed(roadmap, id, node) }
+    }
+  }
+
+  prove every node: Int {
+    if (old self).is_supported(before, node) {
+      @is_supported(roadmap, node)
+        or ((node == from or node == to) and @frontier.labels[node]?.via == edge)
+    }
+  }
+
   if @is_undermined(roadmap, to, edge) { @cut_branch(roadmap, to) }
   if @is_undermined(roadmap, from, edge) { @cut_branch(roadmap, from) }
   @relax(roadmap, edge, from)
@@ -56,8 +116,25 @@ fn Search.is_undermined(self, roadmap: Roadmap, node: Int, edge: Int) -> Bool {
 
 // Forgets the labels of a node and all below it, and labels them again from the rest of the tree.
 fn Search.cut_branch(edit self, roadmap: Roadmap, root: Int) {
-  for node in @forget_branch(roadmap, root) {
-    for edge in roadmap.touching[node] {
+  proved require @is_well_formed(roadmap), root != @start
+  claim @is_well_formed(roadmap) and @is_supported(roadmap, root)
+  claim @keeps_support(old self, roadmap) and @keeps_relaxed(old self, roadmap)
+
+  branch = @forget_branch(roadmap, root)
+  spec pruned = self
+  for done, node in branch {
+    invariant @is_well_formed(roadmap)
+      and @keeps_support(pruned, roadmap)
+      and @keeps_relaxed(pruned, roadmap)
+    invariant every to in branch[..done] { @is_offered(roadmap, to, roadmap.touching[to]) }
+
+    spec outer = self
+    for at, edge in roadmap.touching[node] {
+      invariant @is_well_formed(roadmap)
+        and @keeps_support(outer, roadmap)
+        and @keeps_relaxed(outer, roadmap)
+      invariant @is_offered(roadmap, node, roadmap.touching[node][..at])
+
       @relax(roadmap, edge, roadmap.edges[edge].other_end(node))
     }
   }
@@ -65,11 +142,32 @@ fn Search.cut_branch(edit self, roadmap: Roadmap, root: Int) {
 
 // Returns the nodes that lost their labels.
 fn Search.forget_branch(edit self, roadmap: Roadmap, root: Int) -> List<Int> {
+  proved require @is_well_formed(roadmap), root != @start
+  claim @is_well_formed(roadmap) and result.has(root) and @has_forgotten(old self, result)
+  claim every node in result {
+    roadmap.has_node(node) and @is_childless(roadmap, node, roadmap.touching[node])
+  }
+
   var branch: List<Int> = [root], done = 0
   @frontier.forget(root)
   while done < branch.size {
+    invariant @is_well_formed(roadmap) and branch.has(root) and @has_forgotten(old self, branch)
+    invariant 0 <= done <= branch.size
+    invariant every i in 0..done {
+      roadmap.has_node(branch[i]) and @is_childless(roadmap, branch[i], roadmap.touching[branch[i]])
+    }
+
     node = branch[done]
-    for edge in roadmap.touching[node] {
+    for at, edge in roadmap.touching[node] {
+      invariant @is_well_formed(roadmap) and branch.has(root) and @has_forgotten(old self, branch)
+      invariant branch.get(done) == node
+      invariant every i in 0..done {
+        roadmap.has_node(branch[i])
+          and @is_childless(roadmap, branch[i], roadmap.touching[branch[i]])
+      }
+
+      invariant @is_childless(roadmap, node, roadmap.touching[node][..at])
+
       child = roadmap.edges[edge].other_end(node)
       if @frontier.labels[child]?.via != edge { continue }
       @frontier.forget(child)
@@ -84,6 +182,10 @@ fn Search.forget_branch(edit self, roadmap: Roadmap, root: Int) -> List<Int> {
 
 // Crosses an edge from a closed node, and keeps the result if it's a better way to the other end.
 fn Search.relax(edit self, roadmap: Roadmap, edge: Int, from: Int) {
+  proved require @is_well_formed(roadmap)
+  claim @is_well_formed(roadmap) and @is_relaxed(roadmap, edge, from)
+  claim @keeps_support(old self, roadmap) and @keeps_relaxed(old self, roadmap)
+
   if not @frontier.is_closed(from) { return }
   weight = @weight_across(roadmap, edge, from) else return
   to = roadmap.edges[edge].other_end(from)
@@ -106,8 +208,27 @@ fn Search.weight_across(self, roadmap: Roadmap, edge: Int, from: Int) -> Weight?
 
 // Follows the labels back from the goal.
 fn Search.trace(self, roadmap: Roadmap) -> Route {
+  proved require @is_valid(roadmap)
+  claim roadmap.is_possible(result, @start, @goal)
+    and result.cost == roadmap.least_total(result.edges)
+  claim if @frontier.labels[@goal] is some(label) { result.cost <= label.weight.cost }
+
   var nodes: List<Int> = [@goal], edges = List<Int>(), cost: i128 = 0, node = @goal
   while node != @start {
+    invariant nodes.size == edges.size + 1 and nodes[0] == @goal and nodes[edges.size] == node
+    invariant every i, id in edges {
+      roadmap.has_edge(id)
+        and roadmap.edges[id].leads(nodes[i + 1], nodes[i])
+        and roadmap.least_cost(id) is not none
+    }
+
+    invariant cost == roadmap.least_total(edges)
+    invariant if @frontier.labels[@goal] is some(last) {
+      @frontier.labels.get(node) is some(some(label))
+        and label.weight.cost + cost <= last.weight.cost
+    }
+
+    prove @is_supported(roadmap, node)
     edge = @frontier.labels[node]?.via else panic("the labels lead back to the start")
     cost += roadmap.least_cost(edge) else panic("no label relies on a blocked edge")
     node = roadmap.edges[edge].other_end(node)
@@ -116,4 +237,14 @@ fn Search.trace(self, roadmap: Roadmap) -> Route {
   }
 
   Route { nodes: nodes.reversed(), edges: edges.reversed(), cost }
+}
+
+// What holds between calls. search_proof.stet explains it.
+pub spec fn Search.is_valid(self, roadmap: Roadmap) -> Bool {
+  @is_well_formed(roadmap)
+    and (every edge: Int {
+      every from: Int { @is_relaxed(roadmap, edge, from) }
+    })
+    and (every node: Int { @is_supported(roadmap, node) })
+    and (if @route is some(route) { roadmap.is_cheapest(route, @start, @goal) })
 }

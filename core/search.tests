@@ -1,4 +1,4 @@
-import ./roadmap { Edge }
+import ./roadmap { Answer, Edge }
 
 fn two_way(node_count: Size, edges: [(Int, Int, Int)]) -> Roadmap {
   Roadmap(node_count, edges.map(((from, to, optimistic_cost)) => Edge {
@@ -51,19 +51,23 @@ test "a route can cost more than an Int holds" {
   expect best(two_way(3, [(0, 1, most), (1, 2, most)]), 0, 2)?.cost == i128(most) * 2
 }
 
+// Gives or withdraws an answer, and repairs the search.
+fn change(edit search: Search, edit roadmap: Roadmap, edge: Int, answer: Answer?) {
+  if answer is some(given) { roadmap.answer(edge, given) } else { roadmap.withdraw(edge) }
+  search.repair(roadmap, edge, proof_only(old roadmap))
+}
+
 test "a repair keeps the labels that didn't rely on the edge" {
   var roadmap = two_way(5, [(0, 1, 1), (1, 2, 1), (2, 3, 1), (3, 4, 1), (2, 4, 5)])
   var search = Search(roadmap, 0, 4)
   expect search.best_route(roadmap)?.cost == 4
 
-  roadmap.answer(2, :blocked)
-  search.repair(roadmap, 2)
+  change(edit search, edit roadmap, 2, :blocked)
   expect [0, 1, 2].all(node => search.frontier.is_closed(node))
   expect search.frontier.labels[3] is none
   expect search.best_route(roadmap)?.cost == 7
 
-  roadmap.withdraw(2)
-  search.repair(roadmap, 2)
+  change(edit search, edit roadmap, 2, none)
   expect search.best_route(roadmap)?.cost == 4
 }
 
@@ -73,8 +77,7 @@ test "a cycle that costs nothing doesn't keep itself reachable" {
   var search = Search(roadmap, 0, 4)
   expect search.best_route(roadmap)?.cost == 2
 
-  roadmap.answer(0, :blocked)
-  search.repair(roadmap, 0)
+  change(edit search, edit roadmap, 0, :blocked)
   expect search.best_route(roadmap) is none
 }
 
@@ -82,11 +85,9 @@ test "confirming the best route's edges needs no more searching" {
   var roadmap = diamond()
   var search = Search(roadmap, 0, 3)
   route = search.best_route(roadmap)
-  roadmap.answer(0, :cost(10))
-  search.repair(roadmap, 0)
+  change(edit search, edit roadmap, 0, :cost(10))
   expect search.route == route
 
-  roadmap.answer(1, :cost(11))
-  search.repair(roadmap, 1)
+  change(edit search, edit roadmap, 1, :cost(11))
   expect search.route is none
 }
