@@ -50,6 +50,14 @@ pub type Planner {
   claim if @search is some(search) { search.is_valid(@roadmap) }
 
 pub fn Planner.new(node_count: Size, edges: [Edge]) -> Planner fails Refusal {
+  claim if succeeds {
+    result.roadmap.edges == edges and result.roadmap.node_count() == node_count
+  }
+
+  claim if succeeds {
+    every status in result.roadmap.statuses { status is :unasked }
+  }
+
   Planner { roadmap: Roadmap(node_count, edges), search: none, question_count: 0 }
 }
 
@@ -65,7 +73,18 @@ pub fn Planner.find_route<E>(
   check: fn(Question) -> Answer fails E,
   strategy: Strategy = default_strategy,
 ) -> Route? fails Refusal | Unanswered | E {
+  claim @roadmap.extends(old @roadmap)
+  claim if succeeds {
+    if result is some(route) {
+      @roadmap.is_final(route, start, goal)
+    } else {
+      @roadmap.is_unreachable(start, goal)
+    }
+  }
+
   loop {
+    invariant @roadmap.extends(old @roadmap)
+
     match @next(start, goal, strategy) {
       :check(question) => @answer(question.edge, check(question)) catch failure {
         @withdraw(question.edge)
@@ -89,6 +108,8 @@ pub fn Planner.next(edit self, start: Int, goal: Int, strategy: Strategy = defau
   } else {
     @roadmap == old @roadmap
   }
+
+  claim if succeeds { is_justified(result, old @roadmap, start, goal) }
 
   route = @tentative_route(start, goal) else return :unreachable
   if strategies.choose(strategy, @roadmap, route.edges, @question_count) is some(edge) {
@@ -154,3 +175,14 @@ pub fn Planner.withdraw(edit self, edge: Int) fails Refusal {
 }
 
 pub fn Planner.status(self, edge: Int) -> Status fails Refusal { @roadmap.status(edge) }
+
+spec fn is_justified(step: Step, known: Roadmap, start: Int, goal: Int) -> Bool {
+  match step {
+    :check(question) => any route: Route {
+      known.is_cheapest(route, start, goal) and route.edges.has(question.edge)
+    }
+    :waiting(edges) => edges.size > 0 and every edge in edges { known.statuses.get(edge) == :asked }
+    :found(route) => known.is_final(route, start, goal)
+    :unreachable => known.is_unreachable(start, goal)
+  }
+}

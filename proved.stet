@@ -1,7 +1,8 @@
 // Laws that say what must never happen to a user. This file is only here for its proofs, and the
 // package's users can't import it.
 
-import ./lazypath { Answer, Planner, Strategy }
+import ./core/roadmap { Roadmap }
+import ./lazypath { Answer, Planner, Route, Step, Strategy }
 
 pub type Call =
   | next(Int, Int, Strategy)
@@ -45,4 +46,55 @@ pub fn times_asked(edit planner: Planner, edge: Int, calls: [Call]) -> Int {
   }
 
   count
+}
+
+// A world has the true answer for every edge, asked or not. This says whether the planner could be
+// in that world: what it was told is true, and its optimistic costs really are optimistic.
+spec fn could_be_in(known: Roadmap, world: [Answer]) -> Bool {
+  world.size == known.edges.size and every edge, truth in world {
+    (if known.statuses[edge] is :answered(answer) { answer == truth })
+      and (if truth is :cost(cost) { cost >= known.edges[edge].optimistic_cost })
+  }
+}
+
+spec fn is_clear(world: [Answer], route: Route) -> Bool {
+  every edge in route.edges { world.get(edge) is some(:cost(_)) }
+}
+
+spec fn true_cost(world: [Answer], route: Route) -> Int {
+  route.edges.sum(edge => if world.get(edge) is some(:cost(cost)) { cost } else { 0 })
+}
+
+// Checking all the other edges could never show that a verdict was wrong. Nobody who follows a
+// final route hits an obstacle, pays more than they were told, or could have paid less.
+pub fn next_in_world(
+  edit planner: Planner,
+  start: Int,
+  goal: Int,
+  strategy: Strategy,
+  world: [Answer],
+) -> Step {
+  proved require could_be_in(planner.roadmap, world)
+
+  claim if succeeds and result is :found(route) {
+    planner.roadmap.connects(route, start, goal)
+      and is_clear(world, route)
+      and route.cost == true_cost(world, route)
+  }
+
+  claim every other: Route {
+    if succeeds and planner.roadmap.connects(other, start, goal) and is_clear(world, other) {
+      result is not :unreachable
+        and if result is :found(route) { route.cost <= true_cost(world, other) }
+    }
+  }
+
+  prove every other: Route {
+    if planner.roadmap.connects(other, start, goal) and is_clear(world, other) {
+      planner.roadmap.is_possible(other, start, goal)
+        and planner.roadmap.least_total(other.edges) <= true_cost(world, other)
+    }
+  }
+
+  planner.next(start, goal, strategy)
 }

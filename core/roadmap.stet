@@ -167,6 +167,13 @@ pub spec fn Roadmap.has_update(self, earlier: Roadmap, edge: Int, status: Status
     and @statuses == earlier.statuses.with_item_at(edge, status)
 }
 
+// Whether this has the earlier roadmap's edges, and all of its answers.
+pub spec fn Roadmap.extends(self, earlier: Roadmap) -> Bool {
+  @edges == earlier.edges and every edge, status in earlier.statuses {
+    if status is :answered(_) { @statuses.get(edge) == status }
+  }
+}
+
 pub spec fn Roadmap.accepts(self, edge: Int, answer: Answer) -> Bool {
   0 <= edge < @edges.size
     and (if answer is :cost(cost) { cost >= @edges[edge].optimistic_cost })
@@ -199,6 +206,11 @@ pub spec fn Roadmap.is_cheapest(self, route: Route, start: Int, goal: Int) -> Bo
     and every other: Route {
       if @is_possible(other, start, goal) { route.cost <= @least_total(other.edges) }
     }
+}
+
+pub spec fn Roadmap.is_final(self, route: Route, start: Int, goal: Int) -> Bool {
+  @is_cheapest(route, start, goal)
+    and every edge in route.edges { @statuses.get(edge) is some(:answered(:cost(_))) }
 }
 
 pub spec fn Roadmap.is_unreachable(self, start: Int, goal: Int) -> Bool {
