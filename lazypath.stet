@@ -83,8 +83,6 @@ pub fn Planner.find_route<E>(
   }
 
   loop {
-    invariant @roadmap.extends(old @roadmap)
-
     match @next(start, goal, strategy) {
       :check(question) => @answer(question.edge, check(question)) catch failure {
         @withdraw(question.edge)

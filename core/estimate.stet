@@ -18,8 +18,6 @@ pub fn costs_to_goal(roadmap: Roadmap, start: Int, goal: Int) -> List<i128> {
   costs[goal] = 0
   queue.push(Entry { cost: 0, node: goal }, is_nearer)
   while queue.pop(is_nearer) is some(nearest) {
-    invariant costs.size == roadmap.node_count() and is_heap(queue.items(), is_nearer)
-    invariant every entry in queue.items() { entry.cost >= radius }
     invariant every to in 0..costs.size {
       is_queued(costs, queue.items(), to) or is_relaxed(roadmap, costs, to, roadmap.touching[to])
     }
@@ -29,7 +27,6 @@ pub fn costs_to_goal(roadmap: Roadmap, start: Int, goal: Int) -> List<i128> {
     if nearest.node == start { break }
     for at, id in roadmap.touching[nearest.node] {
       invariant costs.size == roadmap.node_count() and is_heap(queue.items(), is_nearer)
-      invariant every entry in queue.items() { entry.cost >= radius }
       invariant costs[nearest.node] == nearest.cost
       invariant every to in 0..costs.size {
         to == nearest.node

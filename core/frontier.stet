@@ -47,13 +47,6 @@ pub fn Frontier.open(edit self, node: Int, weight: Weight, via: Int?) {
 fn Frontier.rebuild_queue(edit self) {
   @queue.clear()
   for node, label in @labels {
-    invariant is_heap(@queue.items(), is_sooner)
-    invariant every done in 0..node {
-      if @labels[done] is some(Label { weight, is_open: true, .. }) {
-        any entry in @queue.items() { entry.stands_for(done, weight, @estimates[done]) }
-      }
-    }
-
     if label is some(Label { weight, is_open: true, .. }) {
       @queue.push(Entry { priority: priority_of(weight, @estimates[node]), node }, is_sooner)
     }

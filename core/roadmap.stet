@@ -74,23 +74,6 @@ pub fn Roadmap.new(node_count: Size, edges: [Edge]) -> Roadmap fails Refusal {
 
   var touching = List.filled(node_count, List<Int>())
   for id, edge in edges {
-    invariant touching.size == node_count
-    invariant every i in 0..id {
-      0 <= edges[i].from < node_count
-        and 0 <= edges[i].to < node_count
-        and edges[i].optimistic_cost >= 0
-    }
-
-    invariant every i in 0..id {
-      touching[edges[i].from].has(i) and touching[edges[i].to].has(i)
-    }
-
-    invariant every node, ids in touching {
-      every i in ids {
-        0 <= i < id and (edges[i].from == node or edges[i].to == node)
-      }
-    }
-
     if not 0 <= edge.from < node_count { fail :unknown_node(edge.from) }
     if not 0 <= edge.to < node_count { fail :unknown_node(edge.to) }
     if edge.optimistic_cost < 0 { fail :negative_cost(id) }

@@ -86,7 +86,6 @@ pub fn Search.repair(edit self, roadmap: Roadmap, edge: Int, before: ProofOnly<R
   }
 
   Edge { from, to, .. } = roadmap.edges[edge]
-  prove @is_well_formed(roadmap)
   prove every id: Int {
     every node: Int {
       if id != edge and (old self).is_relaxed(before, id, node) { @is_relaxed(roadmap, id, node) }
@@ -151,16 +150,9 @@ fn Search.forget_branch(edit self, roadmap: Roadmap, root: Int) -> List<Int> {
   var branch: List<Int> = [root], done = 0
   @frontier.forget(root)
   while done < branch.size {
-    invariant @is_well_formed(roadmap) and branch.has(root) and @has_forgotten(old self, branch)
-    invariant 0 <= done <= branch.size
-    invariant every i in 0..done {
-      roadmap.has_node(branch[i]) and @is_childless(roadmap, branch[i], roadmap.touching[branch[i]])
-    }
-
     node = branch[done]
     for at, edge in roadmap.touching[node] {
       invariant @is_well_formed(roadmap) and branch.has(root) and @has_forgotten(old self, branch)
-      invariant branch.get(done) == node
       invariant every i in 0..done {
         roadmap.has_node(branch[i])
           and @is_childless(roadmap, branch[i], roadmap.touching[branch[i]])

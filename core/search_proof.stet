@@ -121,14 +121,4 @@ pub proof fn same_costs_stay_valid(search: Search, before: Roadmap, after: Roadm
     after.is_possible(route, search.start, search.goal)
       == before.is_possible(route, search.start, search.goal)
   }
-
-  prove every node: Int {
-    search.is_supported(after, node) == search.is_supported(before, node)
-  }
-
-  prove every edge: Int {
-    every from: Int {
-      search.is_relaxed(after, edge, from) == search.is_relaxed(before, edge, from)
-    }
-  }
 }

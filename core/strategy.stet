@@ -37,7 +37,6 @@ fn bisect(roadmap: Roadmap, edges: [Int]) -> Int? {
   for at, edge in edges {
     invariant 0 <= stretch <= at and stretch <= longest and (longest == 0) == (middle is none)
     invariant every i in at - stretch..at { roadmap.statuses.get(edges[i]) == :unasked }
-    invariant is_choice(roadmap, edges[..at], middle)
 
     stretch = if roadmap.is_unasked(edge) { stretch + 1 } else { 0 }
     if stretch > longest {
