@@ -45,10 +45,12 @@ Unanswered is Shown {
 pub type Planner {
   internal readonly roadmap: Roadmap,
   search: Search?,
+  // How many questions have been put, in all queries together.
   pub readonly question_count: Int,
 }
   claim if @search is some(search) { search.is_valid(@roadmap) }
 
+// Refuses an edge that has a negative optimistic cost, or an end that isn't one of the nodes.
 pub fn Planner.new(node_count: Size, edges: [Edge]) -> Planner fails Refusal {
   claim if succeeds {
     result.roadmap.edges == edges and result.roadmap.node_count() == node_count
@@ -172,13 +174,24 @@ pub fn Planner.withdraw(edit self, edge: Int) fails Refusal {
   if edit @search is some(search) { search.repair(@roadmap, edge, proof_only(old @roadmap)) }
 }
 
-pub fn Planner.status(self, edge: Int) -> Status fails Refusal { @roadmap.status(edge) }
+pub fn Planner.status(self, edge: Int) -> Status fails Refusal {
+  claim if @roadmap.statuses.get(edge) is some(status) {
+    succeeds and result == status
+  } else {
+    fails
+  }
+
+  @roadmap.status(edge)
+}
 
 spec fn is_justified(step: Step, known: Roadmap, start: Int, goal: Int) -> Bool {
   match step {
-    :check(question) => any route: Route {
-      known.is_cheapest(route, start, goal) and route.edges.has(question.edge)
-    }
+    :check(question) => known.edges.get(question.edge) is some(edge)
+      and (question.from, question.to) == (edge.from, edge.to)
+      and question.optimistic_cost == edge.optimistic_cost
+      and any route: Route {
+        known.is_cheapest(route, start, goal) and route.edges.has(question.edge)
+      }
     :waiting(edges) => edges.size > 0 and every edge in edges { known.statuses.get(edge) == :asked }
     :found(route) => known.is_final(route, start, goal)
     :unreachable => known.is_unreachable(start, goal)

@@ -142,6 +142,8 @@ pub fn Roadmap.withdraw(edit self, edge: Int) fails Refusal {
   @statuses[edge] = :unasked
 }
 
+// The package's claims are written in terms of the definitions below.
+
 // Whether this is the earlier roadmap with one edge's status set, and nothing else changed.
 pub spec fn Roadmap.has_update(self, earlier: Roadmap, edge: Int, status: Status) -> Bool {
   0 <= edge < earlier.statuses.size
@@ -163,13 +165,18 @@ pub spec fn Roadmap.accepts(self, edge: Int, answer: Answer) -> Bool {
     and (if @statuses[edge] is :answered(earlier) { answer == earlier })
 }
 
+// This doesn't call `leads`, so that a slip there can't change the claims too.
+spec fn Edge.allows(self, hop: (Int, Int)) -> Bool {
+  hop == (@from, @to) or (hop == (@to, @from) and not @is_one_way)
+}
+
 // Whether a route leads from start to goal along the graph's edges, whatever is known of them.
 pub spec fn Roadmap.connects(self, route: Route, start: Int, goal: Int) -> Bool {
   route.nodes.size == route.edges.size + 1
     and route.nodes[0] == start
     and route.nodes[route.edges.size] == goal
     and every i, edge in route.edges {
-      @has_edge(edge) and @edges[edge].leads(route.nodes[i], route.nodes[i + 1])
+      @edges.get(edge) is some(link) and link.allows((route.nodes[i], route.nodes[i + 1]))
     }
 }
 
