@@ -1,0 +1,71 @@
+// Compares the planner on a large graph with the graph library, which is given every true cost.
+
+import graph
+import lazypath { Answer, Edge, Planner, Strategy }
+import random
+
+const side = 50
+
+fn grid(edit rng: random.Rng) -> List<Edge> {
+  var edges = List<Edge>()
+  for from in 0..side * side {
+    if (from + 1) % side != 0 {
+      edges.push(Edge { from, to: from + 1, optimistic_cost: rng.below(100) })
+    }
+
+    if from + side < side * side {
+      edges.push(Edge { from, to: from + side, optimistic_cost: rng.below(100) })
+    }
+  }
+
+  edges
+}
+
+fn true_answer(edit rng: random.Rng, edge: Edge) -> Answer {
+  match rng.below(10) {
+    0 => :blocked
+    1 => :cost(edge.optimistic_cost + rng.below(100))
+    else => :cost(edge.optimistic_cost)
+  }
+}
+
+fn eager_cost(edges: [Edge], world: [Answer], start: Size, goal: Size) -> Int? {
+  var ends = List<(Int, Int)>(), costs = List<u32>()
+  for id, edge in edges {
+    :cost(cost) = world[id] else continue
+    ends.push((edge.from, edge.to))
+    costs.push(u32(cost))
+  }
+
+  network =
+    graph.Network.undirected(side * side, ends) else panic("the edges join the grid's nodes")
+  network.shortest_path(start, goal, costs)?.cost
+}
+
+test "queries in a changing world find the true cost, and check few edges" {
+  strategy = each(Strategy.all)
+  var rng = random.new(7)
+  edges = grid(edit rng)
+  var world = edges.map(edge => true_answer(edit rng, edge))
+  var planner = Planner(side * side, edges), asked = Set<Int>()
+  for _ in 0..4 {
+    (start, goal) = (rng.below(side * side), rng.below(side * side))
+    for _ in 0..3 {
+      route = planner.find_route(start, goal, question => {
+        expect not asked.has(question.edge)
+        asked.add(question.edge)
+        world[question.edge]
+      }, strategy)
+
+      expect route.map(found => Int(found.cost)) == eager_cost(edges, world, start, goal)
+      for _ in 0..300 {
+        changed = rng.below(edges.size)
+        world[changed] = true_answer(edit rng, edges[changed])
+        planner.withdraw(changed)
+        _ = asked.swap_remove(changed)
+      }
+    }
+  }
+
+  expect planner.question_count < edges.size / 5
+}
