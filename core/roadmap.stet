@@ -96,6 +96,8 @@ pub fn Roadmap.status(self, edge: Int) -> Status fails Refusal {
 
 // The least that an edge could cost, given its answer so far, or none if it's blocked.
 pub fn Roadmap.least_cost(self, edge: Int) -> Int? {
+  claim result == @best_case(edge)
+
   match @statuses[edge] {
     :unasked | :asked => @edges[edge].optimistic_cost
     :answered(:cost(cost)) => cost
@@ -180,14 +182,25 @@ pub spec fn Roadmap.connects(self, route: Route, start: Int, goal: Int) -> Bool 
     }
 }
 
+// What `least_cost` has to return. A spec can't call that, or the proofs fail in a program that
+// imports the package, where a spec's numbers aren't known to fit in an Int.
+pub spec fn Roadmap.best_case(self, edge: Int) -> Int? {
+  link = try @edges.get(edge)
+  match try @statuses.get(edge) {
+    :unasked | :asked => link.optimistic_cost
+    :answered(:cost(cost)) => cost
+    :answered(:blocked) => none
+  }
+}
+
 // Whether a route connects start to goal by edges that aren't known to be blocked.
 pub spec fn Roadmap.is_possible(self, route: Route, start: Int, goal: Int) -> Bool {
-  @connects(route, start, goal) and every edge in route.edges { @least_cost(edge) is not none }
+  @connects(route, start, goal) and every edge in route.edges { @best_case(edge) is not none }
 }
 
 // The least that these edges could cost together. It's only used of a possible route.
 pub spec fn Roadmap.least_total(self, edges: [Int]) -> Int {
-  edges.sum(edge => if @has_edge(edge) { @least_cost(edge) else 0 } else { 0 })
+  edges.sum(edge => @best_case(edge) else 0)
 }
 
 pub spec fn Roadmap.is_cheapest(self, route: Route, start: Int, goal: Int) -> Bool {

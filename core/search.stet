@@ -70,9 +70,7 @@ pub fn Search.repair(edit self, roadmap: Roadmap, edge: Int, before: ProofOnly<R
   proved require @is_valid(before),
     roadmap.has_edge(edge),
     roadmap.has_update(before, edge, roadmap.statuses[edge])
-  proved require if roadmap.is_confirmed(edge) {
-    roadmap.least_cost(edge) == before.least_cost(edge)
-  }
+  proved require if roadmap.is_confirmed(edge) { roadmap.best_case(edge) == before.best_case(edge) }
 
   claim @is_valid(roadmap)
 
@@ -211,7 +209,7 @@ fn Search.trace(self, roadmap: Roadmap) -> Route {
     invariant every i, id in edges {
       roadmap.has_edge(id)
         and roadmap.edges[id].leads(nodes[i + 1], nodes[i])
-        and roadmap.least_cost(id) is not none
+        and roadmap.best_case(id) is not none
     }
 
     invariant cost == roadmap.least_total(edges)

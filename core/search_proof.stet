@@ -25,7 +25,7 @@ spec fn Search.is_relaxed(self, roadmap: Roadmap, edge: Int, from: Int) -> Bool 
   if @frontier.labels.get(from) is some(some(label))
       and not label.is_open
       and link.leads(from, link.other_end(from))
-      and roadmap.least_cost(edge) is some(cost) {
+      and roadmap.best_case(edge) is some(cost) {
     @frontier.labels.get(link.other_end(from)) is some(some(next))
       and next.weight.cost <= label.weight.cost + cost
   } else {
@@ -37,7 +37,7 @@ spec fn Search.is_supported(self, roadmap: Roadmap, node: Int) -> Bool {
   if @frontier.labels.get(node) is some(some(label)) and label.via is some(edge) {
     roadmap.edges.get(edge) is some(link)
       and link.leads(link.other_end(node), node)
-      and roadmap.least_cost(edge) is some(cost)
+      and roadmap.best_case(edge) is some(cost)
       and @frontier.labels.get(link.other_end(node)) is some(some(parent))
       and parent.weight.cost + cost <= label.weight.cost
   } else {
@@ -110,7 +110,7 @@ proof fn nothing_beats_goal(search: Search, roadmap: Roadmap, route: Route, step
 // A search only depends on the edges' least costs, which a question or a confirmation leaves alone.
 pub proof fn same_costs_stay_valid(search: Search, before: Roadmap, after: Roadmap) {
   require search.is_valid(before), after.edges == before.edges, after.touching == before.touching
-  require every edge in 0..after.edges.size { after.least_cost(edge) == before.least_cost(edge) }
+  require every edge in 0..after.edges.size { after.best_case(edge) == before.best_case(edge) }
   claim search.is_valid(after)
 
   prove every route: Route {
