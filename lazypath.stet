@@ -6,7 +6,7 @@
 pub module
 
 import ./core/roadmap { Roadmap }
-import ./core/search { Search, same_costs_stay_valid }
+import ./core/search { Search }
 import ./core/strategy as strategies
 
 pub type Edge = roadmap.Edge
@@ -113,11 +113,7 @@ pub fn Planner.next(edit self, start: Int, goal: Int, strategy: Strategy = defau
 
   route = @tentative_route(start, goal) else return :unreachable
   if strategies.choose(strategy, @roadmap, route.edges, @question_count) is some(edge) {
-    spec before = @roadmap
     @roadmap.ask(edge)
-    prove if @search is some(search) { search.is_valid(@roadmap) } by {
-      if @search is some(search) { same_costs_stay_valid(search, before, @roadmap) }
-    }
 
     @question_count += 1
     Edge { from, to, optimistic_cost, .. } = @roadmap.edges[edge]

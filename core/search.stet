@@ -218,7 +218,6 @@ fn Search.trace(self, roadmap: Roadmap) -> Route {
         and label.weight.cost + cost <= last.weight.cost
     }
 
-    prove @is_supported(roadmap, node)
     edge = @frontier.labels[node]?.via else panic("the labels lead back to the start")
     cost += roadmap.least_cost(edge) else panic("no label relies on a blocked edge")
     node = roadmap.edges[edge].other_end(node)

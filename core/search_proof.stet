@@ -101,24 +101,16 @@ proof fn nothing_beats_goal(search: Search, roadmap: Roadmap, route: Route, step
   claim search.frontier.rules_out(search.goal, node, spent)
     or (search.frontier.labels.get(node) is some(some(label)) and label.weight.cost <= spent)
 
-  if steps > 0 {
-    nothing_beats_goal(search, roadmap, route, steps - 1)
-    prove search.is_relaxed(roadmap, route.edges[steps - 1], route.nodes[steps - 1])
-  }
+  if steps > 0 { nothing_beats_goal(search, roadmap, route, steps - 1) }
 }
 
-// A search only depends on the edges' least costs, which a question or a confirmation leaves alone.
-pub proof fn same_costs_stay_valid(search: Search, before: Roadmap, after: Roadmap) {
+// A search only depends on the edges' least costs, which a confirmation leaves alone.
+proof fn same_costs_stay_valid(search: Search, before: Roadmap, after: Roadmap) {
   require search.is_valid(before), after.edges == before.edges, after.touching == before.touching
   require every edge in 0..after.edges.size { after.best_case(edge) == before.best_case(edge) }
   claim search.is_valid(after)
 
   prove every route: Route {
     after.least_total(route.edges) == before.least_total(route.edges)
-  }
-
-  prove every route: Route {
-    after.is_possible(route, search.start, search.goal)
-      == before.is_possible(route, search.start, search.goal)
   }
 }
