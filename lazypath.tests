@@ -129,3 +129,38 @@ test "find_route doesn't repeat a question that next has put" {
   planner.answer(0, :cost(10))
   expect planner.find_route(0, 3, clear) == upper
 }
+
+// A line of seven edges, from node 0 to node 7.
+fn line() -> Planner {
+  var edges = List<Edge>()
+  for from, optimistic_cost in [3, 1, 4, 1, 5, 9, 2] {
+    edges.push(Edge { from, to: from + 1, optimistic_cost })
+  }
+
+  Planner(8, edges)
+}
+
+fn asking_order(strategy: Strategy) -> List<Int> {
+  var planner = line(), order = List<Int>()
+  _ = planner.find_route(0, 7, question => {
+    order.push(question.edge)
+    clear(question)
+  }, strategy)
+
+  order
+}
+
+test asking_order {
+  :forward   => [0, 1, 2, 3, 4, 5, 6]
+  :backward  => [6, 5, 4, 3, 2, 1, 0]
+  :alternate => [0, 6, 1, 5, 2, 4, 3]
+  :bisect    => [3, 1, 5, 0, 2, 4, 6]
+  :costliest => [5, 4, 2, 0, 6, 1, 3]
+}
+
+test "a caller who names no strategy gets bisect" {
+  var planner = line()
+  expect planner.next(0, 7) is :check(Question { edge: 3, .. })
+  expect planner.find_route(0, 7, _ => :blocked) is none
+  expect planner.status(1) == :answered(:blocked)
+}

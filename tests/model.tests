@@ -12,6 +12,7 @@ type Model {
   answers: Map<Int, Answer> = Map(),
   // The edges that have been asked about since they were last withdrawn.
   asked: Set<Int> = Set(),
+  question_count: Int = 0,
 }
 
 fn Model.extended(self, score: Score, edge: Int) -> Score? {
@@ -63,6 +64,24 @@ fn Model.expect_best(self, route: Route, start: Int, goal: Int) {
   expect @best_score(start, goal) == score and route.cost == score.0
 }
 
+fn Model.is_unasked(self, edge: Int) -> Bool { not @answers.has(edge) and not @asked.has(edge) }
+
+// The edge that a strategy should ask about. Of edges or stretches that tie, the first wins.
+fn Model.choice(self, strategy: Strategy, route: Route) -> Int? {
+  unasked = route.edges.filter(edge => @is_unasked(edge))
+  match strategy {
+    :forward => unasked.first()
+    :backward => unasked.last()
+    :alternate => @choice(if @question_count % 2 == 0 { :forward } else { :backward }, route)
+    :costliest => unasked.sorted_by(edge => -@edges[edge].optimistic_cost).first()
+    :bisect => {
+      stretches = route.edges.split_where(edge => not @is_unasked(edge))
+      longest = try stretches.max_by(stretch => stretch.size)
+      longest.get((longest.size - 1) / 2)
+    }
+  }
+}
+
 type Trial { planner: Planner, model: Model, start: Int, goal: Int }
 
 fn Trial.new(node_count: Size, edges: [Edge]) -> Trial {
@@ -86,8 +105,9 @@ fn Trial.next(edit self, strategy: Strategy) -> Step {
   unanswered = route.edges.filter(edge => not @model.answers.has(edge))
   unasked = unanswered.filter(edge => not @model.asked.has(edge))
   if step is :check(question) {
-    expect unasked.has(question.edge)
+    expect unasked.has(question.edge) and question.edge == @model.choice(strategy, route)
     @model.asked.add(question.edge)
+    @model.question_count += 1
   } else {
     expect unasked.is_empty()
     expect step == if unanswered.is_empty() { Step.found(route) } else { Step.waiting(unanswered) }
@@ -148,6 +168,7 @@ fn Trial.act(edit self, action: Action) {
     }
   }
 
+  expect @planner.question_count == @model.question_count
   for edge in 0..edge_count {
     expect match @planner.status(edge) {
       :answered(answer) => @model.answers.get(edge) == answer
