@@ -79,6 +79,9 @@ test "a query has to name nodes that exist" {
   var planner = diamond()
   expect planner.next(node, 3) fails :unknown_node(_)
   expect planner.next(0, node) fails :unknown_node(_)
+  expect planner.find_route(node, 3, clear) fails Refusal.unknown_node(_)
+  expect planner.find_route(0, node, clear) fails Refusal.unknown_node(_)
+  expect planner.question_count == 0
 }
 
 fn clear(question: Question) -> Answer { :cost(question.optimistic_cost) }
@@ -128,6 +131,22 @@ test "find_route doesn't repeat a question that next has put" {
   expect planner.find_route(0, 3, clear) fails Unanswered { edges: [0] }
   planner.answer(0, :cost(10))
   expect planner.find_route(0, 3, clear) == upper
+}
+
+test "a check that goes wrong leaves open a question that next has put" {
+  is_refused = each(false, true)
+  var planner = diamond()
+  expect planner.next(0, 3, :forward) is :check(Question { edge: 0, .. })
+  _ = planner.find_route(0, 3, _ => {
+    if not is_refused { fail SensorDown {} }
+    :cost(9)
+  }) catch _ {
+    none
+  }
+
+  expect planner.status(0) == :asked and planner.status(1) == :unasked
+  expect planner.next(0, 3, :forward) is :check(Question { edge: 1, .. })
+  expect planner.question_count == 3
 }
 
 // A line of seven edges, from node 0 to node 7.

@@ -1,6 +1,6 @@
 // Drives a planner at random, and judges each thing that it says by a slow, plain model.
 
-import lazypath { Answer, Edge, Planner, Route, Step, Strategy }
+import lazypath { Answer, Edge, Planner, Question, Refusal, Route, Step, Strategy, Unanswered }
 import random
 
 // A route's cost, and how many of its edges are unchecked.
@@ -119,16 +119,18 @@ fn Trial.next(edit self, strategy: Strategy) -> Step {
 // An answer, relative to the edge's optimistic cost.
 type Reply = as_hoped | one_more | three_more | blocked | too_low
 
-fn Trial.answer(edit self, edge: Int, reply: Reply) {
-  hoped = @model.edges[edge].optimistic_cost
-  answer: Answer = match reply {
+fn Reply.to(self, hoped: Int) -> Answer {
+  match self {
     :as_hoped => :cost(hoped)
     :one_more => :cost(hoped + 1)
     :three_more => :cost(hoped + 3)
     :blocked => :blocked
     :too_low => :cost(hoped - 1)
   }
+}
 
+fn Trial.answer(edit self, edge: Int, reply: Reply) {
+  answer = reply.to(@model.edges[edge].optimistic_cost)
   if reply is :too_low {
     expect @planner.answer(edge, answer) fails :below_optimistic(_, _, _)
   } else if @model.answers.get(edge) is some(earlier) and earlier != answer {
@@ -145,10 +147,72 @@ fn Trial.withdraw(edit self, edge: Int) {
   _ = @model.asked.swap_remove(edge)
 }
 
+data OutOfReplies {}
+
+type Ending = verdict(Route?) | waiting(List<Int>) | refused(Refusal) | check_failed
+
+// What a whole query asked, and how it ended.
+data Transcript { questions: List<Question>, ending: Ending }
+
+// The check gives these replies in turn, and fails once it has run out.
+fn run_find_route(edit trial: Trial, strategy: Strategy, replies: [Reply]) -> Transcript {
+  var questions = List<Question>()
+  ending = Ending.verdict(
+    trial.planner.find_route(trial.start, trial.goal, question => {
+      questions.push(question)
+      reply = replies.get(questions.size - 1) else fail OutOfReplies {}
+      reply.to(question.optimistic_cost)
+    }, strategy)
+  ) catch failure {
+    match failure {
+      Unanswered(unanswered) => Ending.waiting(unanswered.edges)
+      Refusal(refusal) => Ending.refused(refusal)
+      OutOfReplies(_) => Ending.check_failed
+    }
+  }
+
+  Transcript { questions, ending }
+}
+
+// The same query, a question at a time, so that the model judges each one.
+fn run_by_hand(edit trial: Trial, strategy: Strategy, replies: [Reply]) -> Transcript {
+  var questions = List<Question>()
+  loop {
+    question = match trial.next(strategy) {
+      :check(asked) => asked
+      :waiting(edges) => return Transcript { questions, ending: :waiting(edges) }
+      :found(route) => return Transcript { questions, ending: :verdict(route) }
+      :unreachable => return Transcript { questions, ending: :verdict(none) }
+    }
+
+    questions.push(question)
+    Question { edge, optimistic_cost, .. } = question
+    reply = replies.get(questions.size - 1) else {
+      trial.withdraw(edge)
+      return Transcript { questions, ending: :check_failed }
+    }
+
+    trial.answer(edge, reply)
+    if reply is :too_low {
+      trial.withdraw(edge)
+      refusal = Refusal.below_optimistic(edge, optimistic_cost - 1, optimistic_cost)
+      return Transcript { questions, ending: :refused(refusal) }
+    }
+  }
+}
+
+// The trial carries on with the planner that ran find_route, and the model that followed the other.
+fn Trial.find_route(edit self, strategy: Strategy, replies: [Reply]) {
+  var twin = copy self
+  expect run_find_route(edit self, strategy, replies) == run_by_hand(edit twin, strategy, replies)
+  @model = twin.model
+}
+
 // A number picks one of the nodes or edges that there are.
 type Action =
   | ask(Strategy)
   | ask_and_answer(Strategy, Reply)
+  | find_route(Strategy, List<Reply>)
   | answer(u8, Reply)
   | withdraw(u8)
   | query(u8, u8)
@@ -160,6 +224,7 @@ fn Trial.act(edit self, action: Action) {
     :ask_and_answer(strategy, reply) => if @next(strategy) is :check(question) {
       @answer(question.edge, reply)
     }
+    :find_route(strategy, replies) => @find_route(strategy, replies)
     :answer(pick, reply) => if edge_count > 0 { @answer(Int(pick) % edge_count, reply) }
     :withdraw(pick) => if edge_count > 0 { @withdraw(Int(pick) % edge_count) }
     :query(start, goal) => {
@@ -193,16 +258,21 @@ test "a tiny graph agrees with the model" (links: [(Few, Few, Few, Bool)], actio
   trial.act(:ask(:forward))
 }
 
+fn random_reply(edit rng: random.Rng) -> Reply {
+  if rng.below(3) == 0 { :as_hoped } else { Reply.all[rng.below(Reply.all.size)] }
+}
+
 // The query seldom changes, so that one search lives through many answers and withdrawals.
 fn random_action(edit rng: random.Rng) -> Action {
-  reply = if rng.below(3) == 0 { Reply.as_hoped } else { Reply.all[rng.below(Reply.all.size)] }
+  reply = random_reply(edit rng)
   strategy = Strategy.all[rng.below(Strategy.all.size)]
   pick = u8(rng.below(256))
-  match rng.below(50) {
+  match rng.below(52) {
     0 => :query(pick, u8(rng.below(256)))
     1..=4 => :ask(strategy)
     5..=12 => :answer(pick, reply)
     13..=32 => :withdraw(pick)
+    33..=34 => :find_route(strategy, List.filled_by(rng.below(6), _ => random_reply(edit rng)))
     else => :ask_and_answer(strategy, reply)
   }
 }
