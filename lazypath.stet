@@ -49,15 +49,19 @@ pub type Planner {
   pub readonly question_count: Int,
 }
   claim if @search is some(search) { search.is_valid(@roadmap) }
+  claim every method except [next, find_route] { @question_count == old @question_count }
 
 // Refuses an edge that has a negative optimistic cost, or an end that isn't one of the nodes.
 pub fn Planner.new(node_count: Size, edges: [Edge]) -> Planner fails Refusal {
-  claim if succeeds {
-    result.roadmap.edges == edges and result.roadmap.node_count() == node_count
+  claim succeeds == every edge in edges {
+    0 <= edge.from < node_count and 0 <= edge.to < node_count and edge.optimistic_cost >= 0
   }
 
   claim if succeeds {
-    every status in result.roadmap.statuses { status is :unasked }
+    result.roadmap.edges == edges
+      and (every node: Int { result.roadmap.has_node(node) == (0 <= node < node_count) })
+      and (every status in result.roadmap.statuses { status is :unasked })
+      and result.question_count == 0
   }
 
   Planner { roadmap: Roadmap(node_count, edges), search: none, question_count: 0 }
@@ -109,6 +113,7 @@ pub fn Planner.next(edit self, start: Int, goal: Int, strategy: Strategy = defau
     @roadmap == old @roadmap
   }
 
+  claim @question_count == old @question_count + Int(succeeds and result is :check(_))
   claim if succeeds { is_justified(result, old @roadmap, start, goal) }
 
   route = @tentative_route(start, goal) else return :unreachable
