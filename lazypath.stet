@@ -114,7 +114,7 @@ pub fn Planner.next(edit self, start: Int, goal: Int, strategy: Strategy = defau
   }
 
   claim @question_count == old @question_count + Int(succeeds and result is :check(_))
-  claim if succeeds { is_justified(result, old @roadmap, start, goal) }
+  claim if succeeds { is_justified(result, old self, start, goal, strategy) }
 
   route = @tentative_route(start, goal) else return :unreachable
   if strategies.choose(strategy, @roadmap, route.edges, @question_count) is some(edge) {
@@ -185,13 +185,24 @@ pub fn Planner.status(self, edge: Int) -> Status fails Refusal {
   @roadmap.status(edge)
 }
 
-spec fn is_justified(step: Step, known: Roadmap, start: Int, goal: Int) -> Bool {
+spec fn is_justified(
+  step: Step,
+  planner: Planner,
+  start: Int,
+  goal: Int,
+  strategy: Strategy,
+) -> Bool {
+  known = planner.roadmap
   match step {
     :check(question) => known.edges.get(question.edge) is some(edge)
       and (question.from, question.to) == (edge.from, edge.to)
       and question.optimistic_cost == edge.optimistic_cost
       and any route: Route {
-        known.is_cheapest(route, start, goal) and route.edges.has(question.edge)
+        known.is_cheapest(route, start, goal)
+          and route.edges.has(question.edge)
+          and strategies.prescribes(
+            strategy, known, route.edges, planner.question_count, question.edge,
+          )
       }
     :waiting(edges) => edges.size > 0 and every edge in edges { known.statuses.get(edge) == :asked }
     :found(route) => known.is_final(route, start, goal)

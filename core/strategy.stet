@@ -19,6 +19,7 @@ pub type Strategy =
 // of questions so far.
 pub fn choose(strategy: Strategy, roadmap: Roadmap, edges: [Int], turn: Int) -> Int? {
   claim is_choice(roadmap, edges, result)
+  claim if result is some(edge) { prescribes(strategy, roadmap, edges, turn, edge) }
 
   unasked = edges.filter(edge => roadmap.is_unasked(edge))
   match strategy {
@@ -32,15 +33,26 @@ pub fn choose(strategy: Strategy, roadmap: Roadmap, edges: [Int], turn: Int) -> 
 
 fn bisect(roadmap: Roadmap, edges: [Int]) -> Int? {
   claim is_choice(roadmap, edges, result)
+  claim if result is some(edge) { is_middle(roadmap, edges, edge) }
 
   var middle: Int? = none, longest = 0, stretch = 0
+  spec var from = 0
   for at, edge in edges {
     invariant 0 <= stretch <= at and stretch <= longest and (longest == 0) == (middle is none)
-    invariant every i in at - stretch..at { roadmap.statuses.get(edges[i]) == :unasked }
+    invariant is_stretch(roadmap, edges, at - stretch, stretch)
+    invariant stretch == at or roadmap.statuses.get(edges[at - stretch - 1]) != :unasked
+    invariant if middle is some(edge) {
+      is_stretch(roadmap, edges, from, longest)
+        and from + longest <= at
+        and edge == edges[from + (longest - 1) / 2]
+    }
+
+    invariant every other in 0..at - longest { not is_stretch(roadmap, edges, other, longest + 1) }
 
     stretch = if roadmap.is_unasked(edge) { stretch + 1 } else { 0 }
     if stretch > longest {
       longest = stretch
+      spec from = at + 1 - stretch
       middle = edges[at - stretch / 2]
     }
   }
@@ -54,4 +66,42 @@ spec fn is_choice(roadmap: Roadmap, edges: [Int], choice: Int?) -> Bool {
   } else {
     every edge in edges { roadmap.statuses.get(edge) != :unasked }
   }
+}
+
+// Whether a strategy says to ask about this one of a route's edges.
+pub spec fn prescribes(
+  strategy: Strategy,
+  roadmap: Roadmap,
+  edges: [Int],
+  turn: Int,
+  edge: Int,
+) -> Bool {
+  unasked = edges.filter(other => roadmap.statuses.get(other) == :unasked)
+  match strategy {
+    :forward => unasked.first() == edge
+    :backward => unasked.last() == edge
+    :alternate => if turn % 2 == 0 { unasked.first() == edge } else { unasked.last() == edge }
+    :bisect => is_middle(roadmap, edges, edge)
+    :costliest => unasked.has(edge) and every other in unasked {
+      roadmap.edges.get(other) is some(rival)
+        and roadmap.edges.get(edge) is some(chosen)
+        and rival.optimistic_cost <= chosen.optimistic_cost
+    }
+  }
+}
+
+// Whether an edge is in the middle of an unasked stretch, and no such stretch is longer.
+spec fn is_middle(roadmap: Roadmap, edges: [Int], edge: Int) -> Bool {
+  any from in 0..edges.size {
+    any size in 1..=edges.size {
+      is_stretch(roadmap, edges, from, size)
+        and edge == edges[from + (size - 1) / 2]
+        and every other in 0..edges.size { not is_stretch(roadmap, edges, other, size + 1) }
+    }
+  }
+}
+
+spec fn is_stretch(roadmap: Roadmap, edges: [Int], from: Int, size: Int) -> Bool {
+  0 <= from <= from + size <= edges.size
+    and every i in from..from + size { roadmap.statuses.get(edges[i]) == :unasked }
 }
