@@ -6,7 +6,7 @@
 pub module
 
 import ./core/roadmap { Roadmap }
-import ./core/search { Search }
+import ./core/search { Search, asking_keeps_valid }
 import ./core/strategy as strategies
 
 pub type Edge = roadmap.Edge
@@ -115,10 +115,14 @@ pub fn Planner.next(edit self, start: Int, goal: Int, strategy: Strategy = defau
 
   claim @question_count == old @question_count + Int(succeeds and result is :check(_))
   claim if succeeds { is_justified(result, old self, start, goal, strategy) }
+  claim if succeeds and (old @roadmap).settles(start, goal) { result is :found(_) | :unreachable }
 
   route = @tentative_route(start, goal) else return :unreachable
+  proof roadmap.settled_needs_no_checks(@roadmap, route, start, goal)
+
   if strategies.choose(strategy, @roadmap, route.edges, @question_count) is some(edge) {
     @roadmap.ask(edge)
+    proof if @search is some(search) { asking_keeps_valid(search, old @roadmap, @roadmap, edge) }
 
     @question_count += 1
     Edge { from, to, optimistic_cost, .. } = @roadmap.edges[edge]
@@ -136,7 +140,7 @@ pub fn Planner.tentative_route(edit self, start: Int, goal: Int) -> Route? fails
   claim @roadmap == old @roadmap
   claim if succeeds {
     if result is some(route) {
-      @roadmap.is_cheapest(route, start, goal)
+      @roadmap.is_best(route, start, goal)
     } else {
       @roadmap.is_unreachable(start, goal)
     }
@@ -198,14 +202,24 @@ spec fn is_justified(
       and (question.from, question.to) == (edge.from, edge.to)
       and question.optimistic_cost == edge.optimistic_cost
       and any route: Route {
-        known.is_cheapest(route, start, goal)
+        known.is_best(route, start, goal)
           and route.edges.has(question.edge)
           and strategies.prescribes(
             strategy, known, route.edges, planner.question_count, question.edge,
           )
       }
-    :waiting(edges) => edges.size > 0 and every edge in edges { known.statuses.get(edge) == :asked }
+    :waiting(edges) => is_held_up(known, start, goal, edges)
     :found(route) => known.is_final(route, start, goal)
     :unreachable => known.is_unreachable(start, goal)
   }
+}
+
+// Whether a best route lacks the answers for just these edges, and all of them have been asked for.
+spec fn is_held_up(known: Roadmap, start: Int, goal: Int, edges: [Int]) -> Bool {
+  edges.size > 0
+    and (every edge in edges { known.statuses.get(edge) == :asked })
+    and any route: Route {
+      known.is_best(route, start, goal)
+        and edges == route.edges.filter(edge => known.needs_check(edge))
+    }
 }

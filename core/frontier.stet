@@ -87,17 +87,23 @@ fn priority_of(weight: Weight, estimate: i128) -> Weight {
   Weight { ..weight, cost: weight.cost + estimate }
 }
 
-// Whether the goal has a label that no way through this node, having cost so much, could beat.
-pub spec fn Frontier.rules_out(self, goal: Int, node: Int, cost: Int) -> Bool {
+// A cost and a number of checks as one number, so that proofs can add and compare them. No number
+// of checks that fits in an Int makes up for a unit of cost.
+pub spec fn score_of(cost: Int, unchecked: Int) -> Int { cost * (1 << 64) + unchecked }
+
+pub spec fn Weight.score(self) -> Int { score_of(@cost, @unchecked) }
+
+// Whether the goal has a label that no way through this node, having scored so much, could beat.
+pub spec fn Frontier.rules_out(self, goal: Int, node: Int, score: Int) -> Bool {
   0 <= node < @labels.size
     and 0 <= goal < @labels.size
     and @labels[goal] is some(best)
-    and best.weight.cost + @estimates[goal] <= cost + @estimates[node]
+    and best.weight.score() + score_of(@estimates[goal], 0) <= score + score_of(@estimates[node], 0)
 }
 
 pub spec fn Frontier.is_settled(self, goal: Int) -> Bool {
   every node, label in @labels {
-    if label is some(Label { weight, is_open: true, .. }) { @rules_out(goal, node, weight.cost) }
+    if label is some(Label { weight, is_open: true, .. }) { @rules_out(goal, node, weight.score()) }
   }
 }
 

@@ -211,6 +211,23 @@ pub spec fn Roadmap.is_cheapest(self, route: Route, start: Int, goal: Int) -> Bo
     }
 }
 
+pub spec fn Roadmap.needs_check(self, edge: Int) -> Bool {
+  @statuses.get(edge) is not some(:answered(_))
+}
+
+pub spec fn Roadmap.checks_needed(self, edges: [Int]) -> Int {
+  edges.count(edge => @needs_check(edge))
+}
+
+// Whether a route is cheapest, and none that ties with it needs fewer checks.
+pub spec fn Roadmap.is_best(self, route: Route, start: Int, goal: Int) -> Bool {
+  @is_cheapest(route, start, goal) and every other: Route {
+    if @is_possible(other, start, goal) and @least_total(other.edges) == route.cost {
+      @checks_needed(route.edges) <= @checks_needed(other.edges)
+    }
+  }
+}
+
 pub spec fn Roadmap.is_final(self, route: Route, start: Int, goal: Int) -> Bool {
   @is_cheapest(route, start, goal)
     and every edge in route.edges { @statuses.get(edge) is some(:answered(:cost(_))) }
@@ -218,4 +235,20 @@ pub spec fn Roadmap.is_final(self, route: Route, start: Int, goal: Int) -> Bool 
 
 pub spec fn Roadmap.is_unreachable(self, start: Int, goal: Int) -> Bool {
   every route: Route { not @is_possible(route, start, goal) }
+}
+
+// Whether the answers so far are enough for a verdict.
+pub spec fn Roadmap.settles(self, start: Int, goal: Int) -> Bool {
+  @is_unreachable(start, goal) or any route: Route { @is_final(route, start, goal) }
+}
+
+pub proof fn settled_needs_no_checks(known: Roadmap, best: Route, start: Int, goal: Int) {
+  require known.is_best(best, start, goal)
+  claim if known.settles(start, goal) { known.is_final(best, start, goal) }
+
+  prove every other: Route {
+    if known.is_final(other, start, goal) {
+      known.checks_needed(other.edges) == 0 and known.checks_needed(best.edges) == 0
+    }
+  }
 }

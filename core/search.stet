@@ -6,7 +6,7 @@
 part search_proof
 
 import ./estimate
-import ./frontier { Frontier, Label, Weight }
+import ./frontier { Frontier, Label, Weight, score_of }
 import ./roadmap { Edge, Roadmap, Route }
 
 pub type Search {
@@ -31,7 +31,7 @@ pub fn Search.best_route(edit self, roadmap: Roadmap) -> Route? {
   proved require @is_valid(roadmap)
   claim @is_valid(roadmap)
   claim if result is some(route) {
-    roadmap.is_cheapest(route, @start, @goal)
+    roadmap.is_best(route, @start, @goal)
   } else {
     roadmap.is_unreachable(@start, @goal)
   }
@@ -55,7 +55,7 @@ pub fn Search.best_route(edit self, roadmap: Roadmap) -> Route? {
   prove every other: Route {
     if roadmap.is_possible(other, @start, @goal) {
       @frontier.labels[@goal] is some(label)
-        and label.weight.cost <= roadmap.least_total(other.edges)
+        and label.weight.score() <= total_score(roadmap, other.edges)
     }
   } by {
     nothing_beats_goal(self, roadmap, other, other.edges.size)
@@ -74,13 +74,13 @@ pub fn Search.repair(edit self, roadmap: Roadmap, edge: Int, before: ProofOnly<R
 
   claim @is_valid(roadmap)
 
-  prove if roadmap.is_confirmed(edge) { @is_valid(roadmap) } by {
-    same_costs_stay_valid(self, before, roadmap)
-  }
-
   // Confirming an edge saves the best route a check, and can't save any other route more.
   if @route is some(route) and not (roadmap.is_confirmed(edge) and route.edges.has(edge)) {
     @route = none
+  }
+
+  proof if @route is some(route) {
+    confirming_keeps_best(before, roadmap, edge, route, @start, @goal)
   }
 
   Edge { from, to, .. } = roadmap.edges[edge]
@@ -201,7 +201,9 @@ fn Search.trace(self, roadmap: Roadmap) -> Route {
   proved require @is_valid(roadmap)
   claim roadmap.is_possible(result, @start, @goal)
     and result.cost == roadmap.least_total(result.edges)
-  claim if @frontier.labels[@goal] is some(label) { result.cost <= label.weight.cost }
+  claim if @frontier.labels[@goal] is some(label) {
+    total_score(roadmap, result.edges) <= label.weight.score()
+  }
 
   var nodes: List<Int> = [@goal], edges = List<Int>(), cost: i128 = 0, node = @goal
   while node != @start {
@@ -215,7 +217,7 @@ fn Search.trace(self, roadmap: Roadmap) -> Route {
     invariant cost == roadmap.least_total(edges)
     invariant if @frontier.labels[@goal] is some(last) {
       @frontier.labels.get(node) is some(some(label))
-        and label.weight.cost + cost <= last.weight.cost
+        and label.weight.score() + total_score(roadmap, edges) <= last.weight.score()
     }
 
     edge = @frontier.labels[node]?.via else panic("the labels lead back to the start")
@@ -235,5 +237,5 @@ pub spec fn Search.is_valid(self, roadmap: Roadmap) -> Bool {
       every from: Int { @is_relaxed(roadmap, edge, from) }
     })
     and (every node: Int { @is_supported(roadmap, node) })
-    and (if @route is some(route) { roadmap.is_cheapest(route, @start, @goal) })
+    and (if @route is some(route) { roadmap.is_best(route, @start, @goal) })
 }

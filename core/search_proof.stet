@@ -1,11 +1,21 @@
-// Why the search's route is cheapest, however it has been repaired. Two facts hold between calls:
+// Why the search's route is the best, however it has been repaired. A way's score counts its cost
+// first, and then the checks that it needs. Two facts hold between calls:
 //
 // - Every edge out of a closed node is relaxed. So once no open node looks promising, no route
-//   costs less than the goal's label.
-// - Every label is supported by the one before it. So the route that's traced costs no more than
+//   scores less than the goal's label.
+// - Every label is supported by the one before it. So the route that's traced scores no more than
 //   the goal's label.
 
 part of search
+
+// What crossing an edge adds to a way's score, if it isn't blocked.
+spec fn edge_score(roadmap: Roadmap, edge: Int) -> Int {
+  score_of(roadmap.best_case(edge) else 0, Int(roadmap.needs_check(edge)))
+}
+
+spec fn total_score(roadmap: Roadmap, edges: [Int]) -> Int {
+  score_of(roadmap.least_total(edges), roadmap.checks_needed(edges))
+}
 
 spec fn Search.is_well_formed(self, roadmap: Roadmap) -> Bool {
   estimate.is_consistent(roadmap, @frontier.estimates)
@@ -25,9 +35,9 @@ spec fn Search.is_relaxed(self, roadmap: Roadmap, edge: Int, from: Int) -> Bool 
   if @frontier.labels.get(from) is some(some(label))
       and not label.is_open
       and link.leads(from, link.other_end(from))
-      and roadmap.best_case(edge) is some(cost) {
+      and roadmap.best_case(edge) is not none {
     @frontier.labels.get(link.other_end(from)) is some(some(next))
-      and next.weight.cost <= label.weight.cost + cost
+      and next.weight.score() <= label.weight.score() + edge_score(roadmap, edge)
   } else {
     true
   }
@@ -37,9 +47,9 @@ spec fn Search.is_supported(self, roadmap: Roadmap, node: Int) -> Bool {
   if @frontier.labels.get(node) is some(some(label)) and label.via is some(edge) {
     roadmap.edges.get(edge) is some(link)
       and link.leads(link.other_end(node), node)
-      and roadmap.best_case(edge) is some(cost)
+      and roadmap.best_case(edge) is not none
       and @frontier.labels.get(link.other_end(node)) is some(some(parent))
-      and parent.weight.cost + cost <= label.weight.cost
+      and parent.weight.score() + edge_score(roadmap, edge) <= label.weight.score()
   } else {
     true
   }
@@ -97,20 +107,119 @@ proof fn nothing_beats_goal(search: Search, roadmap: Roadmap, route: Route, step
   require roadmap.is_possible(route, search.start, search.goal), 0 <= steps <= route.edges.size
 
   spec node = route.nodes[steps]
-  spec spent = roadmap.least_total(route.edges[..steps])
+  spec spent = total_score(roadmap, route.edges[..steps])
   claim search.frontier.rules_out(search.goal, node, spent)
-    or (search.frontier.labels.get(node) is some(some(label)) and label.weight.cost <= spent)
+    or (search.frontier.labels.get(node) is some(some(label)) and label.weight.score() <= spent)
 
   if steps > 0 { nothing_beats_goal(search, roadmap, route, steps - 1) }
 }
 
-// A search only depends on the edges' least costs, which a confirmation leaves alone.
-proof fn same_costs_stay_valid(search: Search, before: Roadmap, after: Roadmap) {
-  require search.is_valid(before), after.edges == before.edges, after.touching == before.touching
-  require every edge in 0..after.edges.size { after.best_case(edge) == before.best_case(edge) }
+// A search doesn't depend on which questions are open.
+pub proof fn asking_keeps_valid(search: Search, before: Roadmap, after: Roadmap, edge: Int) {
+  require search.is_valid(before), before.statuses.get(edge) == :unasked
+  require after.has_update(before, edge, :asked)
   claim search.is_valid(after)
+
+  prove every id: Int {
+    after.best_case(id) == before.best_case(id) and after.needs_check(id) == before.needs_check(id)
+  }
 
   prove every route: Route {
     after.least_total(route.edges) == before.least_total(route.edges)
+      and after.checks_needed(route.edges) == before.checks_needed(route.edges)
   }
+}
+
+// Whether one edge has been answered, with a cost that the search had already assumed.
+spec fn confirms(before: Roadmap, after: Roadmap, edge: Int) -> Bool {
+  before.best_case(edge) is some(cost) and after.has_update(before, edge, :answered(:cost(cost)))
+}
+
+proof fn confirming_keeps_best(
+  before: Roadmap,
+  after: Roadmap,
+  edge: Int,
+  best: Route,
+  start: Int,
+  goal: Int,
+) {
+  require confirms(before, after, edge), before.is_best(best, start, goal), best.edges.has(edge)
+  claim after.is_best(best, start, goal)
+
+  confirming_saves(before, after, edge, best.edges)
+  prove every other: Route {
+    if after.is_possible(other, start, goal) {
+      total_score(after, best.edges) <= total_score(after, other.edges)
+    }
+  } by {
+    confirming_keeps_lead(before, after, edge, best, other, start, goal)
+  }
+}
+
+// Confirming an edge of the best route saves it a check. Another route could only save more by
+// crossing that edge twice, and then it has a shortcut that's at least as good.
+proof fn confirming_keeps_lead(
+  before: Roadmap,
+  after: Roadmap,
+  edge: Int,
+  best: Route,
+  other: Route,
+  start: Int,
+  goal: Int,
+) {
+  require confirms(before, after, edge)
+  require before.is_best(best, start, goal), best.edges.has(edge)
+  require after.is_possible(other, start, goal)
+  decreases other.edges.size
+  claim total_score(after, best.edges) <= total_score(after, other.edges)
+
+  if other.edges.count(id => id == edge) > 1 {
+    spec first = other.edges.find_where(id => id == edge) else 0
+    spec second = first + 1 + (other.edges[first + 1..].find_where(id => id == edge) else 0)
+    prove first < second < other.edges.size
+      and other.edges[first] == edge
+      and other.edges[second] == edge
+    spec to = if other.nodes[first] == other.nodes[second] { second } else { second + 1 }
+    spec shorter = without_cycle(other, first, to)
+    cycles_are_no_help(after, other, first, to, start, goal)
+    confirming_keeps_lead(before, after, edge, best, shorter, start, goal)
+  } else {
+    confirming_saves(before, after, edge, best.edges)
+    confirming_saves(before, after, edge, other.edges)
+    prove before.is_possible(other, start, goal)
+  }
+}
+
+proof fn confirming_saves(before: Roadmap, after: Roadmap, edge: Int, edges: [Int]) {
+  require confirms(before, after, edge)
+  claim after.least_total(edges) == before.least_total(edges)
+  claim after.checks_needed(edges)
+    == before.checks_needed(edges)
+      - if before.needs_check(edge) { edges.count(id => id == edge) } else { 0 }
+}
+
+spec fn without_cycle(route: Route, from: Int, to: Int) -> Route {
+  require 0 <= from < to <= route.edges.size, route.nodes.size == route.edges.size + 1
+
+  Route {
+    nodes: route.nodes[..from] + route.nodes[to..],
+    edges: route.edges[..from] + route.edges[to..],
+    cost: 0,
+  }
+}
+
+proof fn cycles_are_no_help(
+  roadmap: Roadmap,
+  route: Route,
+  from: Int,
+  to: Int,
+  start: Int,
+  goal: Int,
+) {
+  require roadmap.is_possible(route, start, goal)
+  require 0 <= from < to <= route.edges.size, route.nodes[from] == route.nodes[to]
+
+  spec shorter = without_cycle(route, from, to)
+  claim roadmap.is_possible(shorter, start, goal)
+  claim total_score(roadmap, shorter.edges) <= total_score(roadmap, route.edges)
 }
