@@ -88,9 +88,41 @@ pub fn Planner.find_route<E>(
     }
   }
 
+  // Each question is the one that `next` has just put, about a route that's best at that moment.
+  claim before Planner.consult(now, question) {
+    last Planner.next(_, start, goal, strategy) returned :check(question)
+      and now.roadmap.is_on_best_route(question.edge, start, goal)
+      and has_recorded(now.roadmap, old @roadmap, question.edge)
+  }
+
+  // No edge is asked about twice, whether the first time was before this call or in it.
+  claim before Planner.consult(_, question) {
+    (old @roadmap).statuses.get(question.edge) == :unasked
+      and not has_gone_wrong(old @roadmap)
+      and every Planner.consult(_, earlier) returned _ { earlier.edge != question.edge }
+  }
+
+  claim if (old @roadmap).settles(start, goal) { Planner.consult never called }
+  claim has_recorded(@roadmap, old @roadmap, none)
+  claim @question_count == old @question_count + Planner.consult.calls.size
+
+  // It fails just if a node is unknown, a check has gone wrong, or it needs an open question's
+  // answer.
+  claim fails
+    == (not @roadmap.has_node(start)
+      or not @roadmap.has_node(goal)
+      or has_gone_wrong(old @roadmap)
+      or fails Unanswered(_))
+  claim if fails Unanswered { edges } { is_held_up(@roadmap, start, goal, edges) }
+
   loop {
+    invariant @roadmap.touching == old @roadmap.touching
+    invariant has_recorded(@roadmap, old @roadmap, none) and not has_gone_wrong(old @roadmap)
+    invariant @question_count == old @question_count + Planner.consult.calls.size
+    invariant if (old @roadmap).settles(start, goal) { @roadmap == old @roadmap }
+
     match @next(start, goal, strategy) {
-      :check(question) => @answer(question.edge, check(question)) catch failure {
+      :check(question) => @answer(question.edge, @consult(question, check)) catch failure {
         @withdraw(question.edge)
         fail failure
       }
@@ -101,6 +133,13 @@ pub fn Planner.find_route<E>(
   }
 }
 
+// Claims can't name a closure's calls, so `find_route` makes them all through this. It takes self
+// so that they can say what was known at the time.
+fn Planner.consult<E>(self, question: Question, check: fn(Question) -> Answer fails E) -> Answer
+    fails E {
+  check(question)
+}
+
 // Says what to do next to get from start to goal. Each question is put only once, so answer it or
 // withdraw it. Until you do, further calls propose the best route's other edges.
 pub fn Planner.next(edit self, start: Int, goal: Int, strategy: Strategy = default_strategy) -> Step
@@ -109,6 +148,7 @@ pub fn Planner.next(edit self, start: Int, goal: Int, strategy: Strategy = defau
   claim if succeeds and result is :check(question) {
     (old @roadmap).statuses.get(question.edge) == :unasked
       and @roadmap.has_update(old @roadmap, question.edge, :asked)
+      and @roadmap.is_on_best_route(question.edge, start, goal)
   } else {
     @roadmap == old @roadmap
   }
@@ -221,5 +261,32 @@ spec fn is_held_up(known: Roadmap, start: Int, goal: Int, edges: [Int]) -> Bool 
     and any route: Route {
       known.is_best(route, start, goal)
         and edges == route.edges.filter(edge => known.needs_check(edge))
+    }
+}
+
+// Whether the answers that `check` has given are recorded, apart from one that had to be refused,
+// and nothing else has changed but the question that's being put.
+spec fn has_recorded(now: Roadmap, earlier: Roadmap, pending: Int?) -> Bool {
+  now.edges == earlier.edges
+    and (every Planner.consult(_, question) returned answer {
+      now.statuses.get(question.edge)
+        == if earlier.accepts(question.edge, answer) {
+          Status.answered(answer)
+        } else {
+          Status.unasked
+        }
+    })
+    and every edge, status in earlier.statuses {
+      now.statuses.get(edge) == status
+        or pending == edge
+        or any Planner.consult(_, question) returned _ { question.edge == edge }
+    }
+}
+
+// Whether `check` has failed, or given an answer that has to be refused.
+spec fn has_gone_wrong(earlier: Roadmap) -> Bool {
+  Planner.consult failed _
+    or any Planner.consult(_, question) returned answer {
+      not earlier.accepts(question.edge, answer)
     }
 }

@@ -2,7 +2,7 @@
 // package's users can't import it.
 
 import ./core/roadmap { Roadmap }
-import ./lazypath { Answer, Planner, Route, Step, Strategy }
+import ./lazypath { Answer, Planner, Question, Route, Step, Strategy }
 
 pub type Call =
   | next(Int, Int, Strategy)
@@ -97,4 +97,36 @@ pub fn next_in_world(
   }
 
   planner.next(start, goal, strategy)
+}
+
+pub data SensorDown {}
+
+// A proof knows nothing of what a port will do. So this stands for every check that a user could
+// pass, including one that fails, or gives answers that are too low or that vary.
+pub port Sensor {
+  inspect(question: Question) -> Answer fails SensorDown
+}
+
+// This has `find_route`'s claims proved for any check. They speak of the calls of `consult`, so it
+// also shows that those are just the calls that the user's check gets.
+pub fn find_route_by_sensor(
+  edit planner: Planner,
+  start: Int,
+  goal: Int,
+  strategy: Strategy,
+) -> Route? {
+  claim Sensor.inspect.calls.size == Planner.consult.calls.size
+  claim before Sensor.inspect(question) {
+    last Planner.next(_, start, goal, strategy) returned :check(question)
+  }
+
+  claim every Sensor.inspect(question) returned answer {
+    if (old planner).roadmap.accepts(question.edge, answer) {
+      planner.roadmap.statuses.get(question.edge) == :answered(answer)
+    }
+  }
+
+  claim if Sensor.inspect failed _ { fails SensorDown {} }
+
+  planner.find_route(start, goal, question => Sensor.inspect(question), strategy)
 }

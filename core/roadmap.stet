@@ -228,6 +228,10 @@ pub spec fn Roadmap.is_best(self, route: Route, start: Int, goal: Int) -> Bool {
   }
 }
 
+pub spec fn Roadmap.is_on_best_route(self, edge: Int, start: Int, goal: Int) -> Bool {
+  any route: Route { @is_best(route, start, goal) and route.edges.has(edge) }
+}
+
 pub spec fn Roadmap.is_final(self, route: Route, start: Int, goal: Int) -> Bool {
   @is_cheapest(route, start, goal)
     and every edge in route.edges { @statuses.get(edge) is some(:answered(:cost(_))) }
