@@ -5,6 +5,8 @@
 
 pub module
 
+must terminate
+
 import ./core/roadmap { Roadmap }
 import ./core/search { Search, asking_keeps_valid }
 import ./core/strategy as strategies
@@ -116,6 +118,7 @@ pub fn Planner.find_route<E>(
   claim if fails Unanswered { edges } { is_held_up(@roadmap, start, goal, edges) }
 
   loop {
+    decreases @roadmap.statuses.count(status => status is :unasked)
     invariant @roadmap.touching == old @roadmap.touching
     invariant has_recorded(@roadmap, old @roadmap, none) and not has_gone_wrong(old @roadmap)
     invariant @question_count == old @question_count + Planner.consult.calls.size

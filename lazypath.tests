@@ -149,6 +149,26 @@ test "a check that goes wrong leaves open a question that next has put" {
   expect planner.question_count == 3
 }
 
+test "a query ends on a cycle that costs nothing, however its edges are answered" {
+  strategy = each(Strategy.all)
+  blocked = each(0..5)
+  var planner = Planner(5, [(0, 1), (1, 2), (2, 3), (3, 1), (3, 4)].map(((from, to)) => Edge {
+    from,
+    to,
+    optimistic_cost: 0,
+  }))
+
+  for edge in 0..5 { planner.answer(edge, :cost(0)) }
+  expect planner.find_route(0, 4, clear, strategy)?.cost == 0
+
+  planner.withdraw(blocked)
+  route = planner.find_route(0, 4, _ => :blocked, strategy)
+  expect (route is none) == (blocked is 0 | 4)
+
+  planner.withdraw(blocked)
+  expect planner.find_route(0, 4, clear, strategy)?.cost == 0
+}
+
 // A line of seven edges, from node 0 to node 7.
 fn line() -> Planner {
   var edges = List<Edge>()

@@ -115,6 +115,7 @@ pub fn find_route_by_sensor(
   goal: Int,
   strategy: Strategy,
 ) -> Route? {
+  claim terminates
   claim Sensor.inspect.calls.size == Planner.consult.calls.size
   claim before Sensor.inspect(question) {
     last Planner.next(_, start, goal, strategy) returned :check(question)

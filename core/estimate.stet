@@ -18,14 +18,21 @@ pub fn costs_to_goal(roadmap: Roadmap, start: Int, goal: Int) -> List<i128> {
   costs[goal] = 0
   queue.push(Entry { cost: 0, node: goal }, is_nearer)
   while queue.pop(is_nearer) is some(nearest) {
+    decreases (unreached_count(costs), total(costs), queue.size)
+    invariant every cost in costs { (cost else 0) >= 0 }
     invariant every to in 0..costs.size {
       is_queued(costs, queue.items(), to) or is_relaxed(roadmap, costs, to, roadmap.touching[to])
     }
 
+    prove total(costs) >= 0
     if costs[nearest.node] != nearest.cost { continue }
     radius = nearest.cost
     if nearest.node == start { break }
+    spec earlier = costs
+    spec queued = queue.size
     for at, id in roadmap.touching[nearest.node] {
+      invariant every cost in costs { (cost else 0) >= 0 }
+      invariant (costs == earlier and queue.size == queued) or is_improvement(costs, earlier)
       invariant costs.size == roadmap.node_count() and is_heap(queue.items(), is_nearer)
       invariant costs[nearest.node] == nearest.cost
       invariant every to in 0..costs.size {
@@ -74,4 +81,12 @@ spec fn is_relaxed(roadmap: Roadmap, costs: [i128?], to: Int, ids: [Int]) -> Boo
       costs[edge.other_end(to)] is some(known) and known <= cost + edge.optimistic_cost
     }
   }
+}
+
+spec fn unreached_count(costs: [i128?]) -> Int { costs.count(cost => cost is none) }
+
+spec fn total(costs: [i128?]) -> Int { costs.sum(cost => cost else 0) }
+
+spec fn is_improvement(costs: [i128?], earlier: [i128?]) -> Bool {
+  (unreached_count(costs), total(costs)) < (unreached_count(earlier), total(earlier))
 }

@@ -64,6 +64,7 @@ pub fn Frontier.is_closed(self, node: Int) -> Bool {
 pub fn Frontier.close_next(edit self, goal: Int) -> Int? {
   claim if result is some(node) {
     (old @labels).get(node) is some(some(label))
+      and label.is_open
       and @labels == (old @labels).with_item_at(node, Label { ..label, is_open: false })
   } else {
     @labels == old @labels and @is_settled(goal)
@@ -111,4 +112,20 @@ spec fn Entry.stands_for(self, node: Int, weight: Weight, estimate: i128) -> Boo
   @node == node
     and @priority.cost == weight.cost + estimate
     and @priority.unchecked == weight.unchecked
+}
+
+pub spec fn Frontier.unlabeled_count(self) -> Int { @labels.count(label => label is none) }
+
+pub spec fn Frontier.open_count(self) -> Int {
+  @labels.count(label => label is some(Label { is_open: true, .. }))
+}
+
+pub spec fn Frontier.total_score(self) -> Int {
+  @labels.sum(label => if label is some(Label { weight, .. }) { weight.score() } else { 0 })
+}
+
+// Whether the labels are the earlier ones, or else more nodes have one, or else they score less.
+pub spec fn Frontier.is_no_worse(self, earlier: Frontier) -> Bool {
+  @labels == earlier.labels
+    or (@unlabeled_count(), @total_score()) < (earlier.unlabeled_count(), earlier.total_score())
 }

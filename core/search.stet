@@ -15,6 +15,8 @@ pub type Search {
   frontier: Frontier,
   // The last route that was found, for as long as no other can have overtaken it.
   route: Route?,
+  // For each node, one more than the depth that its parent had when it was labeled.
+  depths: ProofOnly<Depths>,
 }
 
 pub fn Search.new(roadmap: Roadmap, start: Int, goal: Int) -> Search {
@@ -23,7 +25,13 @@ pub fn Search.new(roadmap: Roadmap, start: Int, goal: Int) -> Search {
 
   var frontier = Frontier(estimate.costs_to_goal(roadmap, start, goal))
   frontier.open(start, Weight { cost: 0, unchecked: 0 }, none)
-  Search { start, goal, frontier, route: none }
+  Search {
+    start,
+    goal,
+    frontier,
+    route: none,
+    depths: proof_only(Depths { of: range_list(0, roadmap.node_count()).map(_ => 0) }),
+  }
 }
 
 // Returns a cheapest route with the fewest unchecked edges, or none if every route is blocked.
@@ -38,9 +46,12 @@ pub fn Search.best_route(edit self, roadmap: Roadmap) -> Route? {
 
   if @route is some(route) { return route }
   while @frontier.close_next(@goal) is some(node) {
+    decreases (@frontier.unlabeled_count(), @frontier.total_score(), @frontier.open_count())
     invariant @is_valid(roadmap)
 
+    spec earlier = @frontier
     for at, edge in roadmap.touching[node] {
+      invariant @frontier.is_no_worse(earlier)
       invariant @is_well_formed(roadmap) and every other: Int { @is_supported(roadmap, other) }
       invariant every id: Int {
         every from: Int { from == node or @is_relaxed(roadmap, id, from) }
@@ -148,6 +159,9 @@ fn Search.forget_branch(edit self, roadmap: Roadmap, root: Int) -> List<Int> {
   var branch: List<Int> = [root], done = 0
   @frontier.forget(root)
   while done < branch.size {
+    decreases @frontier.labels.size - @frontier.unlabeled_count() + branch.size - done
+
+    spec excess = branch.size - @frontier.unlabeled_count()
     node = branch[done]
     for at, edge in roadmap.touching[node] {
       invariant @is_well_formed(roadmap) and branch.has(root) and @has_forgotten(old self, branch)
@@ -157,6 +171,7 @@ fn Search.forget_branch(edit self, roadmap: Roadmap, root: Int) -> List<Int> {
       }
 
       invariant @is_childless(roadmap, node, roadmap.touching[node][..at])
+      invariant branch.size - @frontier.unlabeled_count() == excess
 
       child = roadmap.edges[edge].other_end(node)
       if @frontier.labels[child]?.via != edge { continue }
@@ -174,6 +189,7 @@ fn Search.forget_branch(edit self, roadmap: Roadmap, root: Int) -> List<Int> {
 fn Search.relax(edit self, roadmap: Roadmap, edge: Int, from: Int) {
   proved require @is_well_formed(roadmap)
   claim @is_well_formed(roadmap) and @is_relaxed(roadmap, edge, from)
+  claim @frontier.is_no_worse(old @frontier)
   claim @keeps_support(old self, roadmap) and @keeps_relaxed(old self, roadmap)
 
   if not @frontier.is_closed(from) { return }
@@ -183,6 +199,7 @@ fn Search.relax(edit self, roadmap: Roadmap, edge: Int, from: Int) {
   // A tie has to lose, or edges that cost nothing could link the labels in a cycle.
   if @frontier.labels[to] is some(known) and known.weight <= weight { return }
   @frontier.open(to, weight, edge)
+  @depths = proof_only(Depths { of: @depths.of.with_item_at(to, @depth_at(from) + 1) })
 }
 
 // The weight of the way to a node and then across an edge, if there is such a way.
@@ -207,6 +224,7 @@ fn Search.trace(self, roadmap: Roadmap) -> Route {
 
   var nodes: List<Int> = [@goal], edges = List<Int>(), cost: i128 = 0, node = @goal
   while node != @start {
+    decreases (@score_at(node), @depth_at(node))
     invariant nodes.size == edges.size + 1 and nodes[0] == @goal and nodes[edges.size] == node
     invariant every i, id in edges {
       roadmap.has_edge(id)

@@ -8,6 +8,19 @@
 
 part of search
 
+spec data Depths { of: [Int] }
+
+spec fn Search.score_at(self, node: Int) -> Int {
+  if @frontier.labels.get(node) is some(some(label)) { label.weight.score() } else { 0 }
+}
+
+// A node's parent comes before it in this order, so the labels can't form a cycle.
+spec fn Search.is_before(self, a: Int, b: Int) -> Bool {
+  @score_at(a) < @score_at(b) or (@score_at(a) == @score_at(b) and @depth_at(a) < @depth_at(b))
+}
+
+spec fn Search.depth_at(self, node: Int) -> Int { @depths.of.get(node) else 0 }
+
 // What crossing an edge adds to a way's score, if it isn't blocked.
 spec fn edge_score(roadmap: Roadmap, edge: Int) -> Int {
   score_of(roadmap.best_case(edge) else 0, Int(roadmap.needs_check(edge)))
@@ -21,6 +34,8 @@ spec fn Search.is_well_formed(self, roadmap: Roadmap) -> Bool {
   estimate.is_consistent(roadmap, @frontier.estimates)
     and roadmap.has_node(@start)
     and roadmap.has_node(@goal)
+    and @depths.of.size == roadmap.node_count()
+    and (every depth in @depths.of { depth >= 0 })
     and @frontier.labels[@start] is some(root)
     and root.via is none
     and root.weight.cost == 0
@@ -50,6 +65,7 @@ spec fn Search.is_supported(self, roadmap: Roadmap, node: Int) -> Bool {
       and roadmap.best_case(edge) is not none
       and @frontier.labels.get(link.other_end(node)) is some(some(parent))
       and parent.weight.score() + edge_score(roadmap, edge) <= label.weight.score()
+      and @is_before(link.other_end(node), node)
   } else {
     true
   }
