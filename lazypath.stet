@@ -5,7 +5,7 @@
 
 pub module
 
-must terminate
+must not panic
 
 import ./core/roadmap { Roadmap }
 import ./core/search { Search, asking_keeps_valid }
@@ -47,7 +47,8 @@ Unanswered is Shown {
 pub type Planner {
   internal readonly roadmap: Roadmap,
   search: Search?,
-  // How many questions have been put, in all queries together.
+  // How many questions have been put, in all queries together. It stops at the largest Int, which
+  // is centuries away, so that a program that must not panic can use this package.
   pub readonly question_count: Int,
 }
   claim if @search is some(search) { search.is_valid(@roadmap) }
@@ -55,6 +56,7 @@ pub type Planner {
 
 // Refuses an edge that has a negative optimistic cost, or an end that isn't one of the nodes.
 pub fn Planner.new(node_count: Size, edges: [Edge]) -> Planner fails Refusal {
+  claim terminates
   claim succeeds == every edge in edges {
     0 <= edge.from < node_count and 0 <= edge.to < node_count and edge.optimistic_cost >= 0
   }
@@ -106,7 +108,7 @@ pub fn Planner.find_route<E>(
 
   claim if (old @roadmap).settles(start, goal) { Planner.consult never called }
   claim has_recorded(@roadmap, old @roadmap, none)
-  claim @question_count == old @question_count + Planner.consult.calls.size
+  claim has_counted(self, old self, Planner.consult.calls.size)
 
   // It fails just if a node is unknown, a check has gone wrong, or it needs an open question's
   // answer.
@@ -121,7 +123,7 @@ pub fn Planner.find_route<E>(
     decreases @roadmap.statuses.count(status => status is :unasked)
     invariant @roadmap.touching == old @roadmap.touching
     invariant has_recorded(@roadmap, old @roadmap, none) and not has_gone_wrong(old @roadmap)
-    invariant @question_count == old @question_count + Planner.consult.calls.size
+    invariant has_counted(self, old self, Planner.consult.calls.size)
     invariant if (old @roadmap).settles(start, goal) { @roadmap == old @roadmap }
 
     match @next(start, goal, strategy) {
@@ -147,6 +149,7 @@ fn Planner.consult<E>(self, question: Question, check: fn(Question) -> Answer fa
 // withdraw it. Until you do, further calls propose the best route's other edges.
 pub fn Planner.next(edit self, start: Int, goal: Int, strategy: Strategy = default_strategy) -> Step
     fails Refusal {
+  claim terminates
   claim succeeds == (@roadmap.has_node(start) and @roadmap.has_node(goal))
   claim if succeeds and result is :check(question) {
     (old @roadmap).statuses.get(question.edge) == :unasked
@@ -156,7 +159,7 @@ pub fn Planner.next(edit self, start: Int, goal: Int, strategy: Strategy = defau
     @roadmap == old @roadmap
   }
 
-  claim @question_count == old @question_count + Int(succeeds and result is :check(_))
+  claim has_counted(self, old self, Int(succeeds and result is :check(_)))
   claim if succeeds { is_justified(result, old self, start, goal, strategy) }
   claim if succeeds and (old @roadmap).settles(start, goal) { result is :found(_) | :unreachable }
 
@@ -165,9 +168,10 @@ pub fn Planner.next(edit self, start: Int, goal: Int, strategy: Strategy = defau
 
   if strategies.choose(strategy, @roadmap, route.edges, @question_count) is some(edge) {
     @roadmap.ask(edge)
+    proof roadmap.asking_keeps_best(old @roadmap, @roadmap, edge, route, start, goal)
     proof if @search is some(search) { asking_keeps_valid(search, old @roadmap, @roadmap, edge) }
 
-    @question_count += 1
+    @question_count = @question_count.saturating_add(1)
     Edge { from, to, optimistic_cost, .. } = @roadmap.edges[edge]
     return :check(Question { edge, from, to, optimistic_cost })
   }
@@ -179,6 +183,7 @@ pub fn Planner.next(edit self, start: Int, goal: Int, strategy: Strategy = defau
 // Returns the route that's cheapest if every unchecked edge has its optimistic cost, or none if the
 // goal is unreachable. It may turn out to be blocked, but no final route will cost less.
 pub fn Planner.tentative_route(edit self, start: Int, goal: Int) -> Route? fails Refusal {
+  claim terminates
   claim succeeds == (@roadmap.has_node(start) and @roadmap.has_node(goal))
   claim @roadmap == old @roadmap
   claim if succeeds {
@@ -204,6 +209,7 @@ pub fn Planner.tentative_route(edit self, start: Int, goal: Int) -> Route? fails
 // Records an edge's true cost, or that it's blocked, whether or not you were asked. It refuses a
 // cost below the optimistic one, and an answer that differs from one that hasn't been withdrawn.
 pub fn Planner.answer(edit self, edge: Int, answer: Answer) fails Refusal {
+  claim terminates
   claim succeeds == (old @roadmap).accepts(edge, answer)
   claim if succeeds { @roadmap.has_update(old @roadmap, edge, :answered(answer)) }
   claim if fails { identical(self, old self) }
@@ -214,6 +220,7 @@ pub fn Planner.answer(edit self, edge: Int, answer: Answer) fails Refusal {
 
 // Forgets an edge's answer, or a question that you won't answer, so that it can be asked again.
 pub fn Planner.withdraw(edit self, edge: Int) fails Refusal {
+  claim terminates
   claim succeeds == @roadmap.has_edge(edge)
   claim if succeeds { @roadmap.has_update(old @roadmap, edge, :unasked) }
   claim if fails { identical(self, old self) }
@@ -292,4 +299,8 @@ spec fn has_gone_wrong(earlier: Roadmap) -> Bool {
     or any Planner.consult(_, question) returned answer {
       not earlier.accepts(question.edge, answer)
     }
+}
+
+spec fn has_counted(now: Planner, earlier: Planner, questions: Int) -> Bool {
+  now.question_count == min(earlier.question_count + questions, Int.max_value())
 }

@@ -169,6 +169,29 @@ test "a query ends on a cycle that costs nothing, however its edges are answered
   expect planner.find_route(0, 4, clear, strategy)?.cost == 0
 }
 
+test "the largest costs add up, through answers and withdrawals" {
+  strategy = each(Strategy.all)
+  most = Int.max_value()
+  var planner = Planner(
+    4,
+    [(0, 1, most), (1, 2, most), (2, 3, most - 1), (2, 3, most)].map(
+      ((from, to, optimistic_cost)) => Edge { from, to, optimistic_cost }
+    ),
+  )
+  expect planner.find_route(0, 3, _ => :cost(most), strategy)?.cost == i128(most) * 3
+  expect planner.status(3) == :unasked
+
+  planner.withdraw(2)
+  expect planner.answer(2, :cost(Int.min_value())) fails :below_optimistic(2, _, _)
+  expect planner.find_route(3, 0, clear, strategy)?.cost == i128(most) * 3 - 1
+}
+
+test "the count of questions stops at the largest Int" {
+  var planner = Planner { ..diamond(), question_count: Int.max_value() - 1 }
+  expect planner.find_route(0, 3, clear) == upper
+  expect planner.question_count == Int.max_value()
+}
+
 // A line of seven edges, from node 0 to node 7.
 fn line() -> Planner {
   var edges = List<Edge>()

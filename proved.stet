@@ -116,6 +116,7 @@ pub fn find_route_by_sensor(
   strategy: Strategy,
 ) -> Route? {
   claim terminates
+  claim never panics
   claim Sensor.inspect.calls.size == Planner.consult.calls.size
   claim before Sensor.inspect(question) {
     last Planner.next(_, start, goal, strategy) returned :check(question)

@@ -30,7 +30,7 @@ fn obstacles(side: Int) -> List<Bool> {
 }
 
 fn check(is_covered: [Bool], question: Question) -> Answer {
-  if is_covered[question.from] or is_covered[question.to] { return :blocked }
+  if [question.from, question.to].any(node => is_covered.get(node) != false) { return :blocked }
   :cost(question.optimistic_cost)
 }
 

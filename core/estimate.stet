@@ -1,6 +1,6 @@
 // Estimates of the cost that's left, which steer a search toward its goal.
 
-import ./roadmap { Roadmap }
+import ./roadmap { Roadmap, cost_limit }
 
 type Entry { cost: i128, node: Int }
 
@@ -11,7 +11,10 @@ fn is_nearer(a: Entry, b: Entry) -> Bool { a.cost < b.cost }
 //
 // It looks no further from the goal than the start is, and gives all that's beyond the same bound.
 pub fn costs_to_goal(roadmap: Roadmap, start: Int, goal: Int) -> List<i128> {
+  proved require roadmap.has_node(goal)
+  claim terminates
   claim is_consistent(roadmap, result)
+  claim every estimate in result { 0 <= estimate <= cost_limit(result.size) }
 
   var costs = List<i128?>.filled(roadmap.node_count(), none), queue = Heap<Entry>()
   var radius: i128 = 0
@@ -19,7 +22,8 @@ pub fn costs_to_goal(roadmap: Roadmap, start: Int, goal: Int) -> List<i128> {
   queue.push(Entry { cost: 0, node: goal }, is_nearer)
   while queue.pop(is_nearer) is some(nearest) {
     decreases (unreached_count(costs), total(costs), queue.size)
-    invariant every cost in costs { (cost else 0) >= 0 }
+    invariant 0 <= radius <= cost_limit(costs.size)
+    invariant are_in_range(costs) and every entry in queue.items() { 0 <= entry.node < costs.size }
     invariant every to in 0..costs.size {
       is_queued(costs, queue.items(), to) or is_relaxed(roadmap, costs, to, roadmap.touching[to])
     }
@@ -31,7 +35,8 @@ pub fn costs_to_goal(roadmap: Roadmap, start: Int, goal: Int) -> List<i128> {
     spec earlier = costs
     spec queued = queue.size
     for at, id in roadmap.touching[nearest.node] {
-      invariant every cost in costs { (cost else 0) >= 0 }
+      invariant are_in_range(costs)
+        and every entry in queue.items() { 0 <= entry.node < costs.size }
       invariant (costs == earlier and queue.size == queued) or is_improvement(costs, earlier)
       invariant costs.size == roadmap.node_count() and is_heap(queue.items(), is_nearer)
       invariant costs[nearest.node] == nearest.cost
@@ -89,4 +94,11 @@ spec fn total(costs: [i128?]) -> Int { costs.sum(cost => cost else 0) }
 
 spec fn is_improvement(costs: [i128?], earlier: [i128?]) -> Bool {
   (unreached_count(costs), total(costs)) < (unreached_count(earlier), total(earlier))
+}
+
+// A cost only passes all the earlier ones when one more node is reached.
+spec fn are_in_range(costs: [i128?]) -> Bool {
+  every cost in costs {
+    0 <= (cost else 0) <= cost_limit(costs.size - unreached_count(costs))
+  }
 }

@@ -1,5 +1,7 @@
 // The state of an A* search: the best way found to each node, and the order to expand them in.
 
+import ./roadmap { cost_limit }
+
 // Ways are compared by cost, and then by how many checks they still need. Without the second part,
 // the caller would be asked about a new route that only ties with one that they've already checked.
 pub data Weight { cost: i128, unchecked: Int }
@@ -21,6 +23,11 @@ pub type Frontier {
 }
   claim @labels.size == @estimates.size
   claim is_heap(@queue.items(), is_sooner)
+  claim every entry in @queue.items() { 0 <= entry.node < @labels.size }
+  claim every estimate in @estimates { is_summable(estimate) }
+  claim every label in @labels {
+    if label is some(Label { weight, .. }) { is_summable(weight.cost) }
+  }
   claim every node, label in @labels {
     if label is some(Label { weight, is_open: true, .. }) {
       any entry in @queue.items() { entry.stands_for(node, weight, @estimates[node]) }
@@ -28,6 +35,7 @@ pub type Frontier {
   }
 
 pub fn Frontier.new(take estimates: List<i128>) -> Frontier {
+  proved require every estimate in estimates { is_summable(estimate) }
   claim result.estimates == old estimates and every label in result.labels { label is none }
 
   Frontier { labels: List<Label?>.filled(estimates.size, none), estimates, queue: Heap() }
@@ -35,6 +43,7 @@ pub fn Frontier.new(take estimates: List<i128>) -> Frontier {
 
 // Records a way to a node, and queues the node to be expanded.
 pub fn Frontier.open(edit self, node: Int, weight: Weight, via: Int?) {
+  proved require 0 <= node < @labels.size, is_summable(weight.cost)
   claim @labels == (old @labels).with_item_at(node, Label { weight, via, is_open: true })
 
   @labels[node] = Label { weight, via, is_open: true }
@@ -53,18 +62,26 @@ fn Frontier.rebuild_queue(edit self) {
   }
 }
 
-pub fn Frontier.forget(edit self, node: Int) { @labels[node] = none }
+pub fn Frontier.forget(edit self, node: Int) {
+  proved require 0 <= node < @labels.size
+
+  @labels[node] = none
+}
 
 pub fn Frontier.is_closed(self, node: Int) -> Bool {
+  proved require 0 <= node < @labels.size
+
   @labels[node] is some(label) and not label.is_open
 }
 
 // Closes the most promising open node and returns it, or returns none if no open node could lead
 // to a better way to the goal.
 pub fn Frontier.close_next(edit self, goal: Int) -> Int? {
+  proved require 0 <= goal < @labels.size
   claim if result is some(node) {
     (old @labels).get(node) is some(some(label))
       and label.is_open
+      and (old self).is_as_promising(node, label.weight)
       and @labels == (old @labels).with_item_at(node, Label { ..label, is_open: false })
   } else {
     @labels == old @labels and @is_settled(goal)
@@ -85,7 +102,27 @@ pub fn Frontier.close_next(edit self, goal: Int) -> Int? {
 }
 
 fn priority_of(weight: Weight, estimate: i128) -> Weight {
+  proved require is_summable(weight.cost), is_summable(estimate)
+
   Weight { ..weight, cost: weight.cost + estimate }
+}
+
+// Two such costs can be added in an i128.
+pub spec fn is_summable(cost: Int) -> Bool { 0 <= cost < 1 << 126 }
+
+// Whether a way over so many edges could have this weight.
+pub spec fn Weight.is_within(self, edge_count: Int) -> Bool {
+  0 <= @cost <= cost_limit(edge_count) and 0 <= @unchecked <= edge_count
+}
+
+// Whether a way to a node would be expanded no later than any open node.
+pub spec fn Frontier.is_as_promising(self, node: Int, weight: Weight) -> Bool {
+  0 <= node < @labels.size and every other, label in @labels {
+    if label is some(Label { weight: rival, is_open: true, .. }) {
+      weight.score() + score_of(@estimates[node], 0)
+        <= rival.score() + score_of(@estimates[other], 0)
+    }
+  }
 }
 
 // A cost and a number of checks as one number, so that proofs can add and compare them. No number

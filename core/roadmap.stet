@@ -96,6 +96,7 @@ pub fn Roadmap.status(self, edge: Int) -> Status fails Refusal {
 
 // The least that an edge could cost, given its answer so far, or none if it's blocked.
 pub fn Roadmap.least_cost(self, edge: Int) -> Int? {
+  proved require @has_edge(edge)
   claim result == @best_case(edge)
 
   match @statuses[edge] {
@@ -105,17 +106,19 @@ pub fn Roadmap.least_cost(self, edge: Int) -> Int? {
   }
 }
 
-pub fn Roadmap.is_unasked(self, edge: Int) -> Bool { @statuses[edge] is :unasked }
+pub fn Roadmap.is_unasked(self, edge: Int) -> Bool { @statuses.get(edge) is some(:unasked) }
 
-pub fn Roadmap.is_checked(self, edge: Int) -> Bool { @statuses[edge] is :answered(_) }
+pub fn Roadmap.is_checked(self, edge: Int) -> Bool { @statuses.get(edge) is some(:answered(_)) }
 
 // Whether an edge was found to cost just what was hoped.
 pub fn Roadmap.is_confirmed(self, edge: Int) -> Bool {
+  proved require @has_edge(edge)
+
   @statuses[edge] == :answered(:cost(@edges[edge].optimistic_cost))
 }
 
 pub fn Roadmap.ask(edit self, edge: Int) {
-  require @statuses.get(edge) == :unasked
+  proved require @statuses.get(edge) == :unasked
 
   claim @has_update(old self, edge, :asked)
 
@@ -166,6 +169,9 @@ pub spec fn Roadmap.accepts(self, edge: Int, answer: Answer) -> Bool {
     and (if answer is :cost(cost) { cost >= @edges[edge].optimistic_cost })
     and (if @statuses[edge] is :answered(earlier) { answer == earlier })
 }
+
+// No way over this many edges can cost more, since each cost is an Int.
+pub spec fn cost_limit(edge_count: Int) -> Int { edge_count * (1 << 63) }
 
 // This doesn't call `leads`, so that a slip there can't change the claims too.
 spec fn Edge.allows(self, hop: (Int, Int)) -> Bool {
@@ -254,5 +260,28 @@ pub proof fn settled_needs_no_checks(known: Roadmap, best: Route, start: Int, go
     if known.is_final(other, start, goal) {
       known.checks_needed(other.edges) == 0 and known.checks_needed(best.edges) == 0
     }
+  }
+}
+
+pub proof fn asking_keeps_best(
+  before: Roadmap,
+  after: Roadmap,
+  edge: Int,
+  best: Route,
+  start: Int,
+  goal: Int,
+) {
+  require before.statuses.get(edge) == :unasked, after.has_update(before, edge, :asked)
+  require before.is_best(best, start, goal)
+  claim after.is_best(best, start, goal)
+  claim if best.edges.has(edge) { after.is_on_best_route(edge, start, goal) }
+
+  prove every id: Int {
+    after.best_case(id) == before.best_case(id) and after.needs_check(id) == before.needs_check(id)
+  }
+
+  prove every route: Route {
+    after.least_total(route.edges) == before.least_total(route.edges)
+      and after.checks_needed(route.edges) == before.checks_needed(route.edges)
   }
 }

@@ -7,7 +7,7 @@ part search_proof
 
 import ./estimate
 import ./frontier { Frontier, Label, Weight, score_of }
-import ./roadmap { Edge, Roadmap, Route }
+import ./roadmap { Edge, Roadmap, Route, asking_keeps_best }
 
 pub type Search {
   pub readonly start: Int,
@@ -37,6 +37,7 @@ pub fn Search.new(roadmap: Roadmap, start: Int, goal: Int) -> Search {
 // Returns a cheapest route with the fewest unchecked edges, or none if every route is blocked.
 pub fn Search.best_route(edit self, roadmap: Roadmap) -> Route? {
   proved require @is_valid(roadmap)
+  claim terminates
   claim @is_valid(roadmap)
   claim if result is some(route) {
     roadmap.is_best(route, @start, @goal)
@@ -45,11 +46,19 @@ pub fn Search.best_route(edit self, roadmap: Roadmap) -> Route? {
   }
 
   if @route is some(route) { return route }
-  while @frontier.close_next(@goal) is some(node) {
+  loop {
     decreases (@frontier.unlabeled_count(), @frontier.total_score(), @frontier.open_count())
     invariant @is_valid(roadmap)
 
+    spec before = self
+    node = @frontier.close_next(@goal) else break
+    proof promising_label_is_small(before, roadmap, node)
+
     spec earlier = @frontier
+    prove earlier.unlabeled_count() == before.frontier.unlabeled_count()
+    prove earlier.total_score() == before.frontier.total_score()
+    prove earlier.open_count() < before.frontier.open_count()
+    prove before.frontier.total_score() >= 0
     for at, edge in roadmap.touching[node] {
       invariant @frontier.is_no_worse(earlier)
       invariant @is_well_formed(roadmap) and every other: Int { @is_supported(roadmap, other) }
@@ -72,7 +81,7 @@ pub fn Search.best_route(edit self, roadmap: Roadmap) -> Route? {
     nothing_beats_goal(self, roadmap, other, other.edges.size)
   }
 
-  if @frontier.labels[@goal] is not none { @route = @trace(roadmap) }
+  if @frontier.labels[@goal] is some(label) { @route = @trace(roadmap, label.weight) }
   @route
 }
 
@@ -116,6 +125,8 @@ pub fn Search.repair(edit self, roadmap: Roadmap, edge: Int, before: ProofOnly<R
 
 // Whether a node's label came by this edge, and is better than the edge now allows.
 fn Search.is_undermined(self, roadmap: Roadmap, node: Int, edge: Int) -> Bool {
+  proved require @is_well_formed(roadmap), roadmap.has_node(node), roadmap.has_edge(edge)
+
   label = @frontier.labels[node] else return false
   if label.via != edge { return false }
   weight = @weight_across(roadmap, edge, roadmap.edges[edge].other_end(node)) else return true
@@ -124,7 +135,7 @@ fn Search.is_undermined(self, roadmap: Roadmap, node: Int, edge: Int) -> Bool {
 
 // Forgets the labels of a node and all below it, and labels them again from the rest of the tree.
 fn Search.cut_branch(edit self, roadmap: Roadmap, root: Int) {
-  proved require @is_well_formed(roadmap), root != @start
+  proved require @is_well_formed(roadmap), roadmap.has_node(root), root != @start
   claim @is_well_formed(roadmap) and @is_supported(roadmap, root)
   claim @keeps_support(old self, roadmap) and @keeps_relaxed(old self, roadmap)
 
@@ -150,7 +161,8 @@ fn Search.cut_branch(edit self, roadmap: Roadmap, root: Int) {
 
 // Returns the nodes that lost their labels.
 fn Search.forget_branch(edit self, roadmap: Roadmap, root: Int) -> List<Int> {
-  proved require @is_well_formed(roadmap), root != @start
+  proved require @is_well_formed(roadmap), roadmap.has_node(root), root != @start
+  claim terminates
   claim @is_well_formed(roadmap) and result.has(root) and @has_forgotten(old self, result)
   claim every node in result {
     roadmap.has_node(node) and @is_childless(roadmap, node, roadmap.touching[node])
@@ -160,6 +172,7 @@ fn Search.forget_branch(edit self, roadmap: Roadmap, root: Int) -> List<Int> {
   @frontier.forget(root)
   while done < branch.size {
     decreases @frontier.labels.size - @frontier.unlabeled_count() + branch.size - done
+    invariant every forgotten in branch { roadmap.has_node(forgotten) }
 
     spec excess = branch.size - @frontier.unlabeled_count()
     node = branch[done]
@@ -172,6 +185,7 @@ fn Search.forget_branch(edit self, roadmap: Roadmap, root: Int) -> List<Int> {
 
       invariant @is_childless(roadmap, node, roadmap.touching[node][..at])
       invariant branch.size - @frontier.unlabeled_count() == excess
+      invariant every forgotten in branch { roadmap.has_node(forgotten) }
 
       child = roadmap.edges[edge].other_end(node)
       if @frontier.labels[child]?.via != edge { continue }
@@ -187,7 +201,7 @@ fn Search.forget_branch(edit self, roadmap: Roadmap, root: Int) -> List<Int> {
 
 // Crosses an edge from a closed node, and keeps the result if it's a better way to the other end.
 fn Search.relax(edit self, roadmap: Roadmap, edge: Int, from: Int) {
-  proved require @is_well_formed(roadmap)
+  proved require @is_well_formed(roadmap), roadmap.has_edge(edge), roadmap.has_node(from)
   claim @is_well_formed(roadmap) and @is_relaxed(roadmap, edge, from)
   claim @frontier.is_no_worse(old @frontier)
   claim @keeps_support(old self, roadmap) and @keeps_relaxed(old self, roadmap)
@@ -204,6 +218,8 @@ fn Search.relax(edit self, roadmap: Roadmap, edge: Int, from: Int) {
 
 // The weight of the way to a node and then across an edge, if there is such a way.
 fn Search.weight_across(self, roadmap: Roadmap, edge: Int, from: Int) -> Weight? {
+  proved require @is_well_formed(roadmap), roadmap.has_edge(edge), roadmap.has_node(from)
+
   label = try @frontier.labels[from]
   if not roadmap.edges[edge].leads(from, roadmap.edges[edge].other_end(from)) { return none }
   cost = try roadmap.least_cost(edge)
@@ -213,17 +229,15 @@ fn Search.weight_across(self, roadmap: Roadmap, edge: Int, from: Int) -> Weight?
   }
 }
 
-// Follows the labels back from the goal.
-fn Search.trace(self, roadmap: Roadmap) -> Route {
-  proved require @is_valid(roadmap)
-  claim roadmap.is_possible(result, @start, @goal)
-    and result.cost == roadmap.least_total(result.edges)
-  claim if @frontier.labels[@goal] is some(label) {
-    total_score(roadmap, result.edges) <= label.weight.score()
-  }
+// Follows the labels back from the goal, whose label has this weight.
+fn Search.trace(self, roadmap: Roadmap, weight: Weight) -> Route {
+  proved require @is_valid(roadmap), @frontier.labels[@goal]?.weight == weight
+  claim terminates
+  claim roadmap.is_possible(result, @start, @goal) and result.cost == weight.cost
+  claim total_score(roadmap, result.edges) <= weight.score()
 
-  var nodes: List<Int> = [@goal], edges = List<Int>(), cost: i128 = 0, node = @goal
-  while node != @start {
+  var nodes: List<Int> = [@goal], edges = List<Int>(), node = @goal
+  while @frontier.labels[node]?.via is some(edge) {
     decreases (@score_at(node), @depth_at(node))
     invariant nodes.size == edges.size + 1 and nodes[0] == @goal and nodes[edges.size] == node
     invariant every i, id in edges {
@@ -232,20 +246,15 @@ fn Search.trace(self, roadmap: Roadmap) -> Route {
         and roadmap.best_case(id) is not none
     }
 
-    invariant cost == roadmap.least_total(edges)
-    invariant if @frontier.labels[@goal] is some(last) {
-      @frontier.labels.get(node) is some(some(label))
-        and label.weight.score() + total_score(roadmap, edges) <= last.weight.score()
-    }
+    invariant @frontier.labels.get(node) is some(some(label))
+      and label.weight.score() + total_score(roadmap, edges) <= weight.score()
 
-    edge = @frontier.labels[node]?.via else panic("the labels lead back to the start")
-    cost += roadmap.least_cost(edge) else panic("no label relies on a blocked edge")
     node = roadmap.edges[edge].other_end(node)
     edges.push(edge)
     nodes.push(node)
   }
 
-  Route { nodes: nodes.reversed(), edges: edges.reversed(), cost }
+  Route { nodes: nodes.reversed(), edges: edges.reversed(), cost: weight.cost }
 }
 
 // What holds between calls. search_proof.stet explains it.

@@ -40,8 +40,11 @@ spec fn Search.is_well_formed(self, roadmap: Roadmap) -> Bool {
     and root.via is none
     and root.weight.cost == 0
     and root.weight.unchecked == 0
-    and every label in @frontier.labels {
-      if label is some(Label { weight, .. }) { weight.cost >= 0 and weight.unchecked >= 0 }
+    and every node, label in @frontier.labels {
+      if label is some(Label { weight, via, is_open }) {
+        weight.is_within(roadmap.node_count() + Int(is_open))
+          and (via is not none or node == @start)
+      }
     }
 }
 
@@ -130,19 +133,43 @@ proof fn nothing_beats_goal(search: Search, roadmap: Roadmap, route: Route, step
   if steps > 0 { nothing_beats_goal(search, roadmap, route, steps - 1) }
 }
 
+// A label that's out of date may be too high, but the node that's expanded next never has one. Its
+// label is exactly that of a way through nodes that come before it, so repairs can't pile up costs.
+proof fn promising_label_is_small(search: Search, roadmap: Roadmap, node: Int) {
+  require search.is_valid(roadmap)
+  require search.frontier.labels.get(node) is some(some(label))
+    and search.frontier.is_as_promising(node, label.weight)
+  decreases search.rank(node)
+  claim search.frontier.labels[node] is some(label) and label.weight.is_within(search.rank(node))
+
+  if search.frontier.labels[node] is some(label) and label.via is some(edge) {
+    prove search.is_supported(roadmap, node)
+    spec parent = roadmap.edges[edge].other_end(node)
+    prove search.is_relaxed(roadmap, edge, parent)
+    prove search.score_at(node) == search.score_at(parent) + edge_score(roadmap, edge)
+    rank_follows_order(search, parent, node)
+    promising_label_is_small(search, roadmap, parent)
+  }
+}
+
+// How many nodes come before this one.
+spec fn Search.rank(self, node: Int) -> Int {
+  range_list(0, @frontier.labels.size).count(other => @is_before(other, node))
+}
+
+proof fn rank_follows_order(search: Search, a: Int, b: Int) {
+  require 0 <= a < search.frontier.labels.size, search.is_before(a, b)
+  claim search.rank(a) < search.rank(b)
+}
+
 // A search doesn't depend on which questions are open.
 pub proof fn asking_keeps_valid(search: Search, before: Roadmap, after: Roadmap, edge: Int) {
   require search.is_valid(before), before.statuses.get(edge) == :unasked
   require after.has_update(before, edge, :asked)
   claim search.is_valid(after)
 
-  prove every id: Int {
-    after.best_case(id) == before.best_case(id) and after.needs_check(id) == before.needs_check(id)
-  }
-
-  prove every route: Route {
-    after.least_total(route.edges) == before.least_total(route.edges)
-      and after.checks_needed(route.edges) == before.checks_needed(route.edges)
+  if search.route is some(route) {
+    asking_keeps_best(before, after, edge, route, search.start, search.goal)
   }
 }
 

@@ -18,6 +18,7 @@ pub type Strategy =
 // Returns one of a route's edges that hasn't been asked about, if there's any. `turn` is the number
 // of questions so far.
 pub fn choose(strategy: Strategy, roadmap: Roadmap, edges: [Int], turn: Int) -> Int? {
+  proved require every edge in edges { roadmap.has_edge(edge) }
   claim is_choice(roadmap, edges, result)
   claim if result is some(edge) { prescribes(strategy, roadmap, edges, turn, edge) }
 
@@ -32,6 +33,7 @@ pub fn choose(strategy: Strategy, roadmap: Roadmap, edges: [Int], turn: Int) -> 
 }
 
 fn bisect(roadmap: Roadmap, edges: [Int]) -> Int? {
+  proved require every edge in edges { roadmap.has_edge(edge) }
   claim is_choice(roadmap, edges, result)
   claim if result is some(edge) { is_middle(roadmap, edges, edge) }
 

@@ -38,9 +38,10 @@ fn empty_floor() -> List<Edge> {
 
 // This stands for the expensive part, such as a collision check.
 fn inspect(question: Question, is_door_open: Bool) -> Answer {
-  cells = [floor_plan[question.from], floor_plan[question.to]]
+  // What's off the plan counts as a wall.
+  cells = [floor_plan.get(question.from) else '#', floor_plan.get(question.to) else '#']
   if cells.has('#') or (cells.has('D') and not is_door_open) { return :blocked }
-  :cost(question.optimistic_cost * if cells.has('~') { 3 } else { 1 })
+  :cost(question.optimistic_cost.saturating_mul(if cells.has('~') { 3 } else { 1 }))
 }
 
 fn travel(edit planner: Planner, title: Str, start: Int, goal: Int, is_door_open: Bool) {
