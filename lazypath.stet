@@ -194,8 +194,8 @@ pub fn Planner.tentative_route(edit self, start: Int, goal: Int) -> Route? fails
     }
   }
 
-  if not @roadmap.has_node(start) { fail :unknown_node(start) }
-  if not @roadmap.has_node(goal) { fail :unknown_node(goal) }
+  @roadmap.check_node(start)
+  @roadmap.check_node(goal)
   var search = match @search.take() {
     some(last) if last.start == start and last.goal == goal => last
     else => Search(@roadmap, start, goal)

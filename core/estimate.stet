@@ -16,7 +16,7 @@ pub fn costs_to_goal(roadmap: Roadmap, start: Int, goal: Int) -> List<i128> {
   claim is_consistent(roadmap, result)
   claim every estimate in result { 0 <= estimate <= cost_limit(result.size) }
 
-  var costs = List<i128?>.filled(roadmap.node_count(), none), queue = Heap<Entry>()
+  var costs = List<i128?>.filled(roadmap.touching.size, none), queue = Heap<Entry>()
   var radius: i128 = 0
   costs[goal] = 0
   queue.push(Entry { cost: 0, node: goal }, is_nearer)
@@ -82,8 +82,8 @@ spec fn is_relaxed(roadmap: Roadmap, costs: [i128?], to: Int, ids: [Int]) -> Boo
   every id in ids {
     if costs[to] is some(cost)
         and roadmap.edges.get(id) is some(edge)
-        and edge.leads(edge.other_end(to), to) {
-      costs[edge.other_end(to)] is some(known) and known <= cost + edge.optimistic_cost
+        and edge.allows((edge.opposite(to), to)) {
+      costs[edge.opposite(to)] is some(known) and known <= cost + edge.optimistic_cost
     }
   }
 }

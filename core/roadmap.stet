@@ -84,11 +84,9 @@ pub fn Roadmap.new(node_count: Size, edges: [Edge]) -> Roadmap fails Refusal {
   Roadmap { edges, statuses: List.filled(edges.size, Status.unasked), touching }
 }
 
-pub fn Roadmap.node_count(self) -> Size { @touching.size }
-
-pub fn Roadmap.has_node(self, node: Int) -> Bool { 0 <= node < @touching.size }
-
-pub fn Roadmap.has_edge(self, edge: Int) -> Bool { 0 <= edge < @edges.size }
+pub fn Roadmap.check_node(self, node: Int) fails Refusal {
+  if not 0 <= node < @touching.size { fail :unknown_node(node) }
+}
 
 pub fn Roadmap.status(self, edge: Int) -> Status fails Refusal {
   @statuses.get(edge) else fail :unknown_edge(edge)
@@ -143,11 +141,19 @@ pub fn Roadmap.withdraw(edit self, edge: Int) fails Refusal {
   claim succeeds == (0 <= edge < @edges.size)
   claim if succeeds { @has_update(old self, edge, :unasked) } else { self == old self }
 
-  if not @has_edge(edge) { fail :unknown_edge(edge) }
+  if not 0 <= edge < @edges.size { fail :unknown_edge(edge) }
   @statuses[edge] = :unasked
 }
 
-// The package's claims are written in terms of the definitions below.
+// The package's claims are written in terms of the definitions below. None of them calls the code,
+// so a slip there can't change the claims too. That also lets an importer use them to prove that a
+// call doesn't panic.
+
+pub spec fn Roadmap.node_count(self) -> Int { @touching.size }
+
+pub spec fn Roadmap.has_node(self, node: Int) -> Bool { 0 <= node < @touching.size }
+
+pub spec fn Roadmap.has_edge(self, edge: Int) -> Bool { 0 <= edge < @edges.size }
 
 // Whether this is the earlier roadmap with one edge's status set, and nothing else changed.
 pub spec fn Roadmap.has_update(self, earlier: Roadmap, edge: Int, status: Status) -> Bool {
@@ -173,8 +179,11 @@ pub spec fn Roadmap.accepts(self, edge: Int, answer: Answer) -> Bool {
 // No way over this many edges can cost more, since each cost is an Int.
 pub spec fn cost_limit(edge_count: Int) -> Int { edge_count * (1 << 63) }
 
-// This doesn't call `leads`, so that a slip there can't change the claims too.
-spec fn Edge.allows(self, hop: (Int, Int)) -> Bool {
+pub spec fn Edge.opposite(self, node: Int) -> Int {
+  if node == @from { @to } else { @from }
+}
+
+pub spec fn Edge.allows(self, hop: (Int, Int)) -> Bool {
   hop == (@from, @to) or (hop == (@to, @from) and not @is_one_way)
 }
 
@@ -188,8 +197,7 @@ pub spec fn Roadmap.connects(self, route: Route, start: Int, goal: Int) -> Bool 
     }
 }
 
-// What `least_cost` has to return. A spec can't call that, or the proofs fail in a program that
-// imports the package, where a spec's numbers aren't known to fit in an Int.
+// What `least_cost` has to return.
 pub spec fn Roadmap.best_case(self, edge: Int) -> Int? {
   link = try @edges.get(edge)
   match try @statuses.get(edge) {

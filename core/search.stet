@@ -90,7 +90,7 @@ pub fn Search.repair(edit self, roadmap: Roadmap, edge: Int, before: ProofOnly<R
   proved require @is_valid(before),
     roadmap.has_edge(edge),
     roadmap.has_update(before, edge, roadmap.statuses[edge])
-  proved require if roadmap.is_confirmed(edge) { roadmap.best_case(edge) == before.best_case(edge) }
+  proved require if roadmap.statuses[edge] is :answered(answer) { before.accepts(edge, answer) }
 
   claim @is_valid(roadmap)
 
@@ -242,7 +242,7 @@ fn Search.trace(self, roadmap: Roadmap, weight: Weight) -> Route {
     invariant nodes.size == edges.size + 1 and nodes[0] == @goal and nodes[edges.size] == node
     invariant every i, id in edges {
       roadmap.has_edge(id)
-        and roadmap.edges[id].leads(nodes[i + 1], nodes[i])
+        and roadmap.edges[id].allows((nodes[i + 1], nodes[i]))
         and roadmap.best_case(id) is not none
     }
 

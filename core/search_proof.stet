@@ -52,9 +52,9 @@ spec fn Search.is_relaxed(self, roadmap: Roadmap, edge: Int, from: Int) -> Bool 
   link = roadmap.edges.get(edge) else return true
   if @frontier.labels.get(from) is some(some(label))
       and not label.is_open
-      and link.leads(from, link.other_end(from))
+      and link.allows((from, link.opposite(from)))
       and roadmap.best_case(edge) is not none {
-    @frontier.labels.get(link.other_end(from)) is some(some(next))
+    @frontier.labels.get(link.opposite(from)) is some(some(next))
       and next.weight.score() <= label.weight.score() + edge_score(roadmap, edge)
   } else {
     true
@@ -64,11 +64,11 @@ spec fn Search.is_relaxed(self, roadmap: Roadmap, edge: Int, from: Int) -> Bool 
 spec fn Search.is_supported(self, roadmap: Roadmap, node: Int) -> Bool {
   if @frontier.labels.get(node) is some(some(label)) and label.via is some(edge) {
     roadmap.edges.get(edge) is some(link)
-      and link.leads(link.other_end(node), node)
+      and link.allows((link.opposite(node), node))
       and roadmap.best_case(edge) is not none
-      and @frontier.labels.get(link.other_end(node)) is some(some(parent))
+      and @frontier.labels.get(link.opposite(node)) is some(some(parent))
       and parent.weight.score() + edge_score(roadmap, edge) <= label.weight.score()
-      and @is_before(link.other_end(node), node)
+      and @is_before(link.opposite(node), node)
   } else {
     true
   }
@@ -94,7 +94,7 @@ spec fn Search.keeps_relaxed(self, earlier: Search, roadmap: Roadmap) -> Bool {
 // Whether these edges are relaxed in the direction that leads to a node.
 spec fn Search.is_offered(self, roadmap: Roadmap, node: Int, edges: [Int]) -> Bool {
   every edge in edges {
-    roadmap.has_edge(edge) and @is_relaxed(roadmap, edge, roadmap.edges[edge].other_end(node))
+    roadmap.has_edge(edge) and @is_relaxed(roadmap, edge, roadmap.edges[edge].opposite(node))
   }
 }
 
@@ -109,7 +109,7 @@ spec fn Search.has_forgotten(self, earlier: Search, nodes: [Int]) -> Bool {
 spec fn Search.is_childless(self, roadmap: Roadmap, node: Int, edges: [Int]) -> Bool {
   every edge in edges {
     if roadmap.edges.get(edge) is some(link)
-        and @frontier.labels.get(link.other_end(node)) is some(some(label)) {
+        and @frontier.labels.get(link.opposite(node)) is some(some(label)) {
       label.via != edge
     }
   }
@@ -144,7 +144,7 @@ proof fn promising_label_is_small(search: Search, roadmap: Roadmap, node: Int) {
 
   if search.frontier.labels[node] is some(label) and label.via is some(edge) {
     prove search.is_supported(roadmap, node)
-    spec parent = roadmap.edges[edge].other_end(node)
+    spec parent = roadmap.edges[edge].opposite(node)
     prove search.is_relaxed(roadmap, edge, parent)
     prove search.score_at(node) == search.score_at(parent) + edge_score(roadmap, edge)
     rank_follows_order(search, parent, node)
