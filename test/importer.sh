@@ -1,0 +1,43 @@
+#!/bin/sh
+# Adds the package to a new program that must not panic or hang, and has that proved and run. An
+# importer proves the claims again, and can lose a proof that passes here.
+set -eu
+
+package=$PWD
+scratch=$(mktemp -d)
+trap 'rm -rf "$scratch"' EXIT
+stet new "$scratch/robot" tool empty
+cd "$scratch/robot"
+
+stet add "$package" local/lazypath > ../added.txt 2>&1
+cat ../added.txt
+if grep -q panic ../added.txt; then
+  echo "users are told that the package may panic" >&2
+  exit 1
+fi
+
+cat > src/main.stet <<'END'
+must not panic
+must terminate
+
+import local/lazypath { Edge, Planner }
+
+fn cost_after_blocking() -> i128? {
+  var planner = Planner(2, [
+    Edge { from: 0, to: 1, optimistic_cost: 10 },
+    Edge { from: 0, to: 1, optimistic_cost: 30 },
+  ])
+
+  if planner.next(0, 1) is :check(question) { planner.withdraw(question.edge) }
+  planner.answer(0, :blocked)
+  planner.find_route(0, 1, question => :cost(question.optimistic_cost))?.cost
+}
+
+fn main() -> u8 {
+  cost = cost_after_blocking() catch _ { return 2 }
+  if cost == 30 { 0 } else { 1 }
+}
+END
+
+stet prove
+stet run
