@@ -121,7 +121,6 @@ pub fn Planner.find_route<E>(
 
   loop {
     decreases @roadmap.statuses.count(status => status is :unasked)
-    invariant @roadmap.touching == old @roadmap.touching
     invariant has_recorded(@roadmap, old @roadmap, none) and not has_gone_wrong(old @roadmap)
     invariant has_counted(self, old self, Planner.consult.calls.size)
     invariant if (old @roadmap).settles(start, goal) { @roadmap == old @roadmap }

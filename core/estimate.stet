@@ -22,7 +22,6 @@ pub fn costs_to_goal(roadmap: Roadmap, start: Int, goal: Int) -> List<i128> {
   queue.push(Entry { cost: 0, node: goal }, is_nearer)
   while queue.pop(is_nearer) is some(nearest) {
     decreases (unreached_count(costs), total(costs), queue.size)
-    invariant 0 <= radius <= cost_limit(costs.size)
     invariant are_in_range(costs) and every entry in queue.items() { 0 <= entry.node < costs.size }
     invariant every to in 0..costs.size {
       is_queued(costs, queue.items(), to) or is_relaxed(roadmap, costs, to, roadmap.touching[to])
@@ -35,8 +34,6 @@ pub fn costs_to_goal(roadmap: Roadmap, start: Int, goal: Int) -> List<i128> {
     spec earlier = costs
     spec queued = queue.size
     for at, id in roadmap.touching[nearest.node] {
-      invariant are_in_range(costs)
-        and every entry in queue.items() { 0 <= entry.node < costs.size }
       invariant (costs == earlier and queue.size == queued) or is_improvement(costs, earlier)
       invariant costs.size == roadmap.node_count() and is_heap(queue.items(), is_nearer)
       invariant costs[nearest.node] == nearest.cost

@@ -284,10 +284,6 @@ pub proof fn asking_keeps_best(
   claim after.is_best(best, start, goal)
   claim if best.edges.has(edge) { after.is_on_best_route(edge, start, goal) }
 
-  prove every id: Int {
-    after.best_case(id) == before.best_case(id) and after.needs_check(id) == before.needs_check(id)
-  }
-
   prove every route: Route {
     after.least_total(route.edges) == before.least_total(route.edges)
       and after.checks_needed(route.edges) == before.checks_needed(route.edges)

@@ -57,7 +57,6 @@ pub fn Search.best_route(edit self, roadmap: Roadmap) -> Route? {
     spec earlier = @frontier
     prove earlier.unlabeled_count() == before.frontier.unlabeled_count()
     prove earlier.total_score() == before.frontier.total_score()
-    prove earlier.open_count() < before.frontier.open_count()
     prove before.frontier.total_score() >= 0
     for at, edge in roadmap.touching[node] {
       invariant @frontier.is_no_worse(earlier)
@@ -147,11 +146,7 @@ fn Search.cut_branch(edit self, roadmap: Roadmap, root: Int) {
       and @keeps_relaxed(pruned, roadmap)
     invariant every to in branch[..done] { @is_offered(roadmap, to, roadmap.touching[to]) }
 
-    spec outer = self
     for at, edge in roadmap.touching[node] {
-      invariant @is_well_formed(roadmap)
-        and @keeps_support(outer, roadmap)
-        and @keeps_relaxed(outer, roadmap)
       invariant @is_offered(roadmap, node, roadmap.touching[node][..at])
 
       @relax(roadmap, edge, roadmap.edges[edge].other_end(node))

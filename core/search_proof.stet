@@ -145,7 +145,6 @@ proof fn promising_label_is_small(search: Search, roadmap: Roadmap, node: Int) {
   if search.frontier.labels[node] is some(label) and label.via is some(edge) {
     prove search.is_supported(roadmap, node)
     spec parent = roadmap.edges[edge].opposite(node)
-    prove search.is_relaxed(roadmap, edge, parent)
     prove search.score_at(node) == search.score_at(parent) + edge_score(roadmap, edge)
     rank_follows_order(search, parent, node)
     promising_label_is_small(search, roadmap, parent)
@@ -189,7 +188,6 @@ proof fn confirming_keeps_best(
   require confirms(before, after, edge), before.is_best(best, start, goal), best.edges.has(edge)
   claim after.is_best(best, start, goal)
 
-  confirming_saves(before, after, edge, best.edges)
   prove every other: Route {
     if after.is_possible(other, start, goal) {
       total_score(after, best.edges) <= total_score(after, other.edges)
@@ -219,9 +217,6 @@ proof fn confirming_keeps_lead(
   if other.edges.count(id => id == edge) > 1 {
     spec first = other.edges.find_where(id => id == edge) else 0
     spec second = first + 1 + (other.edges[first + 1..].find_where(id => id == edge) else 0)
-    prove first < second < other.edges.size
-      and other.edges[first] == edge
-      and other.edges[second] == edge
     spec to = if other.nodes[first] == other.nodes[second] { second } else { second + 1 }
     spec shorter = without_cycle(other, first, to)
     cycles_are_no_help(after, other, first, to, start, goal)
@@ -265,4 +260,12 @@ proof fn cycles_are_no_help(
   spec shorter = without_cycle(route, from, to)
   claim roadmap.is_possible(shorter, start, goal)
   claim total_score(roadmap, shorter.edges) <= total_score(roadmap, route.edges)
+
+  // The route's totals are the shorter route's plus the cycle's, which can't be negative.
+  spec cycle = route.edges[from..to]
+  prove roadmap.least_total(route.edges)
+      == roadmap.least_total(shorter.edges) + roadmap.least_total(cycle)
+    and roadmap.checks_needed(route.edges)
+      == roadmap.checks_needed(shorter.edges) + roadmap.checks_needed(cycle)
+    and roadmap.least_total(cycle) >= 0
 }
