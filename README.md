@@ -94,25 +94,58 @@ though no answer is lost. Each question also reads the whole route, which adds u
 on a route of 10,000 edges, and 20 s on one of 50,000.
 
 ## What's proved
-These hold for every call that returns, on any graph and with any strategy.
+These hold on any graph, with any strategy, and after any earlier calls.
+
+**Verdicts**
 - A final route leads from the start to the goal, each of its edges was answered as clear, and its
   cost is the sum of those answers.
 - No other route is cheaper, whatever the unchecked edges turn out to be, as long as none costs less
   than its optimistic cost.
 - The goal is only called unreachable if every route has an edge that was answered as blocked.
-- `next` only asks about an edge of a route that's currently cheapest.
+
+**Questions.** A *best* route is one that's currently cheapest, and has no more unchecked edges than
+any that ties with it. `tentative_route` returns one.
+- `next` only asks about the edge that your strategy picks from a best route.
+- A query that the answers already settle asks nothing, and gets its verdict.
+- `:waiting` lists just the unanswered edges of a best route, and all of them have been asked about.
 - Across any calls of `next`, `tentative_route`, `answer` and `withdraw`, an edge that isn't withdrawn
   is asked about once at most. Once it has an answer, it keeps it and isn't asked about.
-- A true cost below the optimistic one is refused, and a refused answer changes nothing.
+- `question_count` starts at 0 and rises by one for each question, up to the largest Int. Nothing
+  else changes it.
 
-For `find_route`, the verdict and the keeping of earlier answers are proved with the checks that the
-demo and the benchmark pass it.
+**Refusals**
+- `Planner` accepts a graph exactly when its edges join nodes that exist, and have no negative cost.
+- `answer` refuses exactly an unknown edge, a cost below the optimistic one, and an answer that
+  contradicts one that stands. A refused answer changes nothing.
+- `next` and `tentative_route` only refuse an unknown node, and `withdraw` and `status` an unknown edge.
+
+**`find_route`,** whatever your check answers, and even if it fails
+- It gives the verdicts above, and each question is one that `next` has just put, for your query and
+  strategy. So it's on a route that's best given all the answers until then.
+- It asks about no edge twice, nor about one that already has an answer or an open question.
+- It records just what your check returned. If the check fails or is refused, it leaves that edge
+  unasked and asks no more. Every other edge stays as it was, including the questions of `next`.
+- It fails exactly when a node is unknown, your check fails or is refused, or a best route lacks only
+  the answers to questions that were already open.
+
+**No call panics or runs forever,** even with cycles that cost nothing, or the largest costs. So your
+program can say `must not panic` and `must terminate`. `stet add` still mentions 5 loops that may not
+terminate, since it doesn't try the claims that show they do.
+
+### Where the proofs stop
+- They don't cover running out of memory, or say how long a call takes.
+- Your check is your own code. It's assumed to return or fail, without a panic, and the claims about
+  `find_route`'s questions assume that it doesn't run a planner of its own.
+- They show that no question is off a best route, and not that a query takes the fewest checks
+  possible.
 
 ## What's only tested
-- That calls end and don't panic. Indexes and sums that aren't proved safe are checked at run time.
-- That `find_route` repeats no question, unless its check failed or its answer was refused.
-- That ties go to the route with the fewest unchecked edges, so a settled query asks nothing.
-- The order in which each strategy asks, and that a repair keeps the rest of the search.
+- Which `Refusal` a refused call fails with, and what it holds.
+- That `next` works on the same route that `tentative_route` returns, where several are best, and
+  that a route visits no node twice.
+- That `:bisect` and `:costliest` take the first of the stretches or edges that tie, and that
+  `:bisect` is the default.
+- That a repair keeps the rest of the search, and that the search's queue stays small.
 
-The tests compare the planner with a plain model on small graphs, and with Stet's `graph` library on
-a larger one.
+The tests compare `next` and `find_route` with a plain model on small graphs, and with Stet's `graph`
+library on a larger one. test/importer.sh adds the package to a new program, and proves and runs that.

@@ -229,6 +229,7 @@ pub fn Planner.withdraw(edit self, edge: Int) fails Refusal {
 }
 
 pub fn Planner.status(self, edge: Int) -> Status fails Refusal {
+  claim terminates
   claim if @roadmap.statuses.get(edge) is some(status) {
     succeeds and result == status
   } else {
