@@ -74,6 +74,22 @@ test "a question isn't repeated, and answers can come in any order" {
   expect planner.next(0, 3) == :found(upper)
 }
 
+test "a route that only ties with one that's being checked isn't asked about" {
+  var planner = Planner(3, [
+    Edge { from: 0, to: 1, optimistic_cost: 10 },
+    Edge { from: 1, to: 2, optimistic_cost: 10 },
+    Edge { from: 0, to: 2, optimistic_cost: 20 },
+  ])
+
+  expect planner.next(0, 1) is :check(Question { edge: 0, .. })
+  expect planner.next(1, 2) is :check(Question { edge: 1, .. })
+  expect planner.next(0, 2) == :waiting([0, 1])
+  expect planner.find_route(0, 2, clear) fails Unanswered { edges: [0, 1] }
+
+  planner.answer(0, :cost(11))
+  expect planner.next(0, 2) is :check(Question { edge: 2, .. })
+}
+
 test "a query has to name nodes that exist" {
   node = each(-1, 4)
   var planner = diamond()

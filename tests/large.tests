@@ -6,15 +6,15 @@ import random
 
 const side = 50
 
-fn grid(edit rng: random.Rng) -> List<Edge> {
+fn grid(next_cost: fn() -> Int) -> List<Edge> {
   var edges = List<Edge>()
   for from in 0..side * side {
     if (from + 1) % side != 0 {
-      edges.push(Edge { from, to: from + 1, optimistic_cost: rng.below(100) })
+      edges.push(Edge { from, to: from + 1, optimistic_cost: next_cost() })
     }
 
     if from + side < side * side {
-      edges.push(Edge { from, to: from + side, optimistic_cost: rng.below(100) })
+      edges.push(Edge { from, to: from + side, optimistic_cost: next_cost() })
     }
   }
 
@@ -45,7 +45,7 @@ fn eager_cost(edges: [Edge], world: [Answer], start: Size, goal: Size) -> Int? {
 test "queries in a changing world find the true cost, and check few edges" {
   strategy = each(Strategy.all)
   var rng = random.new(7)
-  edges = grid(edit rng)
+  edges = grid(() => rng.below(100))
   var world = edges.map(edge => true_answer(edit rng, edge))
   var planner = Planner(side * side, edges), asked = Set<Int>()
   for _ in 0..4 {
@@ -68,4 +68,26 @@ test "queries in a changing world find the true cost, and check few edges" {
   }
 
   expect planner.question_count < edges.size / 5
+}
+
+// Every staircase from corner to corner costs the same, so one route's checks are enough.
+test "two callers who cross an empty grid in opposite directions share their running checks" {
+  strategy = each(Strategy.all)
+  most_running = each(1, 8)
+  corners = [0, side * side - 1]
+  var planner = Planner(side * side, grid(() => 10)), running = Deque<Int>(), caller = 0
+  loop {
+    caller = 1 - caller
+    step = planner.next(corners[caller], corners[1 - caller], strategy)
+    if step is :found(_) { break }
+    if step is :check(question) {
+      running.push_back(question.edge)
+      if running.size < most_running { continue }
+    }
+
+    edge = running.pop_front() else panic("the planner only waits while a check is running")
+    planner.answer(edge, :cost(10))
+  }
+
+  expect planner.question_count == 2 * (side - 1)
 }
