@@ -161,6 +161,7 @@ pub fn Planner.next(edit self, start: Int, goal: Int, strategy: Strategy = defau
   claim has_counted(self, old self, Int(succeeds and result is :check(_)))
   claim if succeeds { is_justified(result, old self, start, goal, strategy) }
   claim if succeeds and (old @roadmap).settles(start, goal) { result is :found(_) | :unreachable }
+  claim if succeeds and (old @roadmap).has_asked_enough(start, goal) { result is not :check(_) }
 
   route = @tentative_route(start, goal) else return :unreachable
   proof roadmap.settled_needs_no_checks(@roadmap, route, start, goal)

@@ -260,6 +260,15 @@ pub spec fn Roadmap.settles(self, start: Int, goal: Int) -> Bool {
   @is_unreachable(start, goal) or any route: Route { @is_final(route, start, goal) }
 }
 
+// Whether a cheapest route has nothing left to ask about, so that the open questions could settle
+// the query, if the answers don't already.
+pub spec fn Roadmap.has_asked_enough(self, start: Int, goal: Int) -> Bool {
+  any route: Route {
+    @is_cheapest(route, start, goal)
+      and every edge in route.edges { @statuses.get(edge) != :unasked }
+  }
+}
+
 pub proof fn settled_needs_no_checks(known: Roadmap, best: Route, start: Int, goal: Int) {
   require known.is_best(best, start, goal)
   claim if known.settles(start, goal) { known.is_final(best, start, goal) }

@@ -3,8 +3,8 @@
 import lazypath { Answer, Edge, Planner, Question, Refusal, Route, Step, Strategy, Unanswered }
 import random
 
-// A route's cost, and how many of its edges are unchecked.
-type Score = (Int, Int)
+// A route's cost, how many of its edges are still to be asked about, and how many lack an answer.
+type Score = (Int, Int, Int)
 
 type Model {
   node_count: Size,
@@ -16,9 +16,10 @@ type Model {
 }
 
 fn Model.extended(self, score: Score, edge: Int) -> Score? {
+  (total, unasked, unchecked) = score
   match @answers.get(edge) {
-    none => (score.0 + @edges[edge].optimistic_cost, score.1 + 1)
-    some(:cost(cost)) => (score.0 + cost, score.1)
+    none => (total + @edges[edge].optimistic_cost, unasked + Int(@is_unasked(edge)), unchecked + 1)
+    some(:cost(cost)) => (total + cost, unasked, unchecked)
     some(:blocked) => none
   }
 }
@@ -33,7 +34,7 @@ fn directions(edge: Edge) -> List<(Int, Int)> {
 
 // Bellman-Ford, from scratch.
 fn Model.best_score(self, start: Int, goal: Int) -> Score? {
-  var scores = Map.of_pairs([(start, (0, 0))]), has_changed = true
+  var scores = Map.of_pairs([(start, (0, 0, 0))]), has_changed = true
   while has_changed {
     has_changed = false
     for id, edge in @edges {
@@ -55,7 +56,7 @@ fn Model.expect_best(self, route: Route, start: Int, goal: Int) {
   expect route.nodes.size == route.edges.size + 1
   expect Set.of(route.nodes).size == route.nodes.size
 
-  var score = (0, 0)
+  var score = (0, 0, 0)
   for i, edge in route.edges {
     expect directions(@edges[edge]).has((route.nodes[i], route.nodes[i + 1]))
     score = @extended(score, edge) else panic("the route has a blocked edge")
