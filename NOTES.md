@@ -16,7 +16,7 @@
 5. My answers are remembered, across queries, until I withdraw them.
 6. A true cost below the optimistic one is refused, and a refused call changes nothing.
 7. I'm only asked about an edge of a route that's currently cheapest, and not at all if my answers
-   already settle the query.
+   already settle the query, or the checks that I'm running could.
 8. Which edge of that route I'm asked about is decided by the strategy that I chose.
 9. No call panics or runs forever, unless my own check does, or memory runs out.
 

@@ -75,16 +75,16 @@ one that still stands, or a node or an edge that doesn't exist.
 
 ## Strategies
 A strategy changes how many checks a query takes, and never the final cost. Of routes that tie, all
-of them work on the one with the fewest unchecked edges. None is best on every graph, so try them on
-yours.
+of them work on the one with the fewest edges left to ask about, so running checks aren't wasted.
+None is best on every graph, so try them on yours.
 
 | Strategy | Asks about | Checks | Search time |
 |-|-|-:|-:|
-| `:bisect`, the default | the middle of the longest unasked stretch | 1,302 | 0.6 s |
-| `:forward` | the edge nearest the start | 2,948 | 0.6 s |
-| `:backward` | the edge nearest the goal | 3,054 | 0.3 s |
-| `:alternate` | each end in turn | 3,244 | 0.3 s |
-| `:costliest` | the edge with the highest optimistic cost | 3,241 | 0.7 s |
+| `:bisect`, the default | the middle of the longest unasked stretch | 1,257 | 1.1 s |
+| `:forward` | the edge nearest the start | 2,948 | 1.2 s |
+| `:backward` | the edge nearest the goal | 3,054 | 0.5 s |
+| `:alternate` | each end in turn | 3,249 | 0.7 s |
+| `:costliest` | the edge with the highest optimistic cost | 3,347 | 1.6 s |
 
 Those figures are from bench/main.stet, on a 300 by 300 grid with 358,202 edges and 30 round
 obstacles. With 2 million edges, a query takes 4 to 16 s in all, and the benchmark uses 250 MB.
@@ -103,10 +103,11 @@ These hold on any graph, with any strategy, and after any earlier calls.
   than its optimistic cost.
 - The goal is only called unreachable if every route has an edge that was answered as blocked.
 
-**Questions.** A *best* route is one that's currently cheapest, and has no more unchecked edges than
-any that ties with it. `tentative_route` returns one.
+**Questions.** Of the routes that are currently cheapest, a *best* one has the fewest edges left to
+ask about, and after that, the fewest that lack an answer. `tentative_route` returns one.
 - `next` only asks about the edge that your strategy picks from a best route.
 - A query that the answers already settle asks nothing, and gets its verdict.
+- Nor is anything asked while a cheapest route lacks only the answers to open questions.
 - `:waiting` lists just the unanswered edges of a best route, and all of them have been asked about.
 - Across any calls of `next`, `tentative_route`, `answer` and `withdraw`, an edge that isn't withdrawn
   is asked about once at most. Once it has an answer, it keeps it and isn't asked about.

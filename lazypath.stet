@@ -8,7 +8,7 @@ pub module
 must not panic
 
 import ./core/roadmap { Roadmap }
-import ./core/search { Search, asking_keeps_valid }
+import ./core/search { Search, progress_keeps_best }
 import ./core/strategy as strategies
 
 pub type Edge = roadmap.Edge
@@ -164,12 +164,12 @@ pub fn Planner.next(edit self, start: Int, goal: Int, strategy: Strategy = defau
   claim if succeeds and (old @roadmap).has_asked_enough(start, goal) { result is not :check(_) }
 
   route = @tentative_route(start, goal) else return :unreachable
-  proof roadmap.settled_needs_no_checks(@roadmap, route, start, goal)
+  proof roadmap.best_is_furthest_along(@roadmap, route, start, goal)
 
   if strategies.choose(strategy, @roadmap, route.edges, @question_count) is some(edge) {
     @roadmap.ask(edge)
-    proof roadmap.asking_keeps_best(old @roadmap, @roadmap, edge, route, start, goal)
-    proof if @search is some(search) { asking_keeps_valid(search, old @roadmap, @roadmap, edge) }
+    if edit @search is some(search) { search.repair(@roadmap, edge, proof_only(old @roadmap)) }
+    proof progress_keeps_best(old @roadmap, @roadmap, edge, route, start, goal)
 
     @question_count = @question_count.saturating_add(1)
     Edge { from, to, optimistic_cost, .. } = @roadmap.edges[edge]

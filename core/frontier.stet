@@ -2,9 +2,10 @@
 
 import ./roadmap { cost_limit }
 
-// Ways are compared by cost, and then by how many checks they still need. Without the second part,
-// the caller would be asked about a new route that only ties with one that they've already checked.
-pub data Weight { cost: i128, unchecked: Int }
+// Ways are compared by cost, then by how many questions they still need, and then by how many
+// answers. Otherwise the caller would be asked about a new route that only ties with one that
+// they've checked, or are checking now.
+pub data Weight { cost: i128, unasked: Int = 0, unchecked: Int = 0 }
 
 pub Weight is Ordered
 
@@ -112,31 +113,36 @@ pub spec fn is_summable(cost: Int) -> Bool { 0 <= cost < 1 << 126 }
 
 // Whether a way over so many edges could have this weight.
 pub spec fn Weight.is_within(self, edge_count: Int) -> Bool {
-  0 <= @cost <= cost_limit(edge_count) and 0 <= @unchecked <= edge_count
+  0 <= @cost <= cost_limit(edge_count)
+    and 0 <= @unasked <= edge_count
+    and 0 <= @unchecked <= edge_count
 }
 
 // Whether a way to a node would be expanded no later than any open node.
 pub spec fn Frontier.is_as_promising(self, node: Int, weight: Weight) -> Bool {
   0 <= node < @labels.size and every other, label in @labels {
     if label is some(Label { weight: rival, is_open: true, .. }) {
-      weight.score() + score_of(@estimates[node], 0)
-        <= rival.score() + score_of(@estimates[other], 0)
+      weight.score() + score_of(@estimates[node], 0, 0)
+        <= rival.score() + score_of(@estimates[other], 0, 0)
     }
   }
 }
 
-// A cost and a number of checks as one number, so that proofs can add and compare them. No number
-// of checks that fits in an Int makes up for a unit of cost.
-pub spec fn score_of(cost: Int, unchecked: Int) -> Int { cost * (1 << 64) + unchecked }
+// A weight's parts as one number, so that proofs can add and compare them. No count that fits in an
+// Int makes up for a unit of the part before it.
+pub spec fn score_of(cost: Int, unasked: Int, unchecked: Int) -> Int {
+  (cost * (1 << 64) + unasked) * (1 << 64) + unchecked
+}
 
-pub spec fn Weight.score(self) -> Int { score_of(@cost, @unchecked) }
+pub spec fn Weight.score(self) -> Int { score_of(@cost, @unasked, @unchecked) }
 
 // Whether the goal has a label that no way through this node, having scored so much, could beat.
 pub spec fn Frontier.rules_out(self, goal: Int, node: Int, score: Int) -> Bool {
   0 <= node < @labels.size
     and 0 <= goal < @labels.size
     and @labels[goal] is some(best)
-    and best.weight.score() + score_of(@estimates[goal], 0) <= score + score_of(@estimates[node], 0)
+    and best.weight.score() + score_of(@estimates[goal], 0, 0)
+      <= score + score_of(@estimates[node], 0, 0)
 }
 
 pub spec fn Frontier.is_settled(self, goal: Int) -> Bool {
@@ -148,6 +154,7 @@ pub spec fn Frontier.is_settled(self, goal: Int) -> Bool {
 spec fn Entry.stands_for(self, node: Int, weight: Weight, estimate: i128) -> Bool {
   @node == node
     and @priority.cost == weight.cost + estimate
+    and @priority.unasked == weight.unasked
     and @priority.unchecked == weight.unchecked
 }
 

@@ -1,4 +1,4 @@
-fn costing(cost: i128) -> Weight { Weight { cost, unchecked: 0 } }
+fn costing(cost: i128) -> Weight { Weight { cost } }
 
 test "nodes are closed in order of promise, until none could improve on the goal" {
   var frontier = Frontier([0, 5, 1, 9])

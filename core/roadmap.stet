@@ -108,11 +108,11 @@ pub fn Roadmap.is_unasked(self, edge: Int) -> Bool { @statuses.get(edge) is some
 
 pub fn Roadmap.is_checked(self, edge: Int) -> Bool { @statuses.get(edge) is some(:answered(_)) }
 
-// Whether an edge was found to cost just what was hoped.
-pub fn Roadmap.is_confirmed(self, edge: Int) -> Bool {
+// Whether an edge is being checked, or was found to cost just what was hoped.
+pub fn Roadmap.is_on_track(self, edge: Int) -> Bool {
   proved require @has_edge(edge)
 
-  @statuses[edge] == :answered(:cost(@edges[edge].optimistic_cost))
+  @statuses[edge] is :asked or @statuses[edge] == :answered(:cost(@edges[edge].optimistic_cost))
 }
 
 pub fn Roadmap.ask(edit self, edge: Int) {
@@ -233,11 +233,17 @@ pub spec fn Roadmap.checks_needed(self, edges: [Int]) -> Int {
   edges.count(edge => @needs_check(edge))
 }
 
-// Whether a route is cheapest, and none that ties with it needs fewer checks.
+pub spec fn Roadmap.questions_needed(self, edges: [Int]) -> Int {
+  edges.count(edge => @statuses.get(edge) == :unasked)
+}
+
+// Whether a route is cheapest, and none that ties with it needs fewer questions, or as many
+// questions and fewer answers.
 pub spec fn Roadmap.is_best(self, route: Route, start: Int, goal: Int) -> Bool {
   @is_cheapest(route, start, goal) and every other: Route {
     if @is_possible(other, start, goal) and @least_total(other.edges) == route.cost {
-      @checks_needed(route.edges) <= @checks_needed(other.edges)
+      (@questions_needed(route.edges), @checks_needed(route.edges))
+        <= (@questions_needed(other.edges), @checks_needed(other.edges))
     }
   }
 }
@@ -269,32 +275,25 @@ pub spec fn Roadmap.has_asked_enough(self, start: Int, goal: Int) -> Bool {
   }
 }
 
-pub proof fn settled_needs_no_checks(known: Roadmap, best: Route, start: Int, goal: Int) {
+pub proof fn best_is_furthest_along(known: Roadmap, best: Route, start: Int, goal: Int) {
   require known.is_best(best, start, goal)
   claim if known.settles(start, goal) { known.is_final(best, start, goal) }
+  claim if known.has_asked_enough(start, goal) {
+    every edge in best.edges { known.statuses.get(edge) != :unasked }
+  }
+
+  prove every other: Route {
+    if known.is_cheapest(other, start, goal)
+        and (every edge in other.edges { known.statuses.get(edge) != :unasked }) {
+      known.questions_needed(other.edges) == 0 and known.questions_needed(best.edges) == 0
+    }
+  }
 
   prove every other: Route {
     if known.is_final(other, start, goal) {
-      known.checks_needed(other.edges) == 0 and known.checks_needed(best.edges) == 0
+      known.questions_needed(other.edges) == 0
+        and known.checks_needed(other.edges) == 0
+        and known.checks_needed(best.edges) == 0
     }
-  }
-}
-
-pub proof fn asking_keeps_best(
-  before: Roadmap,
-  after: Roadmap,
-  edge: Int,
-  best: Route,
-  start: Int,
-  goal: Int,
-) {
-  require before.statuses.get(edge) == :unasked, after.has_update(before, edge, :asked)
-  require before.is_best(best, start, goal)
-  claim after.is_best(best, start, goal)
-  claim if best.edges.has(edge) { after.is_on_best_route(edge, start, goal) }
-
-  prove every route: Route {
-    after.least_total(route.edges) == before.least_total(route.edges)
-      and after.checks_needed(route.edges) == before.checks_needed(route.edges)
   }
 }

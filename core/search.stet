@@ -7,7 +7,7 @@ part search_proof
 
 import ./estimate
 import ./frontier { Frontier, Label, Weight, score_of }
-import ./roadmap { Edge, Roadmap, Route, asking_keeps_best }
+import ./roadmap { Edge, Roadmap, Route }
 
 pub type Search {
   pub readonly start: Int,
@@ -24,7 +24,7 @@ pub fn Search.new(roadmap: Roadmap, start: Int, goal: Int) -> Search {
   claim result.is_valid(roadmap) and result.start == start and result.goal == goal
 
   var frontier = Frontier(estimate.costs_to_goal(roadmap, start, goal))
-  frontier.open(start, Weight { cost: 0, unchecked: 0 }, none)
+  frontier.open(start, Weight { cost: 0 }, none)
   Search {
     start,
     goal,
@@ -34,7 +34,7 @@ pub fn Search.new(roadmap: Roadmap, start: Int, goal: Int) -> Search {
   }
 }
 
-// Returns a cheapest route with the fewest unchecked edges, or none if every route is blocked.
+// Returns a route of the least weight, or none if every route is blocked.
 pub fn Search.best_route(edit self, roadmap: Roadmap) -> Route? {
   proved require @is_valid(roadmap)
   claim terminates
@@ -84,22 +84,23 @@ pub fn Search.best_route(edit self, roadmap: Roadmap) -> Route? {
   @route
 }
 
-// Brings the search up to date after one edge's answer was given or withdrawn.
+// Brings the search up to date after one edge was asked about, answered or withdrawn.
 pub fn Search.repair(edit self, roadmap: Roadmap, edge: Int, before: ProofOnly<Roadmap>) {
   proved require @is_valid(before),
     roadmap.has_edge(edge),
     roadmap.has_update(before, edge, roadmap.statuses[edge])
   proved require if roadmap.statuses[edge] is :answered(answer) { before.accepts(edge, answer) }
+  proved require if roadmap.statuses[edge] is :asked { before.statuses[edge] is :unasked }
 
   claim @is_valid(roadmap)
 
-  // Confirming an edge saves the best route a check, and can't save any other route more.
-  if @route is some(route) and not (roadmap.is_confirmed(edge) and route.edges.has(edge)) {
+  // Asking about the best route's edge, or confirming it, helps that route as much as any other.
+  if @route is some(route) and not (roadmap.is_on_track(edge) and route.edges.has(edge)) {
     @route = none
   }
 
   proof if @route is some(route) {
-    confirming_keeps_best(before, roadmap, edge, route, @start, @goal)
+    progress_keeps_best(before, roadmap, edge, route, @start, @goal)
   }
 
   Edge { from, to, .. } = roadmap.edges[edge]
@@ -220,6 +221,7 @@ fn Search.weight_across(self, roadmap: Roadmap, edge: Int, from: Int) -> Weight?
   cost = try roadmap.least_cost(edge)
   Weight {
     cost: label.weight.cost + cost,
+    unasked: label.weight.unasked + Int(roadmap.is_unasked(edge)),
     unchecked: label.weight.unchecked + Int(not roadmap.is_checked(edge)),
   }
 }

@@ -1,5 +1,5 @@
 // Why the search's route is the best, however it has been repaired. A way's score counts its cost
-// first, and then the checks that it needs. Two facts hold between calls:
+// first, and then the questions and answers that it needs. Two facts hold between calls:
 //
 // - Every edge out of a closed node is relaxed. So once no open node looks promising, no route
 //   scores less than the goal's label.
@@ -23,11 +23,19 @@ spec fn Search.depth_at(self, node: Int) -> Int { @depths.of.get(node) else 0 }
 
 // What crossing an edge adds to a way's score, if it isn't blocked.
 spec fn edge_score(roadmap: Roadmap, edge: Int) -> Int {
-  score_of(roadmap.best_case(edge) else 0, Int(roadmap.needs_check(edge)))
+  score_of(
+    roadmap.best_case(edge) else 0,
+    Int(roadmap.statuses.get(edge) == :unasked),
+    Int(roadmap.needs_check(edge)),
+  )
 }
 
 spec fn total_score(roadmap: Roadmap, edges: [Int]) -> Int {
-  score_of(roadmap.least_total(edges), roadmap.checks_needed(edges))
+  score_of(
+    roadmap.least_total(edges),
+    roadmap.questions_needed(edges),
+    roadmap.checks_needed(edges),
+  )
 }
 
 spec fn Search.is_well_formed(self, roadmap: Roadmap) -> Bool {
@@ -39,6 +47,7 @@ spec fn Search.is_well_formed(self, roadmap: Roadmap) -> Bool {
     and @frontier.labels[@start] is some(root)
     and root.via is none
     and root.weight.cost == 0
+    and root.weight.unasked == 0
     and root.weight.unchecked == 0
     and every node, label in @frontier.labels {
       if label is some(Label { weight, via, is_open }) {
@@ -130,7 +139,15 @@ proof fn nothing_beats_goal(search: Search, roadmap: Roadmap, route: Route, step
   claim search.frontier.rules_out(search.goal, node, spent)
     or (search.frontier.labels.get(node) is some(some(label)) and label.weight.score() <= spent)
 
-  if steps > 0 { nothing_beats_goal(search, roadmap, route, steps - 1) }
+  if steps > 0 {
+    nothing_beats_goal(search, roadmap, route, steps - 1)
+    spec edge = route.edges[steps - 1]
+    spec from = route.nodes[steps - 1]
+    prove spent == total_score(roadmap, route.edges[..steps - 1]) + edge_score(roadmap, edge)
+    prove search.is_relaxed(roadmap, edge, from)
+    prove search.frontier.estimates[from]
+      <= (roadmap.best_case(edge) else 0) + search.frontier.estimates[node]
+  }
 }
 
 // A label that's out of date may be too high, but the node that's expanded next never has one. Its
@@ -148,7 +165,16 @@ proof fn promising_label_is_small(search: Search, roadmap: Roadmap, node: Int) {
     prove search.score_at(node) == search.score_at(parent) + edge_score(roadmap, edge)
     rank_follows_order(search, parent, node)
     promising_label_is_small(search, roadmap, parent)
+    if search.frontier.labels[parent] is some(above) {
+      one_edge_further(roadmap, edge, above.weight, label.weight, search.rank(parent))
+    }
   }
+}
+
+proof fn one_edge_further(roadmap: Roadmap, edge: Int, from: Weight, to: Weight, edge_count: Int) {
+  require from.is_within(edge_count), to.unasked >= 0, to.unchecked >= 0
+  require to.score() == from.score() + edge_score(roadmap, edge)
+  claim to.is_within(edge_count + 1)
 }
 
 // How many nodes come before this one.
@@ -161,23 +187,14 @@ proof fn rank_follows_order(search: Search, a: Int, b: Int) {
   claim search.rank(a) < search.rank(b)
 }
 
-// A search doesn't depend on which questions are open.
-pub proof fn asking_keeps_valid(search: Search, before: Roadmap, after: Roadmap, edge: Int) {
-  require search.is_valid(before), before.statuses.get(edge) == :unasked
-  require after.has_update(before, edge, :asked)
-  claim search.is_valid(after)
-
-  if search.route is some(route) {
-    asking_keeps_best(before, after, edge, route, search.start, search.goal)
-  }
+// Whether one edge has been asked about, or answered with a cost that the search already assumed.
+spec fn makes_progress(before: Roadmap, after: Roadmap, edge: Int) -> Bool {
+  (before.statuses.get(edge) == :unasked and after.has_update(before, edge, :asked))
+    or (before.best_case(edge) is some(cost)
+      and after.has_update(before, edge, :answered(:cost(cost))))
 }
 
-// Whether one edge has been answered, with a cost that the search had already assumed.
-spec fn confirms(before: Roadmap, after: Roadmap, edge: Int) -> Bool {
-  before.best_case(edge) is some(cost) and after.has_update(before, edge, :answered(:cost(cost)))
-}
-
-proof fn confirming_keeps_best(
+pub proof fn progress_keeps_best(
   before: Roadmap,
   after: Roadmap,
   edge: Int,
@@ -185,21 +202,24 @@ proof fn confirming_keeps_best(
   start: Int,
   goal: Int,
 ) {
-  require confirms(before, after, edge), before.is_best(best, start, goal), best.edges.has(edge)
+  require makes_progress(before, after, edge),
+    before.is_best(best, start, goal),
+    best.edges.has(edge)
   claim after.is_best(best, start, goal)
+  claim after.is_on_best_route(edge, start, goal)
 
   prove every other: Route {
     if after.is_possible(other, start, goal) {
       total_score(after, best.edges) <= total_score(after, other.edges)
     }
   } by {
-    confirming_keeps_lead(before, after, edge, best, other, start, goal)
+    progress_keeps_lead(before, after, edge, best, other, start, goal)
   }
 }
 
-// Confirming an edge of the best route saves it a check. Another route could only save more by
+// Progress on an edge of the best route lowers its score. Another route could only save more by
 // crossing that edge twice, and then it has a shortcut that's at least as good.
-proof fn confirming_keeps_lead(
+proof fn progress_keeps_lead(
   before: Roadmap,
   after: Roadmap,
   edge: Int,
@@ -208,7 +228,7 @@ proof fn confirming_keeps_lead(
   start: Int,
   goal: Int,
 ) {
-  require confirms(before, after, edge)
+  require makes_progress(before, after, edge)
   require before.is_best(best, start, goal), best.edges.has(edge)
   require after.is_possible(other, start, goal)
   decreases other.edges.size
@@ -220,20 +240,27 @@ proof fn confirming_keeps_lead(
     spec to = if other.nodes[first] == other.nodes[second] { second } else { second + 1 }
     spec shorter = without_cycle(other, first, to)
     cycles_are_no_help(after, other, first, to, start, goal)
-    confirming_keeps_lead(before, after, edge, best, shorter, start, goal)
+    progress_keeps_lead(before, after, edge, best, shorter, start, goal)
   } else {
-    confirming_saves(before, after, edge, best.edges)
-    confirming_saves(before, after, edge, other.edges)
+    progress_saves(before, after, edge, best.edges)
+    progress_saves(before, after, edge, other.edges)
     prove before.is_possible(other, start, goal)
   }
 }
 
-proof fn confirming_saves(before: Roadmap, after: Roadmap, edge: Int, edges: [Int]) {
-  require confirms(before, after, edge)
+proof fn progress_saves(before: Roadmap, after: Roadmap, edge: Int, edges: [Int]) {
+  require makes_progress(before, after, edge)
   claim after.least_total(edges) == before.least_total(edges)
+  claim after.questions_needed(edges)
+    == before.questions_needed(edges)
+      - if before.statuses.get(edge) == :unasked { edges.count(id => id == edge) } else { 0 }
   claim after.checks_needed(edges)
     == before.checks_needed(edges)
-      - if before.needs_check(edge) { edges.count(id => id == edge) } else { 0 }
+      - if before.needs_check(edge) and not after.needs_check(edge) {
+        edges.count(id => id == edge)
+      } else {
+        0
+      }
 }
 
 spec fn without_cycle(route: Route, from: Int, to: Int) -> Route {
