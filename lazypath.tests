@@ -90,6 +90,24 @@ test "a route that only ties with one that's being checked isn't asked about" {
   expect planner.next(0, 2) is :check(Question { edge: 2, .. })
 }
 
+test "repeating an answer, or withdrawing nothing, doesn't change a final route" {
+  var planner = Planner(3, [
+    Edge { from: 0, to: 1, optimistic_cost: 1 },
+    Edge { from: 1, to: 2, optimistic_cost: 2 },
+    Edge { from: 1, to: 2, optimistic_cost: 2 },
+    Edge { from: 0, to: 2, optimistic_cost: 99 },
+  ])
+
+  expect planner.next(0, 2, :backward) is :check(Question { edge: 1, .. })
+  planner.answer(2, :cost(2))
+  planner.answer(1, :cost(2))
+  route = planner.find_route(0, 2, clear)
+  expect route?.cost == 3
+
+  if each(false, true) { planner.answer(1, :cost(2)) } else { planner.withdraw(3) }
+  expect planner.find_route(0, 2, clear) == route
+}
+
 test "a query has to name nodes that exist" {
   node = each(-1, 4)
   var planner = diamond()
