@@ -212,7 +212,7 @@ pub fn Planner.answer(edit self, edge: Int, answer: Answer) fails Refusal {
   claim terminates
   claim succeeds == (old @roadmap).accepts(edge, answer)
   claim if succeeds { @roadmap.has_update(old @roadmap, edge, :answered(answer)) }
-  claim if fails { identical(self, old self) }
+  claim if fails or @roadmap == old @roadmap { identical(self, old self) }
 
   @roadmap.answer(edge, answer)
   if edit @search is some(search) { search.repair(@roadmap, edge, proof_only(old @roadmap)) }
@@ -223,7 +223,7 @@ pub fn Planner.withdraw(edit self, edge: Int) fails Refusal {
   claim terminates
   claim succeeds == @roadmap.has_edge(edge)
   claim if succeeds { @roadmap.has_update(old @roadmap, edge, :unasked) }
-  claim if fails { identical(self, old self) }
+  claim if fails or @roadmap == old @roadmap { identical(self, old self) }
 
   @roadmap.withdraw(edge)
   if edit @search is some(search) { search.repair(@roadmap, edge, proof_only(old @roadmap)) }
