@@ -117,7 +117,8 @@ ask about, and after that, the fewest that lack an answer. `tentative_route` ret
 **Refusals**
 - `Planner` accepts a graph exactly when its edges join nodes that exist, and have no negative cost.
 - `answer` refuses exactly an unknown edge, a cost below the optimistic one, and an answer that
-  contradicts one that stands. A refused answer changes nothing.
+  contradicts one that stands. A refused answer changes nothing. Nor does repeating an answer, or
+  withdrawing an edge that has nothing to withdraw.
 - `next` and `tentative_route` only refuse an unknown node, and `withdraw` and `status` an unknown edge.
 
 **`find_route`,** whatever your check answers, and even if it fails

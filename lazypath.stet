@@ -214,6 +214,7 @@ pub fn Planner.answer(edit self, edge: Int, answer: Answer) fails Refusal {
   claim if succeeds { @roadmap.has_update(old @roadmap, edge, :answered(answer)) }
   claim if fails or @roadmap == old @roadmap { identical(self, old self) }
 
+  if @status(edge) == :answered(answer) { return }
   @roadmap.answer(edge, answer)
   if edit @search is some(search) { search.repair(@roadmap, edge, proof_only(old @roadmap)) }
 }
@@ -225,6 +226,7 @@ pub fn Planner.withdraw(edit self, edge: Int) fails Refusal {
   claim if succeeds { @roadmap.has_update(old @roadmap, edge, :unasked) }
   claim if fails or @roadmap == old @roadmap { identical(self, old self) }
 
+  if @status(edge) is :unasked { return }
   @roadmap.withdraw(edge)
   if edit @search is some(search) { search.repair(@roadmap, edge, proof_only(old @roadmap)) }
 }
