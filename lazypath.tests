@@ -183,6 +183,22 @@ test "a check that goes wrong leaves open a question that next has put" {
   expect planner.question_count == 3
 }
 
+test "a check can run a planner of its own, whose failure is passed on" {
+  var coarse = diamond(), fine = diamond()
+  expect fine.next(0, 3, :backward) is :check(Question { edge: 1, .. })
+  expect coarse.find_route(0, 3, _ => cost_across(edit fine)) fails Unanswered { edges: [1] }
+  expect coarse.status(0) == :unasked and coarse.status(1) == :unasked
+
+  fine.answer(1, :cost(10))
+  expect coarse.find_route(0, 3, _ => cost_across(edit fine))?.cost == 40
+  expect fine.question_count == 2
+}
+
+fn cost_across(edit planner: Planner) -> Answer {
+  route = planner.find_route(0, 3, clear) else return :blocked
+  :cost(Int(route.cost))
+}
+
 test "a query ends on a cycle that costs nothing, however its edges are answered" {
   strategy = each(Strategy.all)
   blocked = each(0..5)

@@ -2,7 +2,7 @@
 // package's users can't import it.
 
 import ./core/roadmap { Roadmap }
-import ./lazypath { Answer, Planner, Question, Route, Step, Strategy }
+import ./lazypath { Answer, Planner, Question, Refusal, Route, Step, Strategy, Unanswered }
 
 pub type Call =
   | next(Int, Int, Strategy)
@@ -102,9 +102,10 @@ pub fn next_in_world(
 pub data SensorDown {}
 
 // A proof knows nothing of what a port will do. So this stands for every check that a user could
-// pass, including one that fails, or gives answers that are too low or that vary.
+// pass, including one that gives answers that are too low or that vary, or that fails, even with
+// another planner's failure.
 pub port Sensor {
-  inspect(question: Question) -> Answer fails SensorDown
+  inspect(question: Question) -> Answer fails SensorDown | Refusal | Unanswered
 }
 
 // This has `find_route`'s claims proved for any check. They speak of the calls of `consult`, so it
@@ -128,7 +129,13 @@ pub fn find_route_by_sensor(
     }
   }
 
-  claim if Sensor.inspect failed _ { fails SensorDown {} }
+  claim every Sensor.inspect failed failure {
+    match failure {
+      SensorDown(_) => fails SensorDown {}
+      Refusal(refusal) => fails Refusal(passed) and passed == refusal
+      Unanswered(unanswered) => fails Unanswered(passed) and passed == unanswered
+    }
+  }
 
   planner.find_route(start, goal, question => Sensor.inspect(question), strategy)
 }
