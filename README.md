@@ -120,6 +120,7 @@ ask about, and after that, the fewest that lack an answer. `tentative_route` ret
   contradicts one that stands. A refused answer changes nothing. Nor does repeating an answer, or
   withdrawing an edge that has nothing to withdraw.
 - `next` and `tentative_route` only refuse an unknown node, and `withdraw` and `status` an unknown edge.
+- Each `Refusal` names a fault that the call really has, with the right node, edge and costs.
 
 **`find_route`,** whatever your check answers, and even if it fails
 - It gives the verdicts above, and each question is one that `next` has just put, for your query and
@@ -142,7 +143,6 @@ terminate, since it doesn't try the claims that show they do.
   possible.
 
 ## What's only tested
-- Which `Refusal` a refused call fails with, and what it holds.
 - That `next` works on the same route that `tentative_route` returns, where several are best, and
   that a route visits no node twice.
 - That `:bisect` and `:costliest` take the first of the stretches or edges that tie, and that

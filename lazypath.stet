@@ -61,6 +61,14 @@ pub fn Planner.new(node_count: Size, edges: [Edge]) -> Planner fails Refusal {
     0 <= edge.from < node_count and 0 <= edge.to < node_count and edge.optimistic_cost >= 0
   }
 
+  claim if fails refusal {
+    any id, edge in edges {
+      (refusal == :unknown_node(edge.from) and not 0 <= edge.from < node_count)
+        or (refusal == :unknown_node(edge.to) and not 0 <= edge.to < node_count)
+        or (refusal == :negative_cost(id) and edge.optimistic_cost < 0)
+    }
+  }
+
   claim if succeeds {
     result.roadmap.edges == edges
       and (every node: Int { result.roadmap.has_node(node) == (0 <= node < node_count) })
@@ -118,6 +126,12 @@ pub fn Planner.find_route<E>(
       or has_gone_wrong(old @roadmap)
       or fails Unanswered(_))
   claim if fails Unanswered { edges } { is_held_up(@roadmap, start, goal, edges) }
+  claim if fails Refusal(refusal) and not Planner.consult failed _ {
+    names_unknown_end(refusal, @roadmap, start, goal)
+      or any Planner.consult(_, question) returned answer {
+        names_fault_in_answer(refusal, old @roadmap, question.edge, answer)
+      }
+  }
 
   loop {
     decreases @roadmap.statuses.count(status => status is :unasked)
@@ -150,6 +164,7 @@ pub fn Planner.next(edit self, start: Int, goal: Int, strategy: Strategy = defau
     fails Refusal {
   claim terminates
   claim succeeds == (@roadmap.has_node(start) and @roadmap.has_node(goal))
+  claim if fails refusal { names_unknown_end(refusal, @roadmap, start, goal) }
   claim if succeeds and result is :check(question) {
     (old @roadmap).statuses.get(question.edge) == :unasked
       and @roadmap.has_update(old @roadmap, question.edge, :asked)
@@ -185,6 +200,7 @@ pub fn Planner.next(edit self, start: Int, goal: Int, strategy: Strategy = defau
 pub fn Planner.tentative_route(edit self, start: Int, goal: Int) -> Route? fails Refusal {
   claim terminates
   claim succeeds == (@roadmap.has_node(start) and @roadmap.has_node(goal))
+  claim if fails refusal { names_unknown_end(refusal, @roadmap, start, goal) }
   claim @roadmap == old @roadmap
   claim if succeeds {
     if result is some(route) {
@@ -211,6 +227,7 @@ pub fn Planner.tentative_route(edit self, start: Int, goal: Int) -> Route? fails
 pub fn Planner.answer(edit self, edge: Int, answer: Answer) fails Refusal {
   claim terminates
   claim succeeds == (old @roadmap).accepts(edge, answer)
+  claim if fails refusal { names_fault_in_answer(refusal, @roadmap, edge, answer) }
   claim if succeeds { @roadmap.has_update(old @roadmap, edge, :answered(answer)) }
   claim if fails or @roadmap == old @roadmap { identical(self, old self) }
 
@@ -222,7 +239,7 @@ pub fn Planner.answer(edit self, edge: Int, answer: Answer) fails Refusal {
 // Forgets an edge's answer, or a question that you won't answer, so that it can be asked again.
 pub fn Planner.withdraw(edit self, edge: Int) fails Refusal {
   claim terminates
-  claim succeeds == @roadmap.has_edge(edge)
+  claim if @roadmap.has_edge(edge) { succeeds } else { fails :unknown_edge(edge) }
   claim if succeeds { @roadmap.has_update(old @roadmap, edge, :unasked) }
   claim if fails or @roadmap == old @roadmap { identical(self, old self) }
 
@@ -236,7 +253,7 @@ pub fn Planner.status(self, edge: Int) -> Status fails Refusal {
   claim if @roadmap.statuses.get(edge) is some(status) {
     succeeds and result == status
   } else {
-    fails
+    fails :unknown_edge(edge)
   }
 
   @roadmap.status(edge)
@@ -264,6 +281,21 @@ spec fn is_justified(
     :waiting(edges) => is_held_up(known, start, goal, edges)
     :found(route) => known.is_final(route, start, goal)
     :unreachable => known.is_unreachable(start, goal)
+  }
+}
+
+spec fn names_unknown_end(refusal: Refusal, known: Roadmap, start: Int, goal: Int) -> Bool {
+  refusal is :unknown_node(node) and (node == start or node == goal) and not known.has_node(node)
+}
+
+spec fn names_fault_in_answer(refusal: Refusal, known: Roadmap, edge: Int, answer: Answer) -> Bool {
+  link = known.edges.get(edge) else return refusal == :unknown_edge(edge)
+  if answer is :cost(cost) and cost < link.optimistic_cost {
+    refusal == :below_optimistic(edge, cost, link.optimistic_cost)
+  } else {
+    refusal == :already_answered(edge)
+      and known.statuses.get(edge) is some(:answered(earlier))
+      and earlier != answer
   }
 }
 
