@@ -126,6 +126,9 @@ pub fn find_route_by_sensor(
   claim every Sensor.inspect(question) returned answer {
     if (old planner).roadmap.accepts(question.edge, answer) {
       planner.roadmap.statuses.get(question.edge) == :answered(answer)
+    } else {
+      planner.roadmap.statuses.get(question.edge) == :unasked
+        and fails Refusal(:below_optimistic(_, _, _))
     }
   }
 
