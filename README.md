@@ -99,6 +99,7 @@ These hold on any graph, with any strategy, and after any earlier calls.
 **Verdicts**
 - A final route leads from the start to the goal, each of its edges was answered as clear, and its
   cost is the sum of those answers.
+- No route, final or tentative, visits a node twice, even where a cycle costs nothing.
 - No other route is cheaper, whatever the unchecked edges turn out to be, as long as none costs less
   than its optimistic cost.
 - The goal is only called unreachable if every route has an edge that was answered as blocked.
@@ -143,8 +144,7 @@ terminate, since it doesn't try the claims that show they do.
   possible.
 
 ## What's only tested
-- That `next` works on the same route that `tentative_route` returns, where several are best, and
-  that a route visits no node twice.
+- That `next` works on the same route that `tentative_route` returns, where several are best.
 - That `:bisect` and `:costliest` take the first of the stretches or edges that tie, and that
   `:bisect` is the default.
 - That a repair keeps the rest of the search, and that the search's queue stays small.

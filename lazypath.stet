@@ -7,7 +7,7 @@ pub module
 
 must not panic
 
-import ./core/roadmap { Roadmap }
+import ./core/roadmap { Roadmap, has_no_repeats }
 import ./core/search { Search, progress_keeps_best }
 import ./core/strategy as strategies
 
@@ -94,7 +94,7 @@ pub fn Planner.find_route<E>(
   claim @roadmap.extends(old @roadmap)
   claim if succeeds {
     if result is some(route) {
-      @roadmap.is_final(route, start, goal)
+      @roadmap.is_final(route, start, goal) and has_no_repeats(route.nodes)
     } else {
       @roadmap.is_unreachable(start, goal)
     }
@@ -279,7 +279,7 @@ spec fn is_justified(
           )
       }
     :waiting(edges) => is_held_up(known, start, goal, edges)
-    :found(route) => known.is_final(route, start, goal)
+    :found(route) => known.is_final(route, start, goal) and has_no_repeats(route.nodes)
     :unreachable => known.is_unreachable(start, goal)
   }
 }

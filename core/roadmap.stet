@@ -237,10 +237,16 @@ pub spec fn Roadmap.questions_needed(self, edges: [Int]) -> Int {
   edges.count(edge => @statuses.get(edge) == :unasked)
 }
 
-// Whether a route is cheapest, and none that ties with it needs fewer questions, or as many
-// questions and fewer answers.
+pub spec fn has_no_repeats(nodes: [Int]) -> Bool {
+  every later in 0..nodes.size {
+    every earlier in 0..later { nodes[earlier] != nodes[later] }
+  }
+}
+
+// Whether a route is cheapest and has no cycle, and none that ties with it needs fewer questions,
+// or as many questions and fewer answers.
 pub spec fn Roadmap.is_best(self, route: Route, start: Int, goal: Int) -> Bool {
-  @is_cheapest(route, start, goal) and every other: Route {
+  @is_cheapest(route, start, goal) and has_no_repeats(route.nodes) and every other: Route {
     if @is_possible(other, start, goal) and @least_total(other.edges) == route.cost {
       (@questions_needed(route.edges), @checks_needed(route.edges))
         <= (@questions_needed(other.edges), @checks_needed(other.edges))

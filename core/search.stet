@@ -7,7 +7,7 @@ part search_proof
 
 import ./estimate
 import ./frontier { Frontier, Label, Weight, score_of }
-import ./roadmap { Edge, Roadmap, Route }
+import ./roadmap { Edge, Roadmap, Route, has_no_repeats }
 
 pub type Search {
   pub readonly start: Int,
@@ -232,11 +232,13 @@ fn Search.trace(self, roadmap: Roadmap, weight: Weight) -> Route {
   claim terminates
   claim roadmap.is_possible(result, @start, @goal) and result.cost == weight.cost
   claim total_score(roadmap, result.edges) <= weight.score()
+  claim has_no_repeats(result.nodes)
 
   var nodes: List<Int> = [@goal], edges = List<Int>(), node = @goal
   while @frontier.labels[node]?.via is some(edge) {
     decreases (@score_at(node), @depth_at(node))
     invariant nodes.size == edges.size + 1 and nodes[0] == @goal and nodes[edges.size] == node
+    invariant has_no_repeats(nodes) and every i in 0..edges.size { @is_before(node, nodes[i]) }
     invariant every i, id in edges {
       roadmap.has_edge(id)
         and roadmap.edges[id].allows((nodes[i + 1], nodes[i]))
