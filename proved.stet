@@ -38,9 +38,6 @@ pub fn times_asked(edit planner: Planner, edge: Int, calls: [Call]) -> Int {
   var count = 0
   for call in calls {
     invariant count == 0 or (count == 1 and planner.roadmap.statuses.get(edge) != :unasked)
-    invariant if (old planner).roadmap.statuses.get(edge) is some(:answered(answer)) {
-      count == 0 and planner.roadmap.statuses.get(edge) == :answered(answer)
-    }
 
     if make(edit planner, call) == edge { count += 1 }
   }

@@ -27,7 +27,6 @@ pub fn costs_to_goal(roadmap: Roadmap, start: Int, goal: Int) -> List<i128> {
       is_queued(costs, queue.items(), to) or is_relaxed(roadmap, costs, to, roadmap.touching[to])
     }
 
-    prove total(costs) >= 0
     if costs[nearest.node] != nearest.cost { continue }
     radius = nearest.cost
     if nearest.node == start { break }

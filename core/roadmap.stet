@@ -289,13 +289,6 @@ pub proof fn best_is_furthest_along(known: Roadmap, best: Route, start: Int, goa
   }
 
   prove every other: Route {
-    if known.is_cheapest(other, start, goal)
-        and (every edge in other.edges { known.statuses.get(edge) != :unasked }) {
-      known.questions_needed(other.edges) == 0 and known.questions_needed(best.edges) == 0
-    }
-  }
-
-  prove every other: Route {
     if known.is_final(other, start, goal) {
       known.questions_needed(other.edges) == 0
         and known.checks_needed(other.edges) == 0

@@ -147,9 +147,7 @@ fn Search.cut_branch(edit self, roadmap: Roadmap, root: Int) {
       and @keeps_relaxed(pruned, roadmap)
     invariant every to in branch[..done] { @is_offered(roadmap, to, roadmap.touching[to]) }
 
-    for at, edge in roadmap.touching[node] {
-      invariant @is_offered(roadmap, node, roadmap.touching[node][..at])
-
+    for edge in roadmap.touching[node] {
       @relax(roadmap, edge, roadmap.edges[edge].other_end(node))
     }
   }

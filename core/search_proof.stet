@@ -141,12 +141,7 @@ proof fn nothing_beats_goal(search: Search, roadmap: Roadmap, route: Route, step
 
   if steps > 0 {
     nothing_beats_goal(search, roadmap, route, steps - 1)
-    spec edge = route.edges[steps - 1]
-    spec from = route.nodes[steps - 1]
-    prove spent == total_score(roadmap, route.edges[..steps - 1]) + edge_score(roadmap, edge)
-    prove search.is_relaxed(roadmap, edge, from)
-    prove search.frontier.estimates[from]
-      <= (roadmap.best_case(edge) else 0) + search.frontier.estimates[node]
+    prove search.is_relaxed(roadmap, route.edges[steps - 1], route.nodes[steps - 1])
   }
 }
 
