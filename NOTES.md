@@ -4,6 +4,18 @@
 - **Is a question that has no answer yet put again?** The spec says that an edge is never asked
   about twice, so it isn't. The planner proposes another edge of the best route, or says that it's
   waiting. A caller who gives up on a question withdraws it, as they would an answer.
+- **May `find_route` ask again after a check that failed or was refused?** The spec only allows a
+  second question after a withdrawal. `find_route` withdraws that question itself, and no other, so
+  that a retry works. It could instead leave it open, as `answer` does when it refuses a cost, and
+  a retry would then fail with `Unanswered` until the caller withdrew it.
+- **Should a late answer to a withdrawn question be refused?** It's accepted, since any edge can be
+  answered, though it may describe the world before a change. To refuse it, each question would need
+  a ticket that its answer gives back.
+- **Should a final route stay the same when another ties with it?** It may change to the other after
+  a different query, or a change to any edge. Keeping it would mean storing a route for each query.
+- **Does "as few edges as it can" mean the fewest possible?** That depends on answers that aren't
+  known yet. The planner asks only about a best route, and the caller's strategy picks the edge.
+  Doing better would take a guess from the caller at how likely each edge is to be blocked.
 - **Can costs have fractions?** The spec doesn't say. They're whole numbers, so that rounding never
   decides whether a route is cheapest, or whether an answer is below the optimistic cost.
 
@@ -22,10 +34,8 @@
 
 ## Other rules
 - An edge can be answered without having been asked about, so answers can be loaded from elsewhere.
-- Repeating an answer does nothing, and nor does withdrawing an edge that has nothing to withdraw.
-- A question stays open after `answer` refuses a cost. `find_route` instead withdraws a question
-  whose check failed or was refused, so a retry can ask it again. It withdraws no other.
-- `find_route` fails with `Unanswered` if it needs only answers to questions that `next` has put.
+- `find_route` fails with `Unanswered` if it needs only answers to questions that `next` has put. It
+  doesn't check a route that ties with theirs instead.
 - A question gives an edge's ends as they were declared, whichever way the route crosses it.
 - Loops and parallel edges are allowed. A route from a node to itself has no edges, and is final.
 - The graph is fixed when the planner is made.

@@ -70,6 +70,9 @@ the best route, so several checks can run at the same time. When that route has 
 | `tentative_route(start, goal)` | Returns the best route so far, and asks nothing. |
 | `question_count` | The number of questions put so far. |
 
+An answer doesn't say which question it's for. So if you withdraw a question because the world has
+changed, drop the result of the check that's still running.
+
 A call fails with a `Refusal` for a true cost below the optimistic one, an answer that contradicts
 one that still stands, or a node or an edge that doesn't exist.
 
@@ -87,11 +90,16 @@ None is best on every graph, so try them on yours.
 | `:costliest` | the edge with the highest optimistic cost | 3,347 | 1.6 s |
 
 Those figures are from bench/main.stet, on a 300 by 300 grid with 358,202 edges and 30 round
-obstacles. With 2 million edges, a query takes 4 to 16 s in all, and the benchmark uses 250 MB.
+obstacles. Time depends greatly on where those lie. On a 708 by 708 grid, with 2 million edges, a
+query takes from 7 s with `:backward` to nearly 3 minutes with `:costliest`, in 260 MB.
 
-The planner keeps only the latest query's search, so switching between queries costs a new search,
-though no answer is lost. Each question also reads the whole route, which adds up to about a second
-on a route of 10,000 edges, and 20 s on one of 50,000.
+- An answer that's blocked, or above the optimistic cost, redoes the search beyond that edge. If every
+  answer is like that, time can grow with the square of the graph's size. A grid of 20,000 edges that
+  all cost a tenth more than hoped has every edge checked, and takes 9 s.
+- Each question reads the whole route, which adds up to about a second on a route of 10,000 edges,
+  and 20 s on one of 50,000.
+- The planner keeps only the latest query's search, so switching between queries costs a new search,
+  though no answer is lost. Even the shortest takes about 20 ms for each million nodes.
 
 ## What's proved
 These hold on any graph, with any strategy, and after any earlier calls.
@@ -127,8 +135,11 @@ ask about, and after that, the fewest that lack an answer. `tentative_route` ret
 - It gives the verdicts above, and each question is one that `next` has just put, for your query and
   strategy. So it's on a route that's best given all the answers until then.
 - It asks about no edge twice, nor about one that already has an answer or an open question.
-- It records just what your check returned. If the check fails or is refused, it leaves that edge
-  unasked and asks no more. Every other edge stays as it was, including the questions of `next`.
+- It records just what your check returned, and refuses a cost below the optimistic one. If the check
+  fails or is refused, it leaves that edge unasked and asks no more. Every other edge stays as it
+  was, including the questions of `next`.
+- Your check's failure reaches you unchanged. If that's a `Refusal` or an `Unanswered` from another
+  planner, its numbers are that planner's.
 - It fails exactly when a node is unknown, your check fails or is refused, or a best route lacks only
   the answers to questions that were already open.
 
@@ -147,6 +158,7 @@ terminate, since it doesn't try the claims that show they do.
 - That `next` works on the same route that `tentative_route` returns, where several are best.
 - That `:bisect` and `:costliest` take the first of the stretches or edges that tie, and that
   `:bisect` is the default.
+- That a check can run a planner of its own.
 - That a repair keeps the rest of the search, and that the search's queue stays small.
 
 The tests compare `next` and `find_route` with a plain model on small graphs, and with Stet's `graph`
