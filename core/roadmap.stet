@@ -244,12 +244,14 @@ pub spec fn has_no_repeats(nodes: [Int]) -> Bool {
 }
 
 // Whether a route is cheapest and has no cycle, and none that ties with it needs fewer questions,
-// or as many questions and fewer answers.
+// or as many questions and fewer answers. Comparing those as tuples would keep an importer from
+// proving `must not panic`.
 pub spec fn Roadmap.is_best(self, route: Route, start: Int, goal: Int) -> Bool {
   @is_cheapest(route, start, goal) and has_no_repeats(route.nodes) and every other: Route {
     if @is_possible(other, start, goal) and @least_total(other.edges) == route.cost {
-      (@questions_needed(route.edges), @checks_needed(route.edges))
-        <= (@questions_needed(other.edges), @checks_needed(other.edges))
+      @questions_needed(route.edges) < @questions_needed(other.edges)
+        or (@questions_needed(route.edges) == @questions_needed(other.edges)
+          and @checks_needed(route.edges) <= @checks_needed(other.edges))
     }
   }
 }

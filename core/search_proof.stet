@@ -287,6 +287,8 @@ proof fn cycles_are_no_help(
   spec cycle = route.edges[from..to]
   prove roadmap.least_total(route.edges)
       == roadmap.least_total(shorter.edges) + roadmap.least_total(cycle)
+    and roadmap.questions_needed(route.edges)
+      == roadmap.questions_needed(shorter.edges) + roadmap.questions_needed(cycle)
     and roadmap.checks_needed(route.edges)
       == roadmap.checks_needed(shorter.edges) + roadmap.checks_needed(cycle)
     and roadmap.least_total(cycle) >= 0
