@@ -1,44 +1,46 @@
 # Notes
 
 ## Open questions
-- **Is a question that has no answer yet put again?** The spec says that an edge is never asked
-  about twice, so it isn't. The planner proposes another edge of the best route, or says that it's
-  waiting. A caller who gives up on a question withdraws it, as they would an answer.
-- **May `find_route` ask again after a check that failed or was refused?** The spec only allows a
-  second question after a withdrawal. `find_route` withdraws that question itself, and no other, so
-  that a retry works. It could instead leave it open, as `answer` does when it refuses a cost, and
-  a retry would then fail with `Unanswered` until the caller withdrew it.
-- **Should a late answer to a withdrawn question be refused?** It's accepted, since any edge can be
-  answered, though it may describe the world before a change. To refuse it, each question would need
-  a ticket that its answer gives back.
-- **Should a final route stay the same when another ties with it?** It may change to the other after
-  a different query, or a change to any edge. Keeping it would mean storing a route for each query.
-- **Does "as few edges as it can" mean the fewest possible?** That depends on answers that aren't
-  known yet. The planner asks only about a best route, and the caller's strategy picks the edge.
-  Doing better would take a guess from the caller at how likely each edge is to be blocked.
-- **Can costs have fractions?** The spec doesn't say. They're whole numbers, so that rounding never
-  decides whether a route is cheapest, or whether an answer is below the optimistic cost.
+None.
 
 ## Rules that must always hold
 1. A final route leads from my start to my goal, and I have checked every edge of it and found it
-   clear.
-2. No other route could be cheaper than a final one, whatever the unchecked edges turn out to cost.
-3. I'm told that the goal is unreachable only if every route has an edge that I said is blocked.
-4. I'm never asked about an edge twice, unless it was withdrawn in between.
-5. My answers are remembered, across queries, until I withdraw them.
+   clear. With node checks, the same goes for every node of it, both ends included.
+2. No other route could be cheaper than a final one, whatever the unchecked nodes and edges turn out
+   to be.
+3. No route that I'm given touches a node that I said is blocked, and I'm told that the goal is
+   unreachable only if every route has a node or an edge that I said is blocked.
+4. I'm never asked about a node or an edge twice, unless it was withdrawn in between.
+5. My answers are remembered, across queries, until I withdraw them. A node's answer never implies,
+   contradicts or erases an edge's, nor the other way round.
 6. A true cost below the optimistic one is refused, and a refused call changes nothing.
-7. I'm only asked about an edge of a route that's currently cheapest, and not at all if my answers
-   already settle the query, or the checks that I'm running could.
-8. Which edge of that route I'm asked about is decided by the strategy that I chose.
+7. I'm only asked about a node or an edge of a route that's currently cheapest, and not at all if my
+   answers already settle the query, or the checks that I'm running could.
+8. Which edge of that route I'm asked about is decided by the strategy that I chose. So is which
+   node, after the start and then the goal.
 9. No call panics or runs forever, unless my own check does, or memory runs out.
+10. With node checks, I never pay for an edge check until its route's nodes are all clear. Without
+    them, no node is asked about or waited for.
 
 ## Other rules
-- An edge can be answered without having been asked about, so answers can be loaded from elsewhere.
-- `find_route` fails with `Unanswered` if it needs only answers to questions that `next` has put. It
-  doesn't check a route that ties with theirs instead.
+- A question that has no answer yet isn't put again. The planner proposes another node or edge of
+  the best route, or says that it's waiting. A caller who gives up on a question withdraws it.
+- If a check fails or its answer is refused, a whole query withdraws that question itself, and no
+  other. So a retry asks about that node or edge again.
+- A node or an edge can be answered without having been asked about, so answers can be loaded from
+  elsewhere. A late answer to a withdrawn question is accepted too.
+- A final route may change to one that ties with it, after a different query or a change to any node
+  or edge.
+- The number of checks isn't the fewest possible. The planner asks only about a best route, and the
+  caller's strategy picks the node or the edge.
+- Costs are whole numbers, so that rounding never decides whether a route is cheapest, or whether an
+  answer is below the optimistic cost. A node has no cost.
+- A whole query fails as unanswered if it can ask nothing until questions that single steps have put
+  are answered. It doesn't check a route that ties with theirs instead.
 - A question gives an edge's ends as they were declared, whichever way the route crosses it.
-- Loops and parallel edges are allowed. A route from a node to itself has no edges, and is final.
+- Loops and parallel edges are allowed. A route from a node to itself has no edges. It's final unless
+  that node is blocked, or the query has node checks and the node has no answer yet.
 - The graph is fixed when the planner is made.
 - `:alternate` takes its turn from `question_count`, so a later query may begin at either end.
-- `question_count` counts an edge again if it's asked about after a withdrawal, and doesn't count an
-  answer that wasn't asked for.
+- `question_count` counts questions about nodes and edges together. It counts one again if it's put
+  after a withdrawal, and doesn't count an answer that wasn't asked for.
