@@ -14,6 +14,8 @@ import ./core/strategy as strategies
 pub type Edge = roadmap.Edge
 pub type Answer = roadmap.Answer
 pub type Status = roadmap.Status
+pub type NodeAnswer = roadmap.NodeAnswer
+pub type NodeStatus = roadmap.NodeStatus
 pub type Route = roadmap.Route
 pub type Refusal = roadmap.Refusal
 pub type Strategy = strategies.Strategy
@@ -42,8 +44,9 @@ Unanswered is Shown {
   }
 }
 
-// A graph and the answers about its edges, which all queries share. It keeps the latest query's
-// search and repairs it as answers come, so it's quickest to finish one query before the next.
+// A graph and the answers about its nodes and edges, which all queries share. It keeps the latest
+// query's search and repairs it as answers come, so it's quickest to finish one query before the
+// next.
 pub type Planner {
   internal readonly roadmap: Roadmap,
   search: Search?,
@@ -73,6 +76,7 @@ pub fn Planner.new(node_count: Size, edges: [Edge]) -> Planner fails Refusal {
     result.roadmap.edges == edges
       and (every node: Int { result.roadmap.has_node(node) == (0 <= node < node_count) })
       and (every status in result.roadmap.statuses { status is :unasked })
+      and (every status in result.roadmap.node_statuses { status is :unasked })
       and result.question_count == 0
   }
 
@@ -210,8 +214,8 @@ pub fn Planner.tentative_route(edit self, start: Int, goal: Int) -> Route? fails
     }
   }
 
-  @roadmap.check_node(start)
-  @roadmap.check_node(goal)
+  _ = @node_status(start)
+  _ = @node_status(goal)
   var search = match @search.take() {
     some(last) if last.start == start and last.goal == goal => last
     else => Search(@roadmap, start, goal)
@@ -257,6 +261,52 @@ pub fn Planner.status(self, edge: Int) -> Status fails Refusal {
   }
 
   @roadmap.status(edge)
+}
+
+// Records that a node is clear or blocked, whether or not you were asked. It refuses an answer that
+// differs from one that hasn't been withdrawn. The node's edges keep their own answers.
+pub fn Planner.answer_node(edit self, node: Int, answer: NodeAnswer) fails Refusal {
+  claim terminates
+  claim match (old @roadmap).node_statuses.get(node) {
+    none => fails :unknown_node(node)
+    some(:answered(earlier)) if earlier != answer => fails :node_already_answered(node)
+    else => succeeds and @roadmap.has_node_update(old @roadmap, node, :answered(answer))
+  }
+
+  claim if fails or @roadmap == old @roadmap { identical(self, old self) }
+
+  match @node_status(node) {
+    :answered(earlier) => if earlier != answer { fail :node_already_answered(node) }
+    :unasked | :asked => @set_node_status(node, :answered(answer))
+  }
+}
+
+// Forgets a node's answer, or a question that you won't answer, so that it can be asked again.
+pub fn Planner.withdraw_node(edit self, node: Int) fails Refusal {
+  claim terminates
+  claim if @roadmap.has_node(node) { succeeds } else { fails :unknown_node(node) }
+  claim if succeeds { @roadmap.has_node_update(old @roadmap, node, :unasked) }
+  claim if fails or @roadmap == old @roadmap { identical(self, old self) }
+
+  if @node_status(node) is not :unasked { @set_node_status(node, :unasked) }
+}
+
+pub fn Planner.node_status(self, node: Int) -> NodeStatus fails Refusal {
+  claim terminates
+  claim if @roadmap.node_statuses.get(node) is some(status) {
+    succeeds and result == status
+  } else {
+    fails :unknown_node(node)
+  }
+
+  @roadmap.node_status(node)
+}
+
+fn Planner.set_node_status(edit self, node: Int, status: NodeStatus) {
+  proved require @roadmap.has_node(node)
+  claim @roadmap.has_node_update(old @roadmap, node, status)
+
+  @roadmap.set_node_status(node, status)
 }
 
 spec fn is_justified(
@@ -313,6 +363,7 @@ spec fn is_held_up(known: Roadmap, start: Int, goal: Int, edges: [Int]) -> Bool 
 // and nothing else has changed but the question that's being put.
 spec fn has_recorded(now: Roadmap, earlier: Roadmap, pending: Int?) -> Bool {
   now.edges == earlier.edges
+    and now.node_statuses == earlier.node_statuses
     and (every Planner.consult(_, question) returned answer {
       now.statuses.get(question.edge)
         == if earlier.accepts(question.edge, answer) {

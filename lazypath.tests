@@ -276,3 +276,39 @@ test "a caller who names no strategy gets bisect" {
   expect planner.find_route(0, 7, _ => :blocked) is none
   expect planner.status(1) == :answered(:blocked)
 }
+
+test "a node that doesn't exist is refused" {
+  node = each(-1, 4)
+  var planner = diamond()
+  expect planner.answer_node(node, :clear) fails :unknown_node(named) and named == node
+  expect planner.withdraw_node(node) fails :unknown_node(named) and named == node
+  expect planner.node_status(node) fails :unknown_node(named) and named == node
+}
+
+test "a node's answer can be repeated, but only changed once it's withdrawn" {
+  (answer, opposite) = each((NodeAnswer.clear, NodeAnswer.blocked), (:blocked, :clear))
+  var planner = diamond()
+  planner.answer_node(1, answer)
+  planner.answer_node(1, answer)
+  expect planner.answer_node(1, opposite) fails :node_already_answered(1)
+  expect planner.node_status(1) == :answered(answer)
+
+  planner.withdraw_node(1)
+  expect planner.node_status(1) == :unasked
+  planner.answer_node(1, opposite)
+  expect planner.node_status(1) == :answered(opposite)
+}
+
+expect "{Refusal.node_already_answered(1)}"
+  == "node 1 has a different answer, so withdraw that first"
+
+test "nodes and edges are answered independently" {
+  var planner = diamond()
+  planner.answer(2, :cost(15))
+  expect planner.node_status(2) == :unasked
+  planner.answer_node(2, :blocked)
+  expect planner.status(2) == :answered(:cost(15)) and planner.status(3) == :unasked
+  planner.answer(3, :cost(15))
+  expect planner.node_status(2) == :answered(:blocked)
+  expect planner.question_count == 0
+}

@@ -1,4 +1,4 @@
-// A graph, and what the caller has been asked and has answered about each of its edges.
+// A graph, and what the caller has been asked and has answered about each of its nodes and edges.
 
 // An edge can be crossed both ways at the same cost unless it's one-way, and a single answer covers
 // both. Its true cost is never less than its optimistic cost.
@@ -16,7 +16,12 @@ pub fn Edge.other_end(self, node: Int) -> Int {
 // What checking an edge showed.
 pub type Answer = cost(Int) | blocked
 
-pub type Status = unasked | asked | answered(Answer)
+// What checking a node showed.
+pub type NodeAnswer = clear | blocked
+
+pub type StatusOf<A> = unasked | asked | answered(A)
+pub type Status = StatusOf<Answer>
+pub type NodeStatus = StatusOf<NodeAnswer>
 
 // edges[i] leads from nodes[i] to nodes[i + 1]. The cost is wide enough that it can't overflow.
 pub data Route { nodes: List<Int>, edges: List<Int>, cost: i128 }
@@ -28,6 +33,7 @@ pub type Refusal =
   | negative_cost(edge: Int)
   | below_optimistic(edge: Int, cost: Int, optimistic_cost: Int)
   | already_answered(edge: Int)
+  | node_already_answered(node: Int)
 
 Refusal is Shown {
   fn text(self) -> Text {
@@ -38,6 +44,7 @@ Refusal is Shown {
       :below_optimistic(edge, cost, optimistic_cost) =>
         "edge {edge} can't cost {cost}, which is below its optimistic cost of {optimistic_cost}"
       :already_answered(edge) => "edge {edge} has a different answer, so withdraw that first"
+      :node_already_answered(node) => "node {node} has a different answer, so withdraw that first"
     }
   }
 }
@@ -45,10 +52,12 @@ Refusal is Shown {
 pub type Roadmap {
   pub readonly edges: List<Edge>,
   pub readonly statuses: List<Status>,
+  pub readonly node_statuses: List<NodeStatus>,
   // For each node, the edges that have an end there, whichever way they lead.
   pub readonly touching: List<List<Int>>,
 }
   claim @statuses.size == @edges.size
+  claim @node_statuses.size == @touching.size
   claim every edge in @edges {
     0 <= edge.from < @touching.size and 0 <= edge.to < @touching.size and edge.optimistic_cost >= 0
   }
@@ -69,7 +78,8 @@ pub fn Roadmap.new(node_count: Size, edges: [Edge]) -> Roadmap fails Refusal {
 
   claim if succeeds { result.edges == edges and result.node_count() == node_count }
   claim if succeeds {
-    every status in result.statuses { status is :unasked }
+    (every status in result.statuses { status is :unasked })
+      and (every status in result.node_statuses { status is :unasked })
   }
 
   var touching = List.filled(node_count, List<Int>())
@@ -81,11 +91,16 @@ pub fn Roadmap.new(node_count: Size, edges: [Edge]) -> Roadmap fails Refusal {
     touching[edge.to].push(id)
   }
 
-  Roadmap { edges, statuses: List.filled(edges.size, Status.unasked), touching }
+  Roadmap {
+    edges,
+    statuses: List.filled(edges.size, Status.unasked),
+    node_statuses: List.filled(node_count, NodeStatus.unasked),
+    touching,
+  }
 }
 
-pub fn Roadmap.check_node(self, node: Int) fails Refusal {
-  if not 0 <= node < @touching.size { fail :unknown_node(node) }
+pub fn Roadmap.node_status(self, node: Int) -> NodeStatus fails Refusal {
+  @node_statuses.get(node) else fail :unknown_node(node)
 }
 
 pub fn Roadmap.status(self, edge: Int) -> Status fails Refusal {
@@ -145,6 +160,13 @@ pub fn Roadmap.withdraw(edit self, edge: Int) fails Refusal {
   @statuses[edge] = :unasked
 }
 
+pub fn Roadmap.set_node_status(edit self, node: Int, status: NodeStatus) {
+  proved require @has_node(node)
+  claim @has_node_update(old self, node, status)
+
+  @node_statuses[node] = status
+}
+
 // The package's claims are written in terms of the definitions below. None of them calls the code,
 // so a slip there can't change the claims too. That also lets an importer use them to prove that a
 // call doesn't panic.
@@ -161,13 +183,27 @@ pub spec fn Roadmap.has_update(self, earlier: Roadmap, edge: Int, status: Status
     and @edges == earlier.edges
     and @touching == earlier.touching
     and @statuses == earlier.statuses.with_item_at(edge, status)
+    and @node_statuses == earlier.node_statuses
+}
+
+// The same for one node's status.
+pub spec fn Roadmap.has_node_update(self, earlier: Roadmap, node: Int, status: NodeStatus) -> Bool {
+  0 <= node < earlier.node_statuses.size
+    and @edges == earlier.edges
+    and @touching == earlier.touching
+    and @statuses == earlier.statuses
+    and @node_statuses == earlier.node_statuses.with_item_at(node, status)
 }
 
 // Whether this has the earlier roadmap's edges, and all of its answers.
 pub spec fn Roadmap.extends(self, earlier: Roadmap) -> Bool {
-  @edges == earlier.edges and every edge, status in earlier.statuses {
-    if status is :answered(_) { @statuses.get(edge) == status }
-  }
+  @edges == earlier.edges
+    and (every edge, status in earlier.statuses {
+      if status is :answered(_) { @statuses.get(edge) == status }
+    })
+    and every node, status in earlier.node_statuses {
+      if status is :answered(_) { @node_statuses.get(node) == status }
+    }
 }
 
 pub spec fn Roadmap.accepts(self, edge: Int, answer: Answer) -> Bool {
