@@ -32,7 +32,7 @@ pub type Step =
   | waiting(List<Int>)
   // Every edge of this route is checked, and no other route could be cheaper.
   | found(Route)
-  // Every route has a blocked edge, if there's any route at all.
+  // Every route has a blocked node or edge, if there's any route at all.
   | unreachable
 
 // `find_route` can't finish without the answers to questions that `next` has put.
@@ -306,7 +306,11 @@ fn Planner.set_node_status(edit self, node: Int, status: NodeStatus) {
   proved require @roadmap.has_node(node)
   claim @roadmap.has_node_update(old @roadmap, node, status)
 
+  earlier = @roadmap.node_statuses[node]
   @roadmap.set_node_status(node, status)
+  if edit @search is some(search) {
+    search.repair_node(@roadmap, node, earlier, proof_only(old @roadmap))
+  }
 }
 
 spec fn is_justified(

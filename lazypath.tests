@@ -312,3 +312,32 @@ test "nodes and edges are answered independently" {
   expect planner.node_status(2) == :answered(:blocked)
   expect planner.question_count == 0
 }
+
+test "a query goes round a blocked node, whose edges' answers serve again once it's withdrawn" {
+  var planner = diamond()
+  expect planner.find_route(0, 3, clear) == upper
+  planner.answer_node(1, :blocked)
+  expect planner.tentative_route(0, 3) == lower
+  converse(edit planner, [(2, :cost(15)), (3, :cost(15))])
+  expect planner.next(0, 3) == :found(lower)
+
+  planner.withdraw_node(1)
+  expect planner.next(0, 3) == :found(upper)
+}
+
+test "a blocked start or goal is unreachable, even from itself" {
+  (start, goal) = each((0, 3), (3, 0), (3, 3))
+  var planner = diamond()
+  route = planner.find_route(start, goal, clear)
+  planner.answer_node(3, :blocked)
+  expect planner.next(start, goal) == :unreachable
+
+  planner.withdraw_node(3)
+  expect route is some(found) and planner.next(start, goal) == :found(found)
+}
+
+test "an unknown goal is refused even if the start is blocked" {
+  var planner = diamond()
+  planner.answer_node(0, :blocked)
+  expect planner.next(0, 4) fails :unknown_node(4)
+}

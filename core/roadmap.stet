@@ -123,6 +123,10 @@ pub fn Roadmap.is_unasked(self, edge: Int) -> Bool { @statuses.get(edge) is some
 
 pub fn Roadmap.is_checked(self, edge: Int) -> Bool { @statuses.get(edge) is some(:answered(_)) }
 
+pub fn Roadmap.is_node_blocked(self, node: Int) -> Bool {
+  @node_statuses.get(node) is some(:answered(:blocked))
+}
+
 // Whether an edge is being checked, or was found to cost just what was hoped.
 pub fn Roadmap.is_on_track(self, edge: Int) -> Bool {
   proved require @has_edge(edge)
@@ -243,9 +247,15 @@ pub spec fn Roadmap.best_case(self, edge: Int) -> Int? {
   }
 }
 
-// Whether a route connects start to goal by edges that aren't known to be blocked.
+pub spec fn Roadmap.may_visit(self, node: Int) -> Bool {
+  @node_statuses.get(node) != :answered(:blocked)
+}
+
+// Whether a route connects start to goal by nodes and edges that aren't known to be blocked.
 pub spec fn Roadmap.is_possible(self, route: Route, start: Int, goal: Int) -> Bool {
-  @connects(route, start, goal) and every edge in route.edges { @best_case(edge) is not none }
+  @connects(route, start, goal)
+    and (every edge in route.edges { @best_case(edge) is not none })
+    and every node in route.nodes { @may_visit(node) }
 }
 
 // The least that these edges could cost together. It's only used of a possible route.

@@ -1,13 +1,13 @@
 // An A* search for the cheapest route, if every unchecked edge has its optimistic cost.
 //
-// Its labels form a tree from the start. When an edge changes, only the branch below that edge is
-// worked out again.
+// Its labels form a tree from the start. When a node or an edge changes, only the branch below it
+// is worked out again.
 
 part search_proof
 
 import ./estimate
 import ./frontier { Frontier, Label, Weight, score_of }
-import ./roadmap { Edge, Roadmap, Route, has_no_repeats }
+import ./roadmap { Edge, NodeStatus, Roadmap, Route, has_no_repeats }
 
 pub type Search {
   pub readonly start: Int,
@@ -45,6 +45,9 @@ pub fn Search.best_route(edit self, roadmap: Roadmap) -> Route? {
     roadmap.is_unreachable(@start, @goal)
   }
 
+  // No edge has to lead into the start, and looking for one into a blocked goal would take a search
+  // of the whole graph.
+  if roadmap.is_node_blocked(@start) or roadmap.is_node_blocked(@goal) { return none }
   if @route is some(route) { return route }
   loop {
     decreases (@frontier.unlabeled_count(), @frontier.total_score(), @frontier.open_count())
@@ -123,7 +126,30 @@ pub fn Search.repair(edit self, roadmap: Roadmap, edge: Int, before: ProofOnly<R
   @relax(roadmap, edge, to)
 }
 
-// Whether a node's label came by this edge, and is better than the edge now allows.
+// Brings the search up to date after one node's status changed from `earlier`.
+pub fn Search.repair_node(
+  edit self,
+  roadmap: Roadmap,
+  node: Int,
+  earlier: NodeStatus,
+  before: ProofOnly<Roadmap>,
+) {
+  proved require @is_valid(before),
+    before.node_statuses.get(node) == earlier,
+    roadmap.has_node(node),
+    roadmap.has_node_update(before, node, roadmap.node_statuses[node])
+  claim @is_valid(roadmap)
+
+  if roadmap.is_node_blocked(node) == (earlier is :answered(:blocked)) { return }
+  @route = none
+  if @frontier.labels[node]?.via is some(edge) and @is_undermined(roadmap, node, edge) {
+    @cut_branch(roadmap, node)
+  }
+
+  @relax_into(roadmap, node)
+}
+
+// Whether a node's label came by this edge, and is better than the edge and the node now allow.
 fn Search.is_undermined(self, roadmap: Roadmap, node: Int, edge: Int) -> Bool {
   proved require @is_well_formed(roadmap), roadmap.has_node(node), roadmap.has_edge(edge)
 
@@ -147,10 +173,17 @@ fn Search.cut_branch(edit self, roadmap: Roadmap, root: Int) {
       and @keeps_relaxed(pruned, roadmap)
     invariant every to in branch[..done] { @is_offered(roadmap, to, roadmap.touching[to]) }
 
-    for edge in roadmap.touching[node] {
-      @relax(roadmap, edge, roadmap.edges[edge].other_end(node))
-    }
+    @relax_into(roadmap, node)
   }
+}
+
+// Offers a node each way into it from a closed neighbor.
+fn Search.relax_into(edit self, roadmap: Roadmap, node: Int) {
+  proved require @is_well_formed(roadmap), roadmap.has_node(node)
+  claim @is_well_formed(roadmap) and @is_offered(roadmap, node, roadmap.touching[node])
+  claim @keeps_support(old self, roadmap) and @keeps_relaxed(old self, roadmap)
+
+  for edge in roadmap.touching[node] { @relax(roadmap, edge, roadmap.edges[edge].other_end(node)) }
 }
 
 // Returns the nodes that lost their labels.
@@ -215,7 +248,8 @@ fn Search.weight_across(self, roadmap: Roadmap, edge: Int, from: Int) -> Weight?
   proved require @is_well_formed(roadmap), roadmap.has_edge(edge), roadmap.has_node(from)
 
   label = try @frontier.labels[from]
-  if not roadmap.edges[edge].leads(from, roadmap.edges[edge].other_end(from)) { return none }
+  to = roadmap.edges[edge].other_end(from)
+  if not roadmap.edges[edge].leads(from, to) or roadmap.is_node_blocked(to) { return none }
   cost = try roadmap.least_cost(edge)
   Weight {
     cost: label.weight.cost + cost,

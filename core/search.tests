@@ -91,3 +91,31 @@ test "confirming the best route's edges needs no more searching" {
   change(edit search, edit roadmap, 1, :cost(11))
   expect search.route is none
 }
+
+fn change_node(edit search: Search, edit roadmap: Roadmap, node: Int, status: NodeStatus) {
+  earlier = roadmap.node_status(node)
+  roadmap.set_node_status(node, status)
+  search.repair_node(roadmap, node, earlier, proof_only(old roadmap))
+}
+
+test "a repair keeps the labels that didn't rely on the node" {
+  var roadmap = two_way(5, [(0, 1, 1), (1, 2, 1), (2, 3, 1), (3, 4, 1), (2, 4, 5)])
+  var search = Search(roadmap, 0, 4)
+  expect search.best_route(roadmap)?.cost == 4
+
+  change_node(edit search, edit roadmap, 3, :answered(:blocked))
+  expect [0, 1, 2].all(node => search.frontier.is_closed(node))
+  expect search.frontier.labels[3] is none
+  expect search.best_route(roadmap)?.cost == 7
+
+  change_node(edit search, edit roadmap, 3, :unasked)
+  expect search.best_route(roadmap)?.cost == 4
+}
+
+test "a node that's found clear leaves the search alone" {
+  var roadmap = diamond()
+  var search = Search(roadmap, 0, 3)
+  route = search.best_route(roadmap)
+  change_node(edit search, edit roadmap, each(0..4), :answered(:clear))
+  expect search.route == route
+}

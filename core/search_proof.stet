@@ -62,7 +62,8 @@ spec fn Search.is_relaxed(self, roadmap: Roadmap, edge: Int, from: Int) -> Bool 
   if @frontier.labels.get(from) is some(some(label))
       and not label.is_open
       and link.allows((from, link.opposite(from)))
-      and roadmap.best_case(edge) is not none {
+      and roadmap.best_case(edge) is not none
+      and roadmap.may_visit(link.opposite(from)) {
     @frontier.labels.get(link.opposite(from)) is some(some(next))
       and next.weight.score() <= label.weight.score() + edge_score(roadmap, edge)
   } else {
@@ -75,6 +76,7 @@ spec fn Search.is_supported(self, roadmap: Roadmap, node: Int) -> Bool {
     roadmap.edges.get(edge) is some(link)
       and link.allows((link.opposite(node), node))
       and roadmap.best_case(edge) is not none
+      and roadmap.may_visit(node)
       and @frontier.labels.get(link.opposite(node)) is some(some(parent))
       and parent.weight.score() + edge_score(roadmap, edge) <= label.weight.score()
       and @is_before(link.opposite(node), node)

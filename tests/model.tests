@@ -1,6 +1,8 @@
 // Drives a planner at random, and judges each thing that it says by a slow, plain model.
 
-import lazypath { Answer, Edge, Planner, Question, Refusal, Route, Step, Strategy, Unanswered }
+import lazypath {
+  Answer, Edge, NodeAnswer, Planner, Question, Refusal, Route, Step, Strategy, Unanswered,
+}
 import random
 
 // A route's cost, how many of its edges are still to be asked about, and how many lack an answer.
@@ -12,7 +14,12 @@ type Model {
   answers: Map<Int, Answer> = Map(),
   // The edges that have been asked about since they were last withdrawn.
   asked: Set<Int> = Set(),
+  node_answers: Map<Int, NodeAnswer> = Map(),
   question_count: Int = 0,
+}
+
+fn Model.visited(self, score: Score, node: Int) -> Score? {
+  if @node_answers.get(node) == :blocked { none } else { score }
 }
 
 fn Model.extended(self, score: Score, edge: Int) -> Score? {
@@ -34,13 +41,14 @@ fn directions(edge: Edge) -> List<(Int, Int)> {
 
 // Bellman-Ford, from scratch.
 fn Model.best_score(self, start: Int, goal: Int) -> Score? {
-  var scores = Map.of_pairs([(start, (0, 0, 0))]), has_changed = true
+  var scores = Map.of_pairs([(start, try @visited((0, 0, 0), start))]), has_changed = true
   while has_changed {
     has_changed = false
     for id, edge in @edges {
       for (from, to) in directions(edge) {
         before = scores.get(from) else continue
-        score = @extended(before, id) else continue
+        crossed = @extended(before, id) else continue
+        score = @visited(crossed, to) else continue
         if scores.get(to) is some(known) and known <= score { continue }
         scores[to] = score
         has_changed = true
@@ -60,6 +68,10 @@ fn Model.expect_best(self, route: Route, start: Int, goal: Int) {
   for i, edge in route.edges {
     expect directions(@edges[edge]).has((route.nodes[i], route.nodes[i + 1]))
     score = @extended(score, edge) else panic("the route has a blocked edge")
+  }
+
+  for node in route.nodes {
+    score = @visited(score, node) else panic("the route has a blocked node")
   }
 
   expect @best_score(start, goal) == score and route.cost == score.0
@@ -148,6 +160,20 @@ fn Trial.withdraw(edit self, edge: Int) {
   _ = @model.asked.swap_remove(edge)
 }
 
+fn Trial.answer_node(edit self, node: Int, answer: NodeAnswer) {
+  if @model.node_answers.get(node) is some(earlier) and earlier != answer {
+    expect @planner.answer_node(node, answer) fails :node_already_answered(named) and named == node
+  } else {
+    @planner.answer_node(node, answer)
+    @model.node_answers[node] = answer
+  }
+}
+
+fn Trial.withdraw_node(edit self, node: Int) {
+  @planner.withdraw_node(node)
+  _ = @model.node_answers.swap_remove(node)
+}
+
 data OutOfReplies {}
 
 type Ending = verdict(Route?) | waiting(List<Int>) | refused(Refusal) | check_failed
@@ -216,6 +242,8 @@ type Action =
   | find_route(Strategy, List<Reply>)
   | answer(u8, Reply)
   | withdraw(u8)
+  | answer_node(u8, NodeAnswer)
+  | withdraw_node(u8)
   | query(u8, u8)
 
 fn Trial.act(edit self, action: Action) {
@@ -228,6 +256,8 @@ fn Trial.act(edit self, action: Action) {
     :find_route(strategy, replies) => @find_route(strategy, replies)
     :answer(pick, reply) => if edge_count > 0 { @answer(Int(pick) % edge_count, reply) }
     :withdraw(pick) => if edge_count > 0 { @withdraw(Int(pick) % edge_count) }
+    :answer_node(pick, answer) => @answer_node(Int(pick) % @model.node_count, answer)
+    :withdraw_node(pick) => @withdraw_node(Int(pick) % @model.node_count)
     :query(start, goal) => {
       @start = Int(start) % @model.node_count
       @goal = Int(goal) % @model.node_count
@@ -240,6 +270,14 @@ fn Trial.act(edit self, action: Action) {
       :answered(answer) => @model.answers.get(edge) == answer
       :asked => not @model.answers.has(edge) and @model.asked.has(edge)
       :unasked => not @model.answers.has(edge) and not @model.asked.has(edge)
+    }
+  }
+
+  for node in 0..@model.node_count {
+    expect match @planner.node_status(node) {
+      :answered(answer) => @model.node_answers.get(node) == answer
+      :asked => false
+      :unasked => not @model.node_answers.has(node)
     }
   }
 }
@@ -278,7 +316,18 @@ fn random_action(edit rng: random.Rng) -> Action {
   }
 }
 
+// Few nodes are blocked at a time, so that the goal can usually be reached.
+fn random_node_action(edit rng: random.Rng) -> Action {
+  pick = u8(rng.below(256))
+  match rng.below(12) {
+    0 => :answer_node(pick, :blocked)
+    1..=4 => :answer_node(pick, :clear)
+    else => :withdraw_node(pick)
+  }
+}
+
 test "a long run on a larger graph agrees with the model" {
+  uses_nodes = each(false, true)
   var rng = random.new(each(0..100))
   node_count = 2 + rng.below(30)
   cost_limit = 1 + rng.below(8)
@@ -297,5 +346,8 @@ test "a long run on a larger graph agrees with the model" {
 
   var trial = Trial(node_count, edges)
   trial.goal = node_count / 2
-  for _ in 0..400 { trial.act(random_action(edit rng)) }
+  for _ in 0..400 {
+    trial.act(random_action(edit rng))
+    if uses_nodes and rng.below(3) == 0 { trial.act(random_node_action(edit rng)) }
+  }
 }
