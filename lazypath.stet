@@ -7,7 +7,7 @@ pub module
 
 must not panic
 
-import ./core/roadmap { Roadmap, has_no_repeats }
+import ./core/roadmap { Checks, Roadmap, has_no_repeats }
 import ./core/search { Search, progress_keeps_best }
 import ./core/strategy as strategies
 
@@ -188,7 +188,7 @@ pub fn Planner.next(edit self, start: Int, goal: Int, strategy: Strategy = defau
   if strategies.choose(strategy, @roadmap, route.edges, @question_count) is some(edge) {
     @roadmap.ask(edge)
     if edit @search is some(search) { search.repair(@roadmap, edge, proof_only(old @roadmap)) }
-    proof progress_keeps_best(old @roadmap, @roadmap, edge, route, start, goal)
+    proof progress_keeps_best(old @roadmap, @roadmap, edge, route, start, goal, :edges)
 
     @question_count = @question_count.saturating_add(1)
     Edge { from, to, optimistic_cost, .. } = @roadmap.edges[edge]
@@ -208,17 +208,39 @@ pub fn Planner.tentative_route(edit self, start: Int, goal: Int) -> Route? fails
   claim @roadmap == old @roadmap
   claim if succeeds {
     if result is some(route) {
-      @roadmap.is_best(route, start, goal)
+      @roadmap.is_best(route, start, goal, :edges)
     } else {
       @roadmap.is_unreachable(start, goal)
     }
   }
 
+  @best_route(start, goal, :edges)
+}
+
+// The same with node checks, which count as well as edge checks when routes tie.
+pub fn Planner.tentative_route_with_nodes(edit self, start: Int, goal: Int) -> Route?
+    fails Refusal {
+  claim terminates
+  claim succeeds == (@roadmap.has_node(start) and @roadmap.has_node(goal))
+  claim if fails refusal { names_unknown_end(refusal, @roadmap, start, goal) }
+  claim @roadmap == old @roadmap
+  claim if succeeds {
+    if result is some(route) {
+      @roadmap.is_best(route, start, goal, :nodes_and_edges)
+    } else {
+      @roadmap.is_unreachable(start, goal)
+    }
+  }
+
+  @best_route(start, goal, :nodes_and_edges)
+}
+
+fn Planner.best_route(edit self, start: Int, goal: Int, checks: Checks) -> Route? fails Refusal {
   _ = @node_status(start)
   _ = @node_status(goal)
   var search = match @search.take() {
-    some(last) if last.start == start and last.goal == goal => last
-    else => Search(@roadmap, start, goal)
+    some(last) if last.start == start and last.goal == goal and last.checks == checks => last
+    else => Search(@roadmap, start, goal, checks)
   }
 
   route = search.best_route(@roadmap)
@@ -326,7 +348,7 @@ spec fn is_justified(
       and (question.from, question.to) == (edge.from, edge.to)
       and question.optimistic_cost == edge.optimistic_cost
       and any route: Route {
-        known.is_best(route, start, goal)
+        known.is_best(route, start, goal, :edges)
           and route.edges.has(question.edge)
           and strategies.prescribes(
             strategy, known, route.edges, planner.question_count, question.edge,
@@ -358,7 +380,7 @@ spec fn is_held_up(known: Roadmap, start: Int, goal: Int, edges: [Int]) -> Bool 
   edges.size > 0
     and (every edge in edges { known.statuses.get(edge) == :asked })
     and any route: Route {
-      known.is_best(route, start, goal)
+      known.is_best(route, start, goal, :edges)
         and edges == route.edges.filter(edge => known.needs_check(edge))
     }
 }

@@ -341,3 +341,20 @@ test "an unknown goal is refused even if the start is blocked" {
   planner.answer_node(0, :blocked)
   expect planner.next(0, 4) fails :unknown_node(4)
 }
+
+test "nodes only count in a tie if the query checks them" {
+  // The route by nodes 1 and 2 lacks one edge's answer, and the route by 3 and 4 lacks those
+  // nodes'.
+  var planner = Planner(
+    6,
+    [(0, 1, 2), (1, 2, 2), (2, 5, 2), (0, 3, 2), (3, 4, 2), (4, 5, 2)].map(
+      ((from, to, optimistic_cost)) => Edge { from, to, optimistic_cost }
+    ),
+  )
+  for edge in 1..6 { planner.answer(edge, :cost(2)) }
+  for node in [1, 2] { planner.answer_node(node, :clear) }
+  expect planner.tentative_route(0, 5)?.nodes == [0, 3, 4, 5]
+  expect planner.tentative_route_with_nodes(0, 5)?.nodes == [0, 1, 2, 5]
+  expect planner.tentative_route(0, 5)?.nodes == [0, 3, 4, 5]
+  expect planner.question_count == 0
+}

@@ -111,11 +111,11 @@ fn priority_of(weight: Weight, estimate: i128) -> Weight {
 // Two such costs can be added in an i128.
 pub spec fn is_summable(cost: Int) -> Bool { 0 <= cost < 1 << 126 }
 
-// Whether a way over so many edges could have this weight.
+// Whether a way over so many edges, and the nodes that they lead to, could have this weight.
 pub spec fn Weight.is_within(self, edge_count: Int) -> Bool {
   0 <= @cost <= cost_limit(edge_count)
-    and 0 <= @unasked <= edge_count
-    and 0 <= @unchecked <= edge_count
+    and 0 <= @unasked <= 2 * edge_count
+    and 0 <= @unchecked <= 2 * edge_count
 }
 
 // Whether a way to a node would be expanded no later than any open node.

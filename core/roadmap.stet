@@ -23,6 +23,9 @@ pub type StatusOf<A> = unasked | asked | answered(A)
 pub type Status = StatusOf<Answer>
 pub type NodeStatus = StatusOf<NodeAnswer>
 
+// What a query needs answers for.
+pub type Checks = edges | nodes_and_edges
+
 // edges[i] leads from nodes[i] to nodes[i + 1]. The cost is wide enough that it can't overflow.
 pub data Route { nodes: List<Int>, edges: List<Int>, cost: i128 }
 
@@ -283,6 +286,26 @@ pub spec fn Roadmap.questions_needed(self, edges: [Int]) -> Int {
   edges.count(edge => @statuses.get(edge) == :unasked)
 }
 
+pub spec fn Roadmap.node_needs_check(self, node: Int) -> Bool {
+  @node_statuses.get(node) is not some(:answered(_))
+}
+
+pub spec fn Roadmap.node_checks_needed(self, nodes: [Int], checks: Checks) -> Int {
+  if checks is :edges { 0 } else { nodes.count(node => @node_needs_check(node)) }
+}
+
+pub spec fn Roadmap.node_questions_needed(self, nodes: [Int], checks: Checks) -> Int {
+  if checks is :edges { 0 } else { nodes.count(node => @node_statuses.get(node) == :unasked) }
+}
+
+pub spec fn Roadmap.questions_left(self, route: Route, checks: Checks) -> Int {
+  @questions_needed(route.edges) + @node_questions_needed(route.nodes, checks)
+}
+
+pub spec fn Roadmap.answers_missing(self, route: Route, checks: Checks) -> Int {
+  @checks_needed(route.edges) + @node_checks_needed(route.nodes, checks)
+}
+
 pub spec fn has_no_repeats(nodes: [Int]) -> Bool {
   every later in 0..nodes.size {
     every earlier in 0..later { nodes[earlier] != nodes[later] }
@@ -292,18 +315,20 @@ pub spec fn has_no_repeats(nodes: [Int]) -> Bool {
 // Whether a route is cheapest and has no cycle, and none that ties with it needs fewer questions,
 // or as many questions and fewer answers. Comparing those as tuples would keep an importer from
 // proving `must not panic`.
-pub spec fn Roadmap.is_best(self, route: Route, start: Int, goal: Int) -> Bool {
+pub spec fn Roadmap.is_best(self, route: Route, start: Int, goal: Int, checks: Checks) -> Bool {
   @is_cheapest(route, start, goal) and has_no_repeats(route.nodes) and every other: Route {
     if @is_possible(other, start, goal) and @least_total(other.edges) == route.cost {
-      @questions_needed(route.edges) < @questions_needed(other.edges)
-        or (@questions_needed(route.edges) == @questions_needed(other.edges)
-          and @checks_needed(route.edges) <= @checks_needed(other.edges))
+      @questions_left(route, checks) < @questions_left(other, checks)
+        or (@questions_left(route, checks) == @questions_left(other, checks)
+          and @answers_missing(route, checks) <= @answers_missing(other, checks))
     }
   }
 }
 
 pub spec fn Roadmap.is_on_best_route(self, edge: Int, start: Int, goal: Int) -> Bool {
-  any route: Route { @is_best(route, start, goal) and route.edges.has(edge) }
+  any route: Route {
+    @is_best(route, start, goal, :edges) and route.edges.has(edge)
+  }
 }
 
 pub spec fn Roadmap.is_final(self, route: Route, start: Int, goal: Int) -> Bool {
@@ -330,7 +355,7 @@ pub spec fn Roadmap.has_asked_enough(self, start: Int, goal: Int) -> Bool {
 }
 
 pub proof fn best_is_furthest_along(known: Roadmap, best: Route, start: Int, goal: Int) {
-  require known.is_best(best, start, goal)
+  require known.is_best(best, start, goal, :edges)
   claim if known.settles(start, goal) { known.is_final(best, start, goal) }
   claim if known.has_asked_enough(start, goal) {
     every edge in best.edges { known.statuses.get(edge) != :unasked }

@@ -7,11 +7,12 @@ part search_proof
 
 import ./estimate
 import ./frontier { Frontier, Label, Weight, score_of }
-import ./roadmap { Edge, NodeStatus, Roadmap, Route, has_no_repeats }
+import ./roadmap { Checks, Edge, NodeStatus, Roadmap, Route, has_no_repeats }
 
 pub type Search {
   pub readonly start: Int,
   pub readonly goal: Int,
+  pub readonly checks: Checks,
   frontier: Frontier,
   // The last route that was found, for as long as no other can have overtaken it.
   route: Route?,
@@ -19,15 +20,17 @@ pub type Search {
   depths: ProofOnly<Depths>,
 }
 
-pub fn Search.new(roadmap: Roadmap, start: Int, goal: Int) -> Search {
+pub fn Search.new(roadmap: Roadmap, start: Int, goal: Int, checks: Checks = :edges) -> Search {
   proved require roadmap.has_node(start), roadmap.has_node(goal)
   claim result.is_valid(roadmap) and result.start == start and result.goal == goal
+  claim result.checks == checks
 
   var frontier = Frontier(estimate.costs_to_goal(roadmap, start, goal))
   frontier.open(start, Weight { cost: 0 }, none)
   Search {
     start,
     goal,
+    checks,
     frontier,
     route: none,
     depths: proof_only(Depths { of: range_list(0, roadmap.node_count()).map(_ => 0) }),
@@ -40,7 +43,7 @@ pub fn Search.best_route(edit self, roadmap: Roadmap) -> Route? {
   claim terminates
   claim @is_valid(roadmap)
   claim if result is some(route) {
-    roadmap.is_best(route, @start, @goal)
+    roadmap.is_best(route, @start, @goal, @checks)
   } else {
     roadmap.is_unreachable(@start, @goal)
   }
@@ -103,7 +106,7 @@ pub fn Search.repair(edit self, roadmap: Roadmap, edge: Int, before: ProofOnly<R
   }
 
   proof if @route is some(route) {
-    progress_keeps_best(before, roadmap, edge, route, @start, @goal)
+    progress_keeps_best(before, roadmap, edge, route, @start, @goal, @checks)
   }
 
   Edge { from, to, .. } = roadmap.edges[edge]
@@ -138,10 +141,18 @@ pub fn Search.repair_node(
     before.node_statuses.get(node) == earlier,
     roadmap.has_node(node),
     roadmap.has_node_update(before, node, roadmap.node_statuses[node])
+  proved require if roadmap.node_statuses[node] is :asked { earlier is :unasked }
   claim @is_valid(roadmap)
 
-  if roadmap.is_node_blocked(node) == (earlier is :answered(:blocked)) { return }
-  @route = none
+  status = roadmap.node_statuses[node]
+  if weight_of_node(status, @checks) == weight_of_node(earlier, @checks) { return }
+
+  // As with an edge, progress on the best route's node helps that route as much as any other.
+  if @route is some(route)
+      and not (status is :asked | :answered(:clear) and route.nodes.has(node)) {
+    @route = none
+  }
+
   if @frontier.labels[node]?.via is some(edge) and @is_undermined(roadmap, node, edge) {
     @cut_branch(roadmap, node)
   }
@@ -243,18 +254,30 @@ fn Search.relax(edit self, roadmap: Roadmap, edge: Int, from: Int) {
   @depths = proof_only(Depths { of: @depths.of.with_item_at(to, @depth_at(from) + 1) })
 }
 
-// The weight of the way to a node and then across an edge, if there is such a way.
+// What entering a node adds to a way's weight, or none if it's blocked. The start's own weight is
+// left out of the labels, since every route has it.
+fn weight_of_node(status: NodeStatus, checks: Checks) -> Weight? {
+  match status {
+    :answered(:blocked) => none
+    :unasked if checks is :nodes_and_edges => Weight { cost: 0, unasked: 1, unchecked: 1 }
+    :asked if checks is :nodes_and_edges => Weight { cost: 0, unchecked: 1 }
+    :unasked | :asked | :answered(:clear) => Weight { cost: 0 }
+  }
+}
+
+// The weight of the way to a node, across an edge and into its other end, if there is such a way.
 fn Search.weight_across(self, roadmap: Roadmap, edge: Int, from: Int) -> Weight? {
   proved require @is_well_formed(roadmap), roadmap.has_edge(edge), roadmap.has_node(from)
 
   label = try @frontier.labels[from]
   to = roadmap.edges[edge].other_end(from)
-  if not roadmap.edges[edge].leads(from, to) or roadmap.is_node_blocked(to) { return none }
+  if not roadmap.edges[edge].leads(from, to) { return none }
   cost = try roadmap.least_cost(edge)
+  arrival = try weight_of_node(roadmap.node_statuses[to], @checks)
   Weight {
     cost: label.weight.cost + cost,
-    unasked: label.weight.unasked + Int(roadmap.is_unasked(edge)),
-    unchecked: label.weight.unchecked + Int(not roadmap.is_checked(edge)),
+    unasked: label.weight.unasked + Int(roadmap.is_unasked(edge)) + arrival.unasked,
+    unchecked: label.weight.unchecked + Int(not roadmap.is_checked(edge)) + arrival.unchecked,
   }
 }
 
@@ -295,5 +318,5 @@ pub spec fn Search.is_valid(self, roadmap: Roadmap) -> Bool {
       every from: Int { @is_relaxed(roadmap, edge, from) }
     })
     and (every node: Int { @is_supported(roadmap, node) })
-    and (if @route is some(route) { roadmap.is_best(route, @start, @goal) })
+    and (if @route is some(route) { roadmap.is_best(route, @start, @goal, @checks) })
 }

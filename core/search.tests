@@ -112,10 +112,25 @@ test "a repair keeps the labels that didn't rely on the node" {
   expect search.best_route(roadmap)?.cost == 4
 }
 
-test "a node that's found clear leaves the search alone" {
+test "without node checks, a node that's found clear leaves the search alone" {
   var roadmap = diamond()
   var search = Search(roadmap, 0, 3)
   route = search.best_route(roadmap)
   change_node(edit search, edit roadmap, each(0..4), :answered(:clear))
   expect search.route == route
+}
+
+test "with node checks, confirming the best route's nodes needs no more searching" {
+  var roadmap = diamond()
+  var search = Search(roadmap, 0, 3, :nodes_and_edges)
+  route = search.best_route(roadmap)
+  for node in [0, 3, 1] {
+    change_node(edit search, edit roadmap, node, :asked)
+    change_node(edit search, edit roadmap, node, :answered(:clear))
+  }
+
+  expect search.route == route
+
+  change_node(edit search, edit roadmap, 1, :unasked)
+  expect search.route is none
 }

@@ -198,19 +198,20 @@ pub proof fn progress_keeps_best(
   best: Route,
   start: Int,
   goal: Int,
+  checks: Checks,
 ) {
   require makes_progress(before, after, edge),
-    before.is_best(best, start, goal),
+    before.is_best(best, start, goal, checks),
     best.edges.has(edge)
-  claim after.is_best(best, start, goal)
-  claim after.is_on_best_route(edge, start, goal)
+  claim after.is_best(best, start, goal, checks)
+  claim if checks is :edges { after.is_on_best_route(edge, start, goal) }
 
   prove every other: Route {
     if after.is_possible(other, start, goal) {
       total_score(after, best.edges) <= total_score(after, other.edges)
     }
   } by {
-    progress_keeps_lead(before, after, edge, best, other, start, goal)
+    progress_keeps_lead(before, after, edge, best, other, start, goal, checks)
   }
 }
 
@@ -224,9 +225,10 @@ proof fn progress_keeps_lead(
   other: Route,
   start: Int,
   goal: Int,
+  checks: Checks,
 ) {
   require makes_progress(before, after, edge)
-  require before.is_best(best, start, goal), best.edges.has(edge)
+  require before.is_best(best, start, goal, checks), best.edges.has(edge)
   require after.is_possible(other, start, goal)
   decreases other.edges.size
   claim total_score(after, best.edges) <= total_score(after, other.edges)
@@ -237,7 +239,7 @@ proof fn progress_keeps_lead(
     spec to = if other.nodes[first] == other.nodes[second] { second } else { second + 1 }
     spec shorter = without_cycle(other, first, to)
     cycles_are_no_help(after, other, first, to, start, goal)
-    progress_keeps_lead(before, after, edge, best, shorter, start, goal)
+    progress_keeps_lead(before, after, edge, best, shorter, start, goal, checks)
   } else {
     progress_saves(before, after, edge, best.edges)
     progress_saves(before, after, edge, other.edges)

@@ -5,7 +5,7 @@ import lazypath {
 }
 import random
 
-// A route's cost, how many of its edges are still to be asked about, and how many lack an answer.
+// A route's cost, how many questions it has left to put, and how many answers it lacks.
 type Score = (Int, Int, Int)
 
 type Model {
@@ -16,10 +16,17 @@ type Model {
   asked: Set<Int> = Set(),
   node_answers: Map<Int, NodeAnswer> = Map(),
   question_count: Int = 0,
+  // Whether the current query has node checks.
+  checks_nodes: Bool = false,
 }
 
 fn Model.visited(self, score: Score, node: Int) -> Score? {
-  if @node_answers.get(node) == :blocked { none } else { score }
+  (total, unasked, unchecked) = score
+  match @node_answers.get(node) {
+    none => if @checks_nodes { (total, unasked + 1, unchecked + 1) } else { score }
+    some(:clear) => score
+    some(:blocked) => none
+  }
 }
 
 fn Model.extended(self, score: Score, edge: Int) -> Score? {
@@ -106,15 +113,31 @@ fn Trial.new(node_count: Size, edges: [Edge]) -> Trial {
   }
 }
 
+fn Trial.tentative_route(edit self, checks_nodes: Bool) -> Route? {
+  @model.checks_nodes = checks_nodes
+  tentative = if checks_nodes {
+    @planner.tentative_route_with_nodes(@start, @goal)
+  } else {
+    @planner.tentative_route(@start, @goal)
+  }
+
+  if tentative is some(route) {
+    @model.expect_best(route, @start, @goal)
+  } else {
+    expect @model.best_score(@start, @goal) is none
+  }
+
+  tentative
+}
+
 fn Trial.next(edit self, strategy: Strategy) -> Step {
-  tentative = @planner.tentative_route(@start, @goal)
+  tentative = @tentative_route(false)
   step = @planner.next(@start, @goal, strategy)
   route = tentative else {
-    expect step == :unreachable and @model.best_score(@start, @goal) is none
+    expect step == :unreachable
     return step
   }
 
-  @model.expect_best(route, @start, @goal)
   unanswered = route.edges.filter(edge => not @model.answers.has(edge))
   unasked = unanswered.filter(edge => not @model.asked.has(edge))
   if step is :check(question) {
@@ -242,6 +265,7 @@ type Action =
   | find_route(Strategy, List<Reply>)
   | answer(u8, Reply)
   | withdraw(u8)
+  | look_with_nodes
   | answer_node(u8, NodeAnswer)
   | withdraw_node(u8)
   | query(u8, u8)
@@ -256,6 +280,7 @@ fn Trial.act(edit self, action: Action) {
     :find_route(strategy, replies) => @find_route(strategy, replies)
     :answer(pick, reply) => if edge_count > 0 { @answer(Int(pick) % edge_count, reply) }
     :withdraw(pick) => if edge_count > 0 { @withdraw(Int(pick) % edge_count) }
+    :look_with_nodes => _ = @tentative_route(true)
     :answer_node(pick, answer) => @answer_node(Int(pick) % @model.node_count, answer)
     :withdraw_node(pick) => @withdraw_node(Int(pick) % @model.node_count)
     :query(start, goal) => {
@@ -294,6 +319,7 @@ test "a tiny graph agrees with the model" (links: [(Few, Few, Few, Bool)], actio
   }))
 
   for action in actions { trial.act(action) }
+  trial.act(:look_with_nodes)
   trial.act(:ask(:forward))
 }
 
