@@ -31,3 +31,21 @@ expect asking_order(:costliest) == [5, 4, 2, 0, 6, 1, 3]
 test "a route with no edges has nothing to ask" {
   expect choose(each(Strategy.all), line(), [], 0) is none
 }
+
+fn node_asking_order(strategy: Strategy) -> List<Int> {
+  var roadmap = line(), order = List<Int>()
+  while choose_node(strategy, roadmap, [0, 1, 2, 3, 4, 5, 6], order.size) is some(node) {
+    roadmap.set_node_status(node, :asked)
+    order.push(node)
+  }
+
+  order
+}
+
+test node_asking_order {
+  :forward   => [0, 6, 1, 2, 3, 4, 5]
+  :backward  => [0, 6, 5, 4, 3, 2, 1]
+  :alternate => [0, 6, 1, 5, 2, 4, 3]
+  :bisect    => [0, 6, 3, 1, 4, 2, 5]
+  :costliest => [0, 6, 3, 1, 4, 2, 5]
+}
