@@ -35,6 +35,19 @@ pub type Step =
   // Every route has a blocked node or edge, if there's any route at all.
   | unreachable
 
+// What `next_with_nodes` returns.
+pub type StepWithNodes =
+  // Check this node, and pass what you learn to `answer_node`.
+  | check_node(Int)
+  // Check this edge, and pass what you learn to `answer`. Its route's nodes are all clear.
+  | check_edge(Question)
+  // Nothing may be asked yet. These are the best route's open questions, in its order.
+  | waiting(nodes: List<Int>, edges: List<Int>)
+  // Every node and edge of this route is checked, and no other route could be cheaper.
+  | found(Route)
+  // Every route has a blocked node or edge, if there's any route at all.
+  | unreachable
+
 // `find_route` can't finish without the answers to questions that `next` has put.
 pub data Unanswered { edges: List<Int> }
 
@@ -55,7 +68,9 @@ pub type Planner {
   pub readonly question_count: Int,
 }
   claim if @search is some(search) { search.is_valid(@roadmap) }
-  claim every method except [next, find_route] { @question_count == old @question_count }
+  claim every method except [next, next_with_nodes, find_route, ask] {
+    @question_count == old @question_count
+  }
 
 // Refuses an edge that has a negative optimistic cost, or an end that isn't one of the nodes.
 pub fn Planner.new(node_count: Size, edges: [Edge]) -> Planner fails Refusal {
@@ -98,7 +113,7 @@ pub fn Planner.find_route<E>(
   claim @roadmap.extends(old @roadmap)
   claim if succeeds {
     if result is some(route) {
-      @roadmap.is_final(route, start, goal) and has_no_repeats(route.nodes)
+      @roadmap.is_final(route, start, goal, :edges) and has_no_repeats(route.nodes)
     } else {
       @roadmap.is_unreachable(start, goal)
     }
@@ -107,7 +122,7 @@ pub fn Planner.find_route<E>(
   // Each question is the one that `next` has just put, about a route that's best at that moment.
   claim before Planner.consult(now, question) {
     last Planner.next(_, start, goal, strategy) returned :check(question)
-      and now.roadmap.is_on_best_route(question.edge, start, goal)
+      and now.roadmap.is_on_best_route(question.edge, start, goal, :edges)
       and has_recorded(now.roadmap, old @roadmap, question.edge)
   }
 
@@ -118,7 +133,7 @@ pub fn Planner.find_route<E>(
       and every Planner.consult(_, earlier) returned _ { earlier.edge != question.edge }
   }
 
-  claim if (old @roadmap).settles(start, goal) { Planner.consult never called }
+  claim if (old @roadmap).settles(start, goal, :edges) { Planner.consult never called }
   claim has_recorded(@roadmap, old @roadmap, none)
   claim has_counted(self, old self, Planner.consult.calls.size)
 
@@ -141,7 +156,7 @@ pub fn Planner.find_route<E>(
     decreases @roadmap.statuses.count(status => status is :unasked)
     invariant has_recorded(@roadmap, old @roadmap, none) and not has_gone_wrong(old @roadmap)
     invariant has_counted(self, old self, Planner.consult.calls.size)
-    invariant if (old @roadmap).settles(start, goal) { @roadmap == old @roadmap }
+    invariant if (old @roadmap).settles(start, goal, :edges) { @roadmap == old @roadmap }
 
     match @next(start, goal, strategy) {
       :check(question) => @answer(question.edge, @consult(question, check)) catch failure {
@@ -172,31 +187,100 @@ pub fn Planner.next(edit self, start: Int, goal: Int, strategy: Strategy = defau
   claim if succeeds and result is :check(question) {
     (old @roadmap).statuses.get(question.edge) == :unasked
       and @roadmap.has_update(old @roadmap, question.edge, :asked)
-      and @roadmap.is_on_best_route(question.edge, start, goal)
+      and @roadmap.is_on_best_route(question.edge, start, goal, :edges)
   } else {
     @roadmap == old @roadmap
   }
 
   claim has_counted(self, old self, Int(succeeds and result is :check(_)))
   claim if succeeds { is_justified(result, old self, start, goal, strategy) }
-  claim if succeeds and (old @roadmap).settles(start, goal) { result is :found(_) | :unreachable }
-  claim if succeeds and (old @roadmap).has_asked_enough(start, goal) { result is not :check(_) }
+  claim if succeeds and (old @roadmap).settles(start, goal, :edges) {
+    result is :found(_) | :unreachable
+  }
+
+  claim if succeeds and (old @roadmap).has_asked_enough(start, goal, :edges) {
+    result is not :check(_)
+  }
 
   route = @tentative_route(start, goal) else return :unreachable
-  proof roadmap.best_is_furthest_along(@roadmap, route, start, goal)
+  proof roadmap.best_is_furthest_along(@roadmap, route, start, goal, :edges)
 
   if strategies.choose(strategy, @roadmap, route.edges, @question_count) is some(edge) {
-    @roadmap.ask(edge)
-    if edit @search is some(search) { search.repair(@roadmap, edge, proof_only(old @roadmap)) }
+    question = @ask(edge)
     proof progress_keeps_best(old @roadmap, @roadmap, edge, route, start, goal, :edges)
-
-    @question_count = @question_count.saturating_add(1)
-    Edge { from, to, optimistic_cost, .. } = @roadmap.edges[edge]
-    return :check(Question { edge, from, to, optimistic_cost })
+    return :check(question)
   }
 
   unanswered = route.edges.filter(edge => not @roadmap.is_checked(edge))
   if unanswered.is_empty() { :found(route) } else { :waiting(unanswered) }
+}
+
+// The same with node checks. It asks about the best route's start, its goal and then its other
+// nodes, and only about an edge once all of those are answered as clear.
+pub fn Planner.next_with_nodes(
+  edit self,
+  start: Int,
+  goal: Int,
+  strategy: Strategy = default_strategy,
+) -> StepWithNodes fails Refusal {
+  claim terminates
+  claim succeeds == (@roadmap.has_node(start) and @roadmap.has_node(goal))
+  claim if fails refusal { names_unknown_end(refusal, @roadmap, start, goal) }
+  claim if succeeds and result is :check_node(node) {
+    (old @roadmap).node_statuses.get(node) == :unasked
+      and @roadmap.has_node_update(old @roadmap, node, :asked)
+      and @roadmap.is_node_on_best_route(node, start, goal)
+  } else if succeeds and result is :check_edge(question) {
+    (old @roadmap).statuses.get(question.edge) == :unasked
+      and @roadmap.has_update(old @roadmap, question.edge, :asked)
+      and @roadmap.is_on_best_route(question.edge, start, goal, :nodes_and_edges)
+  } else {
+    @roadmap == old @roadmap
+  }
+
+  claim has_counted(self, old self, Int(succeeds and result is :check_node(_) | :check_edge(_)))
+  claim if succeeds {
+    is_justified_with_nodes(result, old self, start, goal, strategy)
+  }
+
+  claim if succeeds and (old @roadmap).settles(start, goal, :nodes_and_edges) {
+    result is :found(_) | :unreachable
+  }
+
+  claim if succeeds and (old @roadmap).has_asked_enough(start, goal, :nodes_and_edges) {
+    result is not :check_node(_) | :check_edge(_)
+  }
+
+  route = @tentative_route_with_nodes(start, goal) else return :unreachable
+  proof roadmap.best_is_furthest_along(@roadmap, route, start, goal, :nodes_and_edges)
+
+  if strategies.choose_node(strategy, @roadmap, route.nodes, @question_count) is some(node) {
+    @set_node_status(node, :asked)
+    @question_count = @question_count.saturating_add(1)
+    return :check_node(node)
+  }
+
+  // No node of the route is unasked or blocked, so they're all clear unless one is being checked.
+  nodes = route.nodes.filter(node => @roadmap.node_statuses[node] is :asked)
+  if nodes.is_empty()
+      and strategies.choose(strategy, @roadmap, route.edges, @question_count) is some(edge) {
+    question = @ask(edge)
+    proof progress_keeps_best(old @roadmap, @roadmap, edge, route, start, goal, :nodes_and_edges)
+    return :check_edge(question)
+  }
+
+  edges = route.edges.filter(edge => @roadmap.statuses[edge] is :asked)
+  if nodes.is_empty() and edges.is_empty() { :found(route) } else { :waiting(nodes, edges) }
+}
+
+fn Planner.ask(edit self, edge: Int) -> Question {
+  proved require @roadmap.statuses.get(edge) == :unasked
+
+  @roadmap.ask(edge)
+  if edit @search is some(search) { search.repair(@roadmap, edge, proof_only(old @roadmap)) }
+  @question_count = @question_count.saturating_add(1)
+  Edge { from, to, optimistic_cost, .. } = @roadmap.edges[edge]
+  Question { edge, from, to, optimistic_cost }
 }
 
 // Returns the route that's cheapest if every unchecked edge has its optimistic cost, or none if the
@@ -326,6 +410,7 @@ pub fn Planner.node_status(self, node: Int) -> NodeStatus fails Refusal {
 
 fn Planner.set_node_status(edit self, node: Int, status: NodeStatus) {
   proved require @roadmap.has_node(node)
+  proved require if status is :asked { @roadmap.node_statuses[node] is :unasked }
   claim @roadmap.has_node_update(old @roadmap, node, status)
 
   earlier = @roadmap.node_statuses[node]
@@ -344,20 +429,57 @@ spec fn is_justified(
 ) -> Bool {
   known = planner.roadmap
   match step {
-    :check(question) => known.edges.get(question.edge) is some(edge)
-      and (question.from, question.to) == (edge.from, edge.to)
-      and question.optimistic_cost == edge.optimistic_cost
-      and any route: Route {
-        known.is_best(route, start, goal, :edges)
-          and route.edges.has(question.edge)
-          and strategies.prescribes(
-            strategy, known, route.edges, planner.question_count, question.edge,
-          )
-      }
+    :check(question) => is_due(question, planner, start, goal, strategy, :edges)
     :waiting(edges) => is_held_up(known, start, goal, edges)
-    :found(route) => known.is_final(route, start, goal) and has_no_repeats(route.nodes)
+    :found(route) => known.is_final(route, start, goal, :edges) and has_no_repeats(route.nodes)
     :unreachable => known.is_unreachable(start, goal)
   }
+}
+
+spec fn is_justified_with_nodes(
+  step: StepWithNodes,
+  planner: Planner,
+  start: Int,
+  goal: Int,
+  strategy: Strategy,
+) -> Bool {
+  known = planner.roadmap
+  match step {
+    :check_node(node) => any route: Route {
+      known.is_best(route, start, goal, :nodes_and_edges)
+        and route.nodes.has(node)
+        and strategies.prescribes_node(strategy, known, route.nodes, planner.question_count, node)
+    }
+    :check_edge(question) => is_due(question, planner, start, goal, strategy, :nodes_and_edges)
+    :waiting(nodes, edges) => is_held_up_with_nodes(known, start, goal, nodes, edges)
+    :found(route) =>
+      known.is_final(route, start, goal, :nodes_and_edges) and has_no_repeats(route.nodes)
+    :unreachable => known.is_unreachable(start, goal)
+  }
+}
+
+// Whether a question is about the edge that the strategy picks from a best route, which lacks no
+// node's answer.
+spec fn is_due(
+  question: Question,
+  planner: Planner,
+  start: Int,
+  goal: Int,
+  strategy: Strategy,
+  checks: Checks,
+) -> Bool {
+  known = planner.roadmap
+  known.edges.get(question.edge) is some(edge)
+    and (question.from, question.to) == (edge.from, edge.to)
+    and question.optimistic_cost == edge.optimistic_cost
+    and any route: Route {
+      known.is_best(route, start, goal, checks)
+        and route.edges.has(question.edge)
+        and known.are_cleared(route.nodes, checks)
+        and strategies.prescribes(
+          strategy, known, route.edges, planner.question_count, question.edge,
+        )
+    }
 }
 
 spec fn names_unknown_end(refusal: Refusal, known: Roadmap, start: Int, goal: Int) -> Bool {
@@ -383,6 +505,23 @@ spec fn is_held_up(known: Roadmap, start: Int, goal: Int, edges: [Int]) -> Bool 
       known.is_best(route, start, goal, :edges)
         and edges == route.edges.filter(edge => known.needs_check(edge))
     }
+}
+
+// Whether these are a best route's open questions, and nothing else on it may be asked about yet.
+spec fn is_held_up_with_nodes(
+  known: Roadmap,
+  start: Int,
+  goal: Int,
+  nodes: [Int],
+  edges: [Int],
+) -> Bool {
+  nodes.size + edges.size > 0 and any route: Route {
+    known.is_best(route, start, goal, :nodes_and_edges)
+      and nodes == route.nodes.filter(node => known.node_needs_check(node))
+      and edges == route.edges.filter(edge => known.statuses.get(edge) == :asked)
+      and (every node in nodes { known.node_statuses.get(node) == :asked })
+      and (nodes.size > 0 or every edge in route.edges { known.statuses.get(edge) != :unasked })
+  }
 }
 
 // Whether the answers that `check` has given are recorded, apart from one that had to be refused,

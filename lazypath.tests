@@ -358,3 +358,72 @@ test "nodes only count in a tie if the query checks them" {
   expect planner.tentative_route(0, 5)?.nodes == [0, 3, 4, 5]
   expect planner.question_count == 0
 }
+
+// Nodes 0 to 6, where edge i joins i and i + 1.
+fn chain() -> Planner {
+  Planner(7, List.filled_by(6, from => Edge { from, to: from + 1, optimistic_cost: 10 }))
+}
+
+fn first_seven_questions(strategy: Strategy) -> List<Int> {
+  var planner = chain()
+  List.filled_by(7, _ => {
+    :check_node(node) = planner.next_with_nodes(0, 6, strategy) else panic("a node is due")
+    node
+  })
+}
+
+test first_seven_questions {
+  :forward   => [0, 6, 1, 2, 3, 4, 5]
+  :backward  => [0, 6, 5, 4, 3, 2, 1]
+  :alternate => [0, 6, 1, 5, 2, 4, 3]
+  :bisect    => [0, 6, 3, 1, 4, 2, 5]
+  :costliest => [0, 6, 3, 1, 4, 2, 5]
+}
+
+test "no edge is asked about until every node of the route is clear" {
+  strategy = each(Strategy.all)
+  var planner = chain()
+  for _ in 0..7 {
+    expect planner.next_with_nodes(0, 6, strategy) is :check_node(_)
+  }
+
+  expect planner.next_with_nodes(0, 6, strategy) == :waiting([0, 1, 2, 3, 4, 5, 6], [])
+  for node in [0, 1, 2, 3, 4, 6] { planner.answer_node(node, :clear) }
+  expect planner.next_with_nodes(0, 6, strategy) == :waiting([5], [])
+
+  planner.answer_node(5, :clear)
+  expect planner.next_with_nodes(0, 6) is :check_edge(Question { edge: 2, .. })
+  expect planner.question_count == 8
+}
+
+test "a waiting step lists just the open questions, in the route's order" {
+  var planner = chain()
+  for _ in 0..2 { expect planner.next(0, 6) is :check(_) }
+  for _ in 0..7 { expect planner.next_with_nodes(6, 0) is :check_node(_) }
+  for node in [0, 2, 3, 5, 6] { planner.answer_node(node, :clear) }
+  expect planner.next_with_nodes(6, 0) == :waiting([4, 1], [4, 2])
+}
+
+test "a node isn't asked about if its route only ties with one that's being checked" {
+  var planner =
+    Planner(4, diamond().roadmap.edges.map(edge => Edge { ..edge, optimistic_cost: 10 }))
+  for edge in 0..4 { planner.answer(edge, :cost(10)) }
+  for node in [0, 3] { planner.answer_node(node, :clear) }
+  :check_node(asked) = planner.next_with_nodes(0, 3, :forward) else panic("a node is due")
+  expect asked is 1 | 2
+  expect planner.next_with_nodes(0, 3, :forward) == :waiting([asked], [])
+
+  other = 3 - asked
+  planner.answer_node(other, :clear)
+  expect planner.next_with_nodes(0, 3, :forward) is :found(route)
+    and route.nodes == [0, other, 3]
+    and route.cost == 20
+}
+
+test "a query with node checks has to name nodes that exist" {
+  (start, goal) = each((-1, 3), (4, 3), (0, -1), (0, 4))
+  var planner = diamond()
+  expect planner.tentative_route_with_nodes(start, goal) fails :unknown_node(-1 | 4)
+  expect planner.next_with_nodes(start, goal) fails :unknown_node(-1 | 4)
+  expect planner.question_count == 0
+}

@@ -325,14 +325,35 @@ pub spec fn Roadmap.is_best(self, route: Route, start: Int, goal: Int, checks: C
   }
 }
 
-pub spec fn Roadmap.is_on_best_route(self, edge: Int, start: Int, goal: Int) -> Bool {
+// Whether these nodes are all answered as clear, if the query needs that.
+pub spec fn Roadmap.are_cleared(self, nodes: [Int], checks: Checks) -> Bool {
+  checks is :edges or every node in nodes { @node_statuses.get(node) == :answered(:clear) }
+}
+
+// Whether an edge is on a best route that lacks no node's answer.
+pub spec fn Roadmap.is_on_best_route(
+  self,
+  edge: Int,
+  start: Int,
+  goal: Int,
+  checks: Checks,
+) -> Bool {
   any route: Route {
-    @is_best(route, start, goal, :edges) and route.edges.has(edge)
+    @is_best(route, start, goal, checks)
+      and route.edges.has(edge)
+      and @are_cleared(route.nodes, checks)
   }
 }
 
-pub spec fn Roadmap.is_final(self, route: Route, start: Int, goal: Int) -> Bool {
+pub spec fn Roadmap.is_node_on_best_route(self, node: Int, start: Int, goal: Int) -> Bool {
+  any route: Route {
+    @is_best(route, start, goal, :nodes_and_edges) and route.nodes.has(node)
+  }
+}
+
+pub spec fn Roadmap.is_final(self, route: Route, start: Int, goal: Int, checks: Checks) -> Bool {
   @is_cheapest(route, start, goal)
+    and @are_cleared(route.nodes, checks)
     and every edge in route.edges { @statuses.get(edge) is some(:answered(:cost(_))) }
 }
 
@@ -341,31 +362,39 @@ pub spec fn Roadmap.is_unreachable(self, start: Int, goal: Int) -> Bool {
 }
 
 // Whether the answers so far are enough for a verdict.
-pub spec fn Roadmap.settles(self, start: Int, goal: Int) -> Bool {
-  @is_unreachable(start, goal) or any route: Route { @is_final(route, start, goal) }
+pub spec fn Roadmap.settles(self, start: Int, goal: Int, checks: Checks) -> Bool {
+  @is_unreachable(start, goal) or any route: Route { @is_final(route, start, goal, checks) }
+}
+
+pub spec fn Roadmap.has_nothing_to_ask(self, route: Route, checks: Checks) -> Bool {
+  (every edge in route.edges { @statuses.get(edge) != :unasked })
+    and (checks is :edges or every node in route.nodes { @node_statuses.get(node) != :unasked })
 }
 
 // Whether a cheapest route has nothing left to ask about, so that the open questions could settle
 // the query, if the answers don't already.
-pub spec fn Roadmap.has_asked_enough(self, start: Int, goal: Int) -> Bool {
+pub spec fn Roadmap.has_asked_enough(self, start: Int, goal: Int, checks: Checks) -> Bool {
   any route: Route {
-    @is_cheapest(route, start, goal)
-      and every edge in route.edges { @statuses.get(edge) != :unasked }
+    @is_cheapest(route, start, goal) and @has_nothing_to_ask(route, checks)
   }
 }
 
-pub proof fn best_is_furthest_along(known: Roadmap, best: Route, start: Int, goal: Int) {
-  require known.is_best(best, start, goal, :edges)
-  claim if known.settles(start, goal) { known.is_final(best, start, goal) }
-  claim if known.has_asked_enough(start, goal) {
-    every edge in best.edges { known.statuses.get(edge) != :unasked }
-  }
+pub proof fn best_is_furthest_along(
+  known: Roadmap,
+  best: Route,
+  start: Int,
+  goal: Int,
+  checks: Checks,
+) {
+  require known.is_best(best, start, goal, checks)
+  claim if known.settles(start, goal, checks) { known.is_final(best, start, goal, checks) }
+  claim if known.has_asked_enough(start, goal, checks) { known.has_nothing_to_ask(best, checks) }
 
   prove every other: Route {
-    if known.is_final(other, start, goal) {
-      known.questions_needed(other.edges) == 0
-        and known.checks_needed(other.edges) == 0
-        and known.checks_needed(best.edges) == 0
+    if known.is_final(other, start, goal, checks) {
+      known.questions_left(other, checks) == 0
+        and known.answers_missing(other, checks) == 0
+        and known.answers_missing(best, checks) == 0
     }
   }
 }

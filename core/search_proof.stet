@@ -204,7 +204,9 @@ pub proof fn progress_keeps_best(
     before.is_best(best, start, goal, checks),
     best.edges.has(edge)
   claim after.is_best(best, start, goal, checks)
-  claim if checks is :edges { after.is_on_best_route(edge, start, goal) }
+  claim if before.are_cleared(best.nodes, checks) {
+    after.is_on_best_route(edge, start, goal, checks)
+  }
 
   prove every other: Route {
     if after.is_possible(other, start, goal) {

@@ -1,7 +1,7 @@
 // Compares the planner on a large graph with the graph library, which is given every true cost.
 
 import graph
-import lazypath { Answer, Edge, Planner, Strategy }
+import lazypath { Answer, Edge, Planner, StepWithNodes, Strategy }
 import random
 
 const side = 50
@@ -90,4 +90,29 @@ test "two callers who cross an empty grid in opposite directions share their run
   }
 
   expect planner.question_count == 2 * (side - 1)
+}
+
+test "two such callers share their running node checks too" {
+  strategy = each(Strategy.all)
+  most_running = each(1, 8)
+  corners = [0, side * side - 1]
+  var planner = Planner(side * side, grid(() => 10)), running = Deque<StepWithNodes>(), caller = 0
+  loop {
+    caller = 1 - caller
+    step = planner.next_with_nodes(corners[caller], corners[1 - caller], strategy)
+    if step is :found(_) { break }
+    if step is :check_node(_) | :check_edge(_) {
+      running.push_back(step)
+      if running.size < most_running { continue }
+    }
+
+    match running.pop_front() {
+      some(:check_node(node)) => planner.answer_node(node, :clear)
+      some(:check_edge(question)) => planner.answer(question.edge, :cost(10))
+      else => panic("the planner only waits while a check is running")
+    }
+  }
+
+  edge_count = 2 * (side - 1)
+  expect planner.question_count == edge_count + (edge_count + 1)
 }

@@ -1,7 +1,8 @@
 // Drives a planner at random, and judges each thing that it says by a slow, plain model.
 
 import lazypath {
-  Answer, Edge, NodeAnswer, Planner, Question, Refusal, Route, Step, Strategy, Unanswered,
+  Answer, Edge, NodeAnswer, Planner, Question, Refusal, Route, Step, StepWithNodes, Strategy,
+  Unanswered,
 }
 import random
 
@@ -15,6 +16,7 @@ type Model {
   // The edges that have been asked about since they were last withdrawn.
   asked: Set<Int> = Set(),
   node_answers: Map<Int, NodeAnswer> = Map(),
+  asked_nodes: Set<Int> = Set(),
   question_count: Int = 0,
   // Whether the current query has node checks.
   checks_nodes: Bool = false,
@@ -23,7 +25,8 @@ type Model {
 fn Model.visited(self, score: Score, node: Int) -> Score? {
   (total, unasked, unchecked) = score
   match @node_answers.get(node) {
-    none => if @checks_nodes { (total, unasked + 1, unchecked + 1) } else { score }
+    none if @checks_nodes => (total, unasked + Int(@is_node_unasked(node)), unchecked + 1)
+    none => score
     some(:clear) => score
     some(:blocked) => none
   }
@@ -102,6 +105,43 @@ fn Model.choice(self, strategy: Strategy, route: Route) -> Int? {
   }
 }
 
+fn Model.is_node_unasked(self, node: Int) -> Bool {
+  not @node_answers.has(node) and not @asked_nodes.has(node)
+}
+
+fn Model.node_choice(self, strategy: Strategy, route: Route) -> Int? {
+  unasked = route.nodes.filter(node => @is_node_unasked(node))
+  if unasked.first() == route.nodes.first() { return unasked.first() }
+  if unasked.last() == route.nodes.last() { return unasked.last() }
+  match strategy {
+    :forward => unasked.first()
+    :backward => unasked.last()
+    :alternate => @node_choice(if @question_count % 2 == 0 { :forward } else { :backward }, route)
+    :bisect | :costliest => {
+      stretches = route.nodes.split_where(node => not @is_node_unasked(node))
+      longest = try stretches.max_by(stretch => stretch.size)
+      longest.get((longest.size - 1) / 2)
+    }
+  }
+}
+
+// The step that a query with node checks should take on its best route.
+fn Model.step_with_nodes(self, strategy: Strategy, route: Route) -> StepWithNodes {
+  if @node_choice(strategy, route) is some(node) { return :check_node(node) }
+  if route.nodes.all(node => @node_answers.get(node) == :clear) {
+    if route.edges.all(edge => @answers.has(edge)) { return :found(route) }
+    if @choice(strategy, route) is some(edge) {
+      Edge { from, to, optimistic_cost, .. } = @edges[edge]
+      return :check_edge(Question { edge, from, to, optimistic_cost })
+    }
+  }
+
+  :waiting(
+    route.nodes.filter(node => @asked_nodes.has(node) and not @node_answers.has(node)),
+    route.edges.filter(edge => @asked.has(edge) and not @answers.has(edge)),
+  )
+}
+
 type Trial { planner: Planner, model: Model, start: Int, goal: Int }
 
 fn Trial.new(node_count: Size, edges: [Edge]) -> Trial {
@@ -152,6 +192,20 @@ fn Trial.next(edit self, strategy: Strategy) -> Step {
   step
 }
 
+fn Trial.next_with_nodes(edit self, strategy: Strategy) -> StepWithNodes {
+  tentative = @tentative_route(true)
+  step = @planner.next_with_nodes(@start, @goal, strategy)
+  expect step == (tentative.map(route => @model.step_with_nodes(strategy, route)) else :unreachable)
+  match step {
+    :check_node(node) => @model.asked_nodes.add(node)
+    :check_edge(question) => @model.asked.add(question.edge)
+    :waiting(_, _) | :found(_) | :unreachable => return step
+  }
+
+  @model.question_count += 1
+  step
+}
+
 // An answer, relative to the edge's optimistic cost.
 type Reply = as_hoped | one_more | three_more | blocked | too_low
 
@@ -195,6 +249,7 @@ fn Trial.answer_node(edit self, node: Int, answer: NodeAnswer) {
 fn Trial.withdraw_node(edit self, node: Int) {
   @planner.withdraw_node(node)
   _ = @model.node_answers.swap_remove(node)
+  _ = @model.asked_nodes.swap_remove(node)
 }
 
 data OutOfReplies {}
@@ -265,7 +320,8 @@ type Action =
   | find_route(Strategy, List<Reply>)
   | answer(u8, Reply)
   | withdraw(u8)
-  | look_with_nodes
+  | ask_with_nodes(Strategy)
+  | ask_and_answer_with_nodes(Strategy, NodeAnswer, Reply)
   | answer_node(u8, NodeAnswer)
   | withdraw_node(u8)
   | query(u8, u8)
@@ -280,7 +336,12 @@ fn Trial.act(edit self, action: Action) {
     :find_route(strategy, replies) => @find_route(strategy, replies)
     :answer(pick, reply) => if edge_count > 0 { @answer(Int(pick) % edge_count, reply) }
     :withdraw(pick) => if edge_count > 0 { @withdraw(Int(pick) % edge_count) }
-    :look_with_nodes => _ = @tentative_route(true)
+    :ask_with_nodes(strategy) => _ = @next_with_nodes(strategy)
+    :ask_and_answer_with_nodes(strategy, answer, reply) => match @next_with_nodes(strategy) {
+      :check_node(node) => @answer_node(node, answer)
+      :check_edge(question) => @answer(question.edge, reply)
+      :waiting(_, _) | :found(_) | :unreachable => {}
+    }
     :answer_node(pick, answer) => @answer_node(Int(pick) % @model.node_count, answer)
     :withdraw_node(pick) => @withdraw_node(Int(pick) % @model.node_count)
     :query(start, goal) => {
@@ -301,8 +362,8 @@ fn Trial.act(edit self, action: Action) {
   for node in 0..@model.node_count {
     expect match @planner.node_status(node) {
       :answered(answer) => @model.node_answers.get(node) == answer
-      :asked => false
-      :unasked => not @model.node_answers.has(node)
+      :asked => not @model.node_answers.has(node) and @model.asked_nodes.has(node)
+      :unasked => @model.is_node_unasked(node)
     }
   }
 }
@@ -319,7 +380,7 @@ test "a tiny graph agrees with the model" (links: [(Few, Few, Few, Bool)], actio
   }))
 
   for action in actions { trial.act(action) }
-  trial.act(:look_with_nodes)
+  trial.act(:ask_with_nodes(:forward))
   trial.act(:ask(:forward))
 }
 
@@ -352,8 +413,23 @@ fn random_node_action(edit rng: random.Rng) -> Action {
   }
 }
 
+fn random_node_answer(edit rng: random.Rng) -> NodeAnswer {
+  if rng.below(8) == 0 { :blocked } else { :clear }
+}
+
+// The same action, with node checks if it's a query's.
+fn with_node_checks(edit rng: random.Rng, action: Action) -> Action {
+  match action {
+    :ask(strategy) => :ask_with_nodes(strategy)
+    :ask_and_answer(strategy, reply) =>
+      :ask_and_answer_with_nodes(strategy, random_node_answer(edit rng), reply)
+    else => action
+  }
+}
+
 test "a long run on a larger graph agrees with the model" {
-  uses_nodes = each(false, true)
+  // Whether any node is answered, and the share of queries that have node checks.
+  (uses_nodes, percent_checked) = each((false, 0), (true, 0), (true, 80), (true, 100))
   var rng = random.new(each(0..100))
   node_count = 2 + rng.below(30)
   cost_limit = 1 + rng.below(8)
@@ -373,7 +449,9 @@ test "a long run on a larger graph agrees with the model" {
   var trial = Trial(node_count, edges)
   trial.goal = node_count / 2
   for _ in 0..400 {
-    trial.act(random_action(edit rng))
+    action = random_action(edit rng)
+    checks_nodes = uses_nodes and rng.below(100) < percent_checked
+    trial.act(if checks_nodes { with_node_checks(edit rng, action) } else { action })
     if uses_nodes and rng.below(3) == 0 { trial.act(random_node_action(edit rng)) }
   }
 }
