@@ -57,6 +57,15 @@ Unanswered is Shown {
   }
 }
 
+// The same for `find_route_with_nodes`, with the lists that a waiting step would have.
+pub data UnansweredWithNodes { nodes: List<Int>, edges: List<Int> }
+
+UnansweredWithNodes is Shown {
+  fn text(self) -> Text {
+    "the questions about nodes {@nodes} and edges {@edges} have to be answered or withdrawn"
+  }
+}
+
 // A graph and the answers about its nodes and edges, which all queries share. It keeps the latest
 // query's search and repairs it as answers come, so it's quickest to finish one query before the
 // next.
@@ -68,7 +77,7 @@ pub type Planner {
   pub readonly question_count: Int,
 }
   claim if @search is some(search) { search.is_valid(@roadmap) }
-  claim every method except [next, next_with_nodes, find_route, ask] {
+  claim every method except [next, next_with_nodes, find_route, find_route_with_nodes, ask] {
     @question_count == old @question_count
   }
 
@@ -135,6 +144,7 @@ pub fn Planner.find_route<E>(
 
   claim if (old @roadmap).settles(start, goal, :edges) { Planner.consult never called }
   claim has_recorded(@roadmap, old @roadmap, none)
+  claim @roadmap.node_statuses == (old @roadmap).node_statuses
   claim has_counted(self, old self, Planner.consult.calls.size)
 
   // It fails just if a node is unknown, a check has gone wrong, or it needs an open question's
@@ -170,11 +180,123 @@ pub fn Planner.find_route<E>(
   }
 }
 
-// Claims can't name a closure's calls, so `find_route` makes them all through this. It takes self
-// so that they can say what was known at the time.
+// The same with node checks, so `check_edge` is only called once `check_node` has found every node
+// of the edge's route clear. If either check fails, this withdraws just that question and fails.
+pub fn Planner.find_route_with_nodes<E>(
+  edit self,
+  start: Int,
+  goal: Int,
+  check_node: fn(Int) -> NodeAnswer fails E,
+  check_edge: fn(Question) -> Answer fails E,
+  strategy: Strategy = default_strategy,
+) -> Route? fails Refusal | UnansweredWithNodes | E {
+  claim @roadmap.extends(old @roadmap)
+  claim if succeeds {
+    if result is some(route) {
+      @roadmap.is_final(route, start, goal, :nodes_and_edges) and has_no_repeats(route.nodes)
+    } else {
+      @roadmap.is_unreachable(start, goal)
+    }
+  }
+
+  // Each question is the one that a step has just put, about a route that's best at that moment.
+  claim before Planner.consult_node(now, node) {
+    last Planner.next_with_nodes(_, start, goal, strategy) returned :check_node(node)
+      and now.roadmap.is_node_on_best_route(node, start, goal)
+      and has_recorded(now.roadmap, old @roadmap, none)
+      and has_recorded_nodes(now.roadmap, old @roadmap, node)
+  }
+
+  claim before Planner.consult(now, question) {
+    last Planner.next_with_nodes(_, start, goal, strategy) returned :check_edge(question)
+      and now.roadmap.is_on_best_route(question.edge, start, goal, :nodes_and_edges)
+      and has_recorded(now.roadmap, old @roadmap, question.edge)
+      and has_recorded_nodes(now.roadmap, old @roadmap, none)
+  }
+
+  // Nothing is asked about twice, whether the first time was before this call or in it.
+  claim before Planner.consult_node(_, node) {
+    (old @roadmap).node_statuses.get(node) == :unasked
+      and not has_either_gone_wrong(old @roadmap)
+      and every Planner.consult_node(_, earlier) returned _ { earlier != node }
+  }
+
+  claim before Planner.consult(_, question) {
+    (old @roadmap).statuses.get(question.edge) == :unasked
+      and not has_either_gone_wrong(old @roadmap)
+      and every Planner.consult(_, earlier) returned _ { earlier.edge != question.edge }
+  }
+
+  claim if (old @roadmap).settles(start, goal, :nodes_and_edges) {
+    Planner.consult_node never called and Planner.consult never called
+  }
+
+  claim has_recorded(@roadmap, old @roadmap, none)
+  claim has_recorded_nodes(@roadmap, old @roadmap, none)
+  claim has_counted(self, old self, Planner.consult_node.calls.size + Planner.consult.calls.size)
+
+  // It fails just if a node is unknown, a check has gone wrong, or it needs an open question's
+  // answer.
+  claim fails
+    == (not @roadmap.has_node(start)
+      or not @roadmap.has_node(goal)
+      or has_either_gone_wrong(old @roadmap)
+      or fails UnansweredWithNodes(_))
+  claim if fails UnansweredWithNodes { nodes, edges } {
+    is_held_up_with_nodes(@roadmap, start, goal, nodes, edges)
+  }
+
+  claim if fails Refusal(refusal)
+      and not Planner.consult_node failed _
+      and not Planner.consult failed _ {
+    names_unknown_end(refusal, @roadmap, start, goal)
+      or any Planner.consult(_, question) returned answer {
+        names_fault_in_answer(refusal, old @roadmap, question.edge, answer)
+      }
+  }
+
+  loop {
+    decreases @roadmap.node_statuses.count(status => status is :unasked)
+      + @roadmap.statuses.count(status => status is :unasked)
+    invariant has_recorded(@roadmap, old @roadmap, none)
+      and has_recorded_nodes(@roadmap, old @roadmap, none)
+    invariant not has_either_gone_wrong(old @roadmap)
+    invariant has_counted(
+      self,
+      old self,
+      Planner.consult_node.calls.size + Planner.consult.calls.size,
+    )
+    invariant if (old @roadmap).settles(start, goal, :nodes_and_edges) { @roadmap == old @roadmap }
+
+    match @next_with_nodes(start, goal, strategy) {
+      :check_node(node) => @answer_node(node, @consult_node(node, check_node)) catch failure {
+        @withdraw_node(node)
+        fail failure
+      }
+      :check_edge(question) => @answer(
+        question.edge,
+        @consult(question, check_edge),
+      ) catch failure {
+        @withdraw(question.edge)
+        fail failure
+      }
+      :waiting(nodes, edges) => fail UnansweredWithNodes { nodes, edges }
+      :found(route) => return route
+      :unreachable => return none
+    }
+  }
+}
+
+// Claims can't name a closure's calls, so a whole query makes them all through these two. They take
+// self so that claims can say what was known at the time.
 fn Planner.consult<E>(self, question: Question, check: fn(Question) -> Answer fails E) -> Answer
     fails E {
   check(question)
+}
+
+fn Planner.consult_node<E>(self, node: Int, check: fn(Int) -> NodeAnswer fails E) -> NodeAnswer
+    fails E {
+  check(node)
 }
 
 // Says what to do next to get from start to goal. Each question is put only once, so answer it or
@@ -524,11 +646,10 @@ spec fn is_held_up_with_nodes(
   }
 }
 
-// Whether the answers that `check` has given are recorded, apart from one that had to be refused,
-// and nothing else has changed but the question that's being put.
+// Whether the edge check's answers are recorded, apart from one that had to be refused, and no
+// other edge has changed but the one that's being asked about.
 spec fn has_recorded(now: Roadmap, earlier: Roadmap, pending: Int?) -> Bool {
   now.edges == earlier.edges
-    and now.node_statuses == earlier.node_statuses
     and (every Planner.consult(_, question) returned answer {
       now.statuses.get(question.edge)
         == if earlier.accepts(question.edge, answer) {
@@ -544,12 +665,29 @@ spec fn has_recorded(now: Roadmap, earlier: Roadmap, pending: Int?) -> Bool {
     }
 }
 
-// Whether `check` has failed, or given an answer that has to be refused.
+// The same for the node check, whose answers are never refused.
+spec fn has_recorded_nodes(now: Roadmap, earlier: Roadmap, pending: Int?) -> Bool {
+  now.node_count() == earlier.node_count()
+    and (every Planner.consult_node(_, node) returned answer {
+      now.node_statuses.get(node) == NodeStatus.answered(answer)
+    })
+    and every node, status in earlier.node_statuses {
+      now.node_statuses.get(node) == status
+        or pending == node
+        or any Planner.consult_node(_, asked) returned _ { asked == node }
+    }
+}
+
+// Whether the edge check has failed, or given an answer that has to be refused.
 spec fn has_gone_wrong(earlier: Roadmap) -> Bool {
   Planner.consult failed _
     or any Planner.consult(_, question) returned answer {
       not earlier.accepts(question.edge, answer)
     }
+}
+
+spec fn has_either_gone_wrong(earlier: Roadmap) -> Bool {
+  Planner.consult_node failed _ or has_gone_wrong(earlier)
 }
 
 spec fn has_counted(now: Planner, earlier: Planner, questions: Int) -> Bool {

@@ -402,6 +402,20 @@ test "a waiting step lists just the open questions, in the route's order" {
   for _ in 0..7 { expect planner.next_with_nodes(6, 0) is :check_node(_) }
   for node in [0, 2, 3, 5, 6] { planner.answer_node(node, :clear) }
   expect planner.next_with_nodes(6, 0) == :waiting([4, 1], [4, 2])
+  expect run_with_nodes(edit planner, 6, 0, []) fails UnansweredWithNodes {
+    nodes: [4, 1],
+    edges: [4, 2],
+  }
+}
+
+test "a caller who names no strategy for node checks gets bisect" {
+  var planner = chain(), order = List<Int>()
+  _ = planner.find_route_with_nodes(0, 6, node => {
+    order.push(node)
+    :clear
+  }, clear)
+
+  expect order == [0, 6, 3, 1, 4, 2, 5]
 }
 
 test "a node isn't asked about if its route only ties with one that's being checked" {
@@ -425,5 +439,122 @@ test "a query with node checks has to name nodes that exist" {
   var planner = diamond()
   expect planner.tentative_route_with_nodes(start, goal) fails :unknown_node(-1 | 4)
   expect planner.next_with_nodes(start, goal) fails :unknown_node(-1 | 4)
+  expect run_with_nodes(edit planner, start, goal, []) fails Refusal.unknown_node(-1 | 4)
   expect planner.question_count == 0
+}
+
+// Two closures in one call can't change the same list, so the two checks write to this.
+port Diary {
+  note(line: Str)
+}
+
+type Lines { lines: List<Text> = [] }
+
+Lines is Diary {
+  fn note(edit self, line: Str) { @lines.push(line) }
+}
+
+// Runs a whole query forward, in which only these nodes are blocked. Returns what it asked about,
+// and its route.
+fn run_with_nodes(edit planner: Planner, start: Int, goal: Int, blocked: [Int]) -> (Text, Route?) {
+  var asked = Lines {}
+  route = with Diary = edit asked {
+    planner.find_route_with_nodes(
+      start,
+      goal,
+      node => {
+        Diary.note("node {node}")
+        if blocked.has(node) { :blocked } else { :clear }
+      },
+      question => {
+        Diary.note("edge {question.edge}")
+        clear(question)
+      },
+      :forward,
+    )
+  }
+
+  (asked.lines.join(", "), route)
+}
+
+// The same without node checks.
+fn run(edit planner: Planner, start: Int, goal: Int) -> (Text, Route?) {
+  var asked = List<Text>()
+  route = planner.find_route(start, goal, question => {
+    asked.push("edge {question.edge}")
+    clear(question)
+  }, :forward)
+
+  (asked.join(", "), route)
+}
+
+test "a blocked node saves the checks of its edges" {
+  var planner = diamond()
+  expect run_with_nodes(edit planner, 0, 3, [1])
+    == ("node 0, node 3, node 1, node 2, edge 2, edge 3", lower)
+  expect planner.question_count == 6
+  expect planner.status(0) == :unasked and planner.status(1) == :unasked
+}
+
+test "queries with and without node checks share a node's answer until it's withdrawn" {
+  var planner = diamond()
+  _ = run_with_nodes(edit planner, 0, 3, [1])
+  planner.withdraw_node(1)
+  expect run_with_nodes(edit planner, 0, 3, []) == ("node 1, edge 0, edge 1", upper)
+
+  planner.withdraw_node(1)
+  planner.answer_node(1, :blocked)
+  expect run_with_nodes(edit planner, 0, 3, []) == ("", lower)
+  expect run(edit planner, 0, 3) == ("", lower)
+  expect [0, 1].all(edge => planner.status(edge) == :answered(:cost(10)))
+
+  planner.withdraw_node(1)
+  expect run(edit planner, 0, 3) == ("", upper)
+  expect run_with_nodes(edit planner, 0, 3, []) == ("node 1", upper)
+}
+
+test "a blocked goal ends a query at once, and a route of one node needs that node's check" {
+  var planner = diamond()
+  expect run_with_nodes(edit planner, 0, 3, [3]) == ("node 0, node 3", none)
+  for goal in [3, 0] {
+    expect run_with_nodes(edit planner, 3, goal, []) == ("", none)
+    expect run(edit planner, 3, goal) == ("", none)
+  }
+
+  alone = Route { nodes: [2], edges: [], cost: 0 }
+  expect run(edit planner, 2, 2) == ("", alone)
+  expect run_with_nodes(edit planner, 2, 2, []) == ("node 2", alone)
+}
+
+test "a node check that fails is withdrawn, and one that's open only holds up node checks" {
+  var planner = diamond()
+  expect planner.find_route_with_nodes(0, 3, node => {
+    if node == 1 { fail SensorDown {} }
+    :clear
+  }, clear, :forward) fails SensorDown {}
+
+  expect [0, 3].all(node => planner.node_status(node) == :answered(:clear))
+  expect planner.node_status(1) == :unasked
+  expect planner.next_with_nodes(0, 3, :forward) == :check_node(1)
+  expect run_with_nodes(edit planner, 0, 3, []) fails UnansweredWithNodes { nodes: [1], edges: [] }
+  expect planner.question_count == 4
+
+  expect run(edit planner, 0, 3) == ("edge 0, edge 1", upper)
+  expect planner.node_status(1) == :asked
+}
+
+test "the two checks can fail in different ways" {
+  var planner = diamond()
+  expect planner.find_route_with_nodes(
+    0,
+    3,
+    node => {
+      if node == 2 { fail SensorDown {} }
+      :clear
+    },
+    _ => fail Unanswered { edges: [7] },
+    :forward,
+  ) fails Unanswered { edges: [7] }
+
+  expect planner.status(0) == :unasked and planner.node_status(1) == :answered(:clear)
 }

@@ -70,6 +70,50 @@ test "queries in a changing world find the true cost, and check few edges" {
   expect planner.question_count < edges.size / 5
 }
 
+test "queries with node checks find the true cost, and check no edge of a blocked node" {
+  strategy = each(Strategy.all)
+  var rng = random.new(8)
+  edges = grid(() => rng.below(100))
+  world = edges.map(edge => true_answer(edit rng, edge))
+  var is_blocked = List.filled_by(side * side, _ => rng.below(8) == 0)
+  var planner = Planner(side * side, edges), asked = Set<Int>()
+  for _ in 0..4 {
+    (start, goal) = (rng.below(side * side), rng.below(side * side))
+    for _ in 0..3 {
+      route = planner.find_route_with_nodes(
+        start,
+        goal,
+        node => {
+          expect not asked.has(node)
+          asked.add(node)
+          if is_blocked[node] { :blocked } else { :clear }
+        },
+        question => {
+          expect not is_blocked[question.from] and not is_blocked[question.to]
+          world[question.edge]
+        },
+        strategy,
+      )
+
+      blocked_by_hand = List.filled_by(edges.size, id => {
+        if is_blocked[edges[id].from] or is_blocked[edges[id].to] {
+          Answer.blocked
+        } else {
+          world[id]
+        }
+      })
+
+      expect route.map(found => Int(found.cost)) == eager_cost(edges, blocked_by_hand, start, goal)
+      for _ in 0..150 {
+        changed = rng.below(side * side)
+        is_blocked[changed] = rng.below(8) == 0
+        planner.withdraw_node(changed)
+        _ = asked.swap_remove(changed)
+      }
+    }
+  }
+}
+
 // Every staircase from corner to corner costs the same, so one route's checks are enough.
 test "two callers who cross an empty grid in opposite directions share their running checks" {
   strategy = each(Strategy.all)

@@ -2,7 +2,7 @@
 
 import lazypath {
   Answer, Edge, NodeAnswer, Planner, Question, Refusal, Route, Step, StepWithNodes, Strategy,
-  Unanswered,
+  Unanswered, UnansweredWithNodes,
 }
 import random
 
@@ -313,6 +313,106 @@ fn Trial.find_route(edit self, strategy: Strategy, replies: [Reply]) {
   @model = twin.model
 }
 
+// What a whole query with node checks asked each check, and its last step, unless a check went
+// wrong.
+data NodeTranscript {
+  nodes: List<Int> = [],
+  questions: List<Question> = [],
+  ending: StepWithNodes? = none,
+}
+
+// Each check gives its replies in turn, and fails once it has run out.
+fn run_with_nodes(
+  edit trial: Trial,
+  strategy: Strategy,
+  answers: [NodeAnswer],
+  replies: [Reply],
+) -> NodeTranscript {
+  var nodes = List<Int>(), questions = List<Question>()
+  route = trial.planner.find_route_with_nodes(
+    trial.start,
+    trial.goal,
+    node => {
+      nodes.push(node)
+      answers.get(nodes.size - 1) else fail OutOfReplies {}
+    },
+    question => {
+      questions.push(question)
+      reply = replies.get(questions.size - 1) else fail OutOfReplies {}
+      reply.to(question.optimistic_cost)
+    },
+    strategy,
+  ) catch failure {
+    match failure {
+      UnansweredWithNodes(open) => return NodeTranscript {
+        nodes,
+        questions,
+        ending: :waiting(open.nodes, open.edges),
+      }
+      Refusal(refusal) =>
+        expect refusal is :below_optimistic(_, _, _) and replies[questions.size - 1] is :too_low
+      OutOfReplies(_) => expect nodes.size > answers.size or questions.size > replies.size
+    }
+
+    return NodeTranscript { nodes, questions }
+  }
+
+  NodeTranscript {
+    nodes,
+    questions,
+    ending: if route is some(found) { :found(found) } else { :unreachable },
+  }
+}
+
+fn run_with_nodes_by_hand(
+  edit trial: Trial,
+  strategy: Strategy,
+  answers: [NodeAnswer],
+  replies: [Reply],
+) -> NodeTranscript {
+  var transcript = NodeTranscript {}
+  loop {
+    step = trial.next_with_nodes(strategy)
+    match step {
+      :check_node(node) => {
+        transcript.nodes.push(node)
+        answer = answers.get(transcript.nodes.size - 1) else {
+          trial.withdraw_node(node)
+          return transcript
+        }
+
+        trial.answer_node(node, answer)
+      }
+      :check_edge(question) => {
+        transcript.questions.push(question)
+        reply = replies.get(transcript.questions.size - 1)
+        if reply is some(given) and given != :too_low {
+          trial.answer(question.edge, given)
+        } else {
+          trial.withdraw(question.edge)
+          return transcript
+        }
+      }
+      :waiting(_, _) | :found(_) | :unreachable => return NodeTranscript {
+        ..transcript,
+        ending: step,
+      }
+    }
+  }
+}
+
+fn Trial.find_route_with_nodes(
+  edit self,
+  strategy: Strategy,
+  answers: [NodeAnswer],
+  replies: [Reply],
+) {
+  var twin = copy self
+  expect run_with_nodes(edit self, strategy, answers, replies)
+    == run_with_nodes_by_hand(edit twin, strategy, answers, replies)
+  @model = twin.model
+}
+
 // A number picks one of the nodes or edges that there are.
 type Action =
   | ask(Strategy)
@@ -322,6 +422,7 @@ type Action =
   | withdraw(u8)
   | ask_with_nodes(Strategy)
   | ask_and_answer_with_nodes(Strategy, NodeAnswer, Reply)
+  | find_route_with_nodes(Strategy, List<NodeAnswer>, List<Reply>)
   | answer_node(u8, NodeAnswer)
   | withdraw_node(u8)
   | query(u8, u8)
@@ -342,6 +443,8 @@ fn Trial.act(edit self, action: Action) {
       :check_edge(question) => @answer(question.edge, reply)
       :waiting(_, _) | :found(_) | :unreachable => {}
     }
+    :find_route_with_nodes(strategy, answers, replies) =>
+      @find_route_with_nodes(strategy, answers, replies)
     :answer_node(pick, answer) => @answer_node(Int(pick) % @model.node_count, answer)
     :withdraw_node(pick) => @withdraw_node(Int(pick) % @model.node_count)
     :query(start, goal) => {
@@ -423,6 +526,11 @@ fn with_node_checks(edit rng: random.Rng, action: Action) -> Action {
     :ask(strategy) => :ask_with_nodes(strategy)
     :ask_and_answer(strategy, reply) =>
       :ask_and_answer_with_nodes(strategy, random_node_answer(edit rng), reply)
+    :find_route(strategy, replies) => :find_route_with_nodes(
+      strategy,
+      List.filled_by(rng.below(8), _ => random_node_answer(edit rng)),
+      replies,
+    )
     else => action
   }
 }
