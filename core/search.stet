@@ -238,15 +238,23 @@ fn Search.forget_branch(edit self, roadmap: Roadmap, root: Int) -> List<Int> {
 }
 
 // Crosses an edge from a closed node, and keeps the result if it's a better way to the other end.
-fn Search.relax(edit self, roadmap: Roadmap, edge: Int, from: Int) {
+inline fn Search.relax(edit self, roadmap: Roadmap, edge: Int, from: Int) {
   proved require @is_well_formed(roadmap), roadmap.has_edge(edge), roadmap.has_node(from)
   claim @is_well_formed(roadmap) and @is_relaxed(roadmap, edge, from)
   claim @frontier.is_no_worse(old @frontier)
   claim @keeps_support(old self, roadmap) and @keeps_relaxed(old self, roadmap)
 
   if not @frontier.is_closed(from) { return }
-  weight = @weight_across(roadmap, edge, from) else return
   to = roadmap.edges[edge].other_end(from)
+
+  // Most edges lose on their optimistic cost alone, and then no status has to be read.
+  if @frontier.labels[from] is some(label)
+      and @frontier.labels[to] is some(known)
+      and known.weight.cost < label.weight.cost + roadmap.edges[edge].optimistic_cost {
+    return
+  }
+
+  weight = @weight_across(roadmap, edge, from) else return
 
   // A tie has to lose, or edges that cost nothing could link the labels in a cycle.
   if @frontier.labels[to] is some(known) and known.weight <= weight { return }
