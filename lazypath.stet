@@ -8,7 +8,7 @@ pub module
 must not panic
 
 import ./core/roadmap { Checks, Roadmap, has_no_repeats }
-import ./core/search { Search, progress_keeps_best }
+import ./core/search { Search, node_progress_keeps_best, progress_keeps_best }
 import ./core/strategy as strategies
 
 pub type Edge = roadmap.Edge
@@ -378,6 +378,7 @@ pub fn Planner.next_with_nodes(
 
   if strategies.choose_node(strategy, @roadmap, route.nodes, @question_count) is some(node) {
     @set_node_status(node, :asked)
+    proof node_progress_keeps_best(old @roadmap, @roadmap, node, route, start, goal)
     @question_count = @question_count.saturating_add(1)
     return :check_node(node)
   }

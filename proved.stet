@@ -2,7 +2,9 @@
 // package's users can't import it.
 
 import ./core/roadmap { Roadmap }
-import ./lazypath { Answer, Planner, Question, Refusal, Route, Step, Strategy, Unanswered }
+import ./lazypath {
+  Answer, NodeAnswer, Planner, Question, Refusal, Route, Step, Strategy, Unanswered,
+}
 
 pub type Call =
   | next(Int, Int, Strategy)
@@ -45,37 +47,51 @@ pub fn times_asked(edit planner: Planner, edge: Int, calls: [Call]) -> Int {
   count
 }
 
-// A world has the true answer for every edge, asked or not. This says whether the planner could be
-// in that world: what it was told is true, and its optimistic costs really are optimistic.
-spec fn could_be_in(known: Roadmap, world: [Answer]) -> Bool {
-  world.size == known.edges.size and every edge, truth in world {
-    (if known.statuses[edge] is :answered(answer) { answer == truth })
-      and (if truth is :cost(cost) { cost >= known.edges[edge].optimistic_cost })
-  }
+// The true answer for every node and edge, asked or not.
+pub data World { nodes: List<NodeAnswer>, edges: List<Answer> }
+
+// Whether the planner could be in this world: what it was told is true, and its optimistic costs
+// really are optimistic.
+spec fn could_be_in(known: Roadmap, world: World) -> Bool {
+  world.nodes.size == known.node_count()
+    and world.edges.size == known.edges.size
+    and (every node, truth in world.nodes {
+      if known.node_statuses[node] is :answered(answer) { answer == truth }
+    })
+    and every edge, truth in world.edges {
+      (if known.statuses[edge] is :answered(answer) { answer == truth })
+        and (if truth is :cost(cost) { cost >= known.edges[edge].optimistic_cost })
+    }
 }
 
-spec fn is_clear(world: [Answer], route: Route) -> Bool {
-  every edge in route.edges { world.get(edge) is some(:cost(_)) }
+spec fn has_clear_edges(world: World, route: Route) -> Bool {
+  every edge in route.edges { world.edges.get(edge) is some(:cost(_)) }
 }
 
-spec fn true_cost(world: [Answer], route: Route) -> Int {
-  route.edges.sum(edge => if world.get(edge) is some(:cost(cost)) { cost } else { 0 })
+spec fn is_clear(world: World, route: Route) -> Bool {
+  has_clear_edges(world, route) and every node in route.nodes { world.nodes.get(node) == :clear }
+}
+
+spec fn true_cost(world: World, route: Route) -> Int {
+  route.edges.sum(edge => if world.edges.get(edge) is some(:cost(cost)) { cost } else { 0 })
 }
 
 // Checking all the other edges could never show that a verdict was wrong. Nobody who follows a
-// final route hits an obstacle, pays more than they were told, or could have paid less.
+// final route hits an obstacle on an edge, visits a node that they said is blocked, pays more than
+// they were told, or could have paid less.
 pub fn next_in_world(
   edit planner: Planner,
   start: Int,
   goal: Int,
   strategy: Strategy,
-  world: [Answer],
+  world: World,
 ) -> Step {
   proved require could_be_in(planner.roadmap, world)
 
   claim if succeeds and result is :found(route) {
     planner.roadmap.connects(route, start, goal)
-      and is_clear(world, route)
+      and has_clear_edges(world, route)
+      and (every node in route.nodes { planner.node_status(node) != :answered(:blocked) })
       and route.cost == true_cost(world, route)
   }
 

@@ -9,9 +9,13 @@ const side = 100_000
 const reach = 1400
 const radius = 4000
 
-data Point { x: Int, y: Int }
+type Coordinate = Int where 0 <= it < side
 
-fn distance(a: Point, b: Point) -> Int { ((a.x - b.x).pow(2) + (a.y - b.y).pow(2)).isqrt() }
+data Point { x: Coordinate, y: Coordinate }
+
+fn distance(a: Point, b: Point) -> Int {
+  ((a.x - b.x) * (a.x - b.x) + (a.y - b.y) * (a.y - b.y)).isqrt()
+}
 
 fn scatter(edit rng: random.Rng, count: Size) -> List<Point> {
   List.filled_by(count, _ => Point { x: rng.below(side), y: rng.below(side) })
@@ -31,16 +35,17 @@ fn join(poses: [Point]) -> List<Edge> {
   edges
 }
 
+// What's off the roadmap counts as blocked.
 type World { poses: List<Point>, discs: List<Point> }
 
 fn World.is_free(self, point: Point) -> Bool { @discs.all(disc => distance(disc, point) > radius) }
 
 fn World.check_node(self, node: Int) -> NodeAnswer {
-  if @is_free(@poses[node]) { :clear } else { :blocked }
+  if @poses.get(node) is some(pose) and @is_free(pose) { :clear } else { :blocked }
 }
 
 fn World.check_edge(self, question: Question) -> Answer {
-  (from, to) = (@poses[question.from], @poses[question.to])
+  (some(from), some(to)) = (@poses.get(question.from), @poses.get(question.to)) else return :blocked
   middle = Point { x: (from.x + to.x) / 2, y: (from.y + to.y) / 2 }
   if [from, middle, to].all(point => @is_free(point)) {
     :cost(question.optimistic_cost)
@@ -59,7 +64,7 @@ fn main() {
   Console.print("{pose_count.with_commas()} nodes, {edges.size.with_commas()} edges")
   for strategy in Strategy.all {
     for checks_nodes in [false, true] {
-      var planner = Planner(pose_count, edges), total: i128 = 0, node_checks = 0
+      var planner = Planner(pose_count, edges), total: i128 = 0, checked = Set<Int>()
       began = Clock.monotonic()
       for (start, goal) in queries {
         route = if checks_nodes {
@@ -67,7 +72,7 @@ fn main() {
             start,
             goal,
             node => {
-              node_checks += 1
+              checked.add(node)
               world.check_node(node)
             },
             question => world.check_edge(question),
@@ -81,7 +86,7 @@ fn main() {
       }
 
       each_micros = (Clock.monotonic() - began).micros() / planner.question_count
-      checks = "{planner.question_count - node_checks} edge and {node_checks} node checks"
+      checks = "{planner.question_count - checked.size} edge and {checked.size} node checks"
       Console.print("{strategy.name.pad_end(13)} cost {total}, {checks}, {each_micros} µs each")
     }
   }

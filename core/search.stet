@@ -80,7 +80,8 @@ pub fn Search.best_route(edit self, roadmap: Roadmap) -> Route? {
   prove every other: Route {
     if roadmap.is_possible(other, @start, @goal) {
       @frontier.labels[@goal] is some(label)
-        and label.weight.score() <= total_score(roadmap, other.edges)
+        and label.weight.score() + node_score(roadmap, @start, @checks)
+          <= route_score(roadmap, other, @checks)
     }
   } by {
     nothing_beats_goal(self, roadmap, other, other.edges.size)
@@ -153,10 +154,31 @@ pub fn Search.repair_node(
     @route = none
   }
 
+  proof if @route is some(route) and @checks is :nodes_and_edges {
+    node_progress_keeps_best(before, roadmap, node, route, @start, @goal)
+  }
+
+  prove every id: Int {
+    every from: Int {
+      if roadmap.edges.get(id) is some(link)
+          and link.opposite(from) != node
+          and (old self).is_relaxed(before, id, from) {
+        @is_relaxed(roadmap, id, from)
+      }
+    }
+  }
+
+  prove every other: Int {
+    if other != node and (old self).is_supported(before, other) { @is_supported(roadmap, other) }
+  }
+
+  prove (old self).is_supported(before, node)
   if @frontier.labels[node]?.via is some(edge) and @is_undermined(roadmap, node, edge) {
     @cut_branch(roadmap, node)
   }
 
+  prove @is_supported(roadmap, node)
+  prove every other: Int { @is_supported(roadmap, other) }
   @relax_into(roadmap, node)
 }
 
@@ -292,9 +314,11 @@ fn Search.weight_across(self, roadmap: Roadmap, edge: Int, from: Int) -> Weight?
 // Follows the labels back from the goal, whose label has this weight.
 fn Search.trace(self, roadmap: Roadmap, weight: Weight) -> Route {
   proved require @is_valid(roadmap), @frontier.labels[@goal]?.weight == weight
+  proved require roadmap.may_visit(@start)
   claim terminates
   claim roadmap.is_possible(result, @start, @goal) and result.cost == weight.cost
-  claim total_score(roadmap, result.edges) <= weight.score()
+  claim route_score(roadmap, result, @checks)
+    <= weight.score() + node_score(roadmap, @start, @checks)
   claim has_no_repeats(result.nodes)
 
   var nodes: List<Int> = [@goal], edges = List<Int>(), node = @goal
@@ -306,10 +330,12 @@ fn Search.trace(self, roadmap: Roadmap, weight: Weight) -> Route {
       roadmap.has_edge(id)
         and roadmap.edges[id].allows((nodes[i + 1], nodes[i]))
         and roadmap.best_case(id) is not none
+        and roadmap.may_visit(nodes[i])
     }
 
     invariant @frontier.labels.get(node) is some(some(label))
-      and label.weight.score() + total_score(roadmap, edges) <= weight.score()
+      and label.weight.score() + total_score(roadmap, edges) + nodes_score(roadmap, nodes, @checks)
+        <= weight.score() + node_score(roadmap, node, @checks)
 
     node = roadmap.edges[edge].other_end(node)
     edges.push(edge)

@@ -38,6 +38,25 @@ spec fn total_score(roadmap: Roadmap, edges: [Int]) -> Int {
   )
 }
 
+// What entering a node adds, if it isn't blocked.
+spec fn node_score(roadmap: Roadmap, node: Int, checks: Checks) -> Int {
+  if checks is :edges { return 0 }
+  score_of(0, Int(roadmap.node_statuses.get(node) == :unasked), Int(roadmap.node_needs_check(node)))
+}
+
+spec fn nodes_score(roadmap: Roadmap, nodes: [Int], checks: Checks) -> Int {
+  score_of(
+    0,
+    roadmap.node_questions_needed(nodes, checks),
+    roadmap.node_checks_needed(nodes, checks),
+  )
+}
+
+// This includes the start's own score, which the labels leave out.
+spec fn route_score(roadmap: Roadmap, route: Route, checks: Checks) -> Int {
+  total_score(roadmap, route.edges) + nodes_score(roadmap, route.nodes, checks)
+}
+
 spec fn Search.is_well_formed(self, roadmap: Roadmap) -> Bool {
   estimate.is_consistent(roadmap, @frontier.estimates)
     and roadmap.has_node(@start)
@@ -65,7 +84,10 @@ spec fn Search.is_relaxed(self, roadmap: Roadmap, edge: Int, from: Int) -> Bool 
       and roadmap.best_case(edge) is not none
       and roadmap.may_visit(link.opposite(from)) {
     @frontier.labels.get(link.opposite(from)) is some(some(next))
-      and next.weight.score() <= label.weight.score() + edge_score(roadmap, edge)
+      and next.weight.score()
+        <= label.weight.score()
+          + edge_score(roadmap, edge)
+          + node_score(roadmap, link.opposite(from), @checks)
   } else {
     true
   }
@@ -78,7 +100,8 @@ spec fn Search.is_supported(self, roadmap: Roadmap, node: Int) -> Bool {
       and roadmap.best_case(edge) is not none
       and roadmap.may_visit(node)
       and @frontier.labels.get(link.opposite(node)) is some(some(parent))
-      and parent.weight.score() + edge_score(roadmap, edge) <= label.weight.score()
+      and parent.weight.score() + edge_score(roadmap, edge) + node_score(roadmap, node, @checks)
+        <= label.weight.score()
       and @is_before(link.opposite(node), node)
   } else {
     true
@@ -138,6 +161,8 @@ proof fn nothing_beats_goal(search: Search, roadmap: Roadmap, route: Route, step
 
   spec node = route.nodes[steps]
   spec spent = total_score(roadmap, route.edges[..steps])
+    + nodes_score(roadmap, route.nodes[..steps + 1], search.checks)
+    - node_score(roadmap, search.start, search.checks)
   claim search.frontier.rules_out(search.goal, node, spent)
     or (search.frontier.labels.get(node) is some(some(label)) and label.weight.score() <= spent)
 
@@ -159,18 +184,37 @@ proof fn promising_label_is_small(search: Search, roadmap: Roadmap, node: Int) {
   if search.frontier.labels[node] is some(label) and label.via is some(edge) {
     prove search.is_supported(roadmap, node)
     spec parent = roadmap.edges[edge].opposite(node)
-    prove search.score_at(node) == search.score_at(parent) + edge_score(roadmap, edge)
+    prove search.score_at(node)
+      == search.score_at(parent)
+        + edge_score(roadmap, edge)
+        + node_score(roadmap, node, search.checks)
     rank_follows_order(search, parent, node)
     promising_label_is_small(search, roadmap, parent)
     if search.frontier.labels[parent] is some(above) {
-      one_edge_further(roadmap, edge, above.weight, label.weight, search.rank(parent))
+      one_edge_further(
+        roadmap,
+        edge,
+        node,
+        search.checks,
+        above.weight,
+        label.weight,
+        search.rank(parent),
+      )
     }
   }
 }
 
-proof fn one_edge_further(roadmap: Roadmap, edge: Int, from: Weight, to: Weight, edge_count: Int) {
+proof fn one_edge_further(
+  roadmap: Roadmap,
+  edge: Int,
+  node: Int,
+  checks: Checks,
+  from: Weight,
+  to: Weight,
+  edge_count: Int,
+) {
   require from.is_within(edge_count), to.unasked >= 0, to.unchecked >= 0
-  require to.score() == from.score() + edge_score(roadmap, edge)
+  require to.score() == from.score() + edge_score(roadmap, edge) + node_score(roadmap, node, checks)
   claim to.is_within(edge_count + 1)
 }
 
@@ -210,7 +254,7 @@ pub proof fn progress_keeps_best(
 
   prove every other: Route {
     if after.is_possible(other, start, goal) {
-      total_score(after, best.edges) <= total_score(after, other.edges)
+      route_score(after, best, checks) <= route_score(after, other, checks)
     }
   } by {
     progress_keeps_lead(before, after, edge, best, other, start, goal, checks)
@@ -233,19 +277,20 @@ proof fn progress_keeps_lead(
   require before.is_best(best, start, goal, checks), best.edges.has(edge)
   require after.is_possible(other, start, goal)
   decreases other.edges.size
-  claim total_score(after, best.edges) <= total_score(after, other.edges)
+  claim route_score(after, best, checks) <= route_score(after, other, checks)
 
   if other.edges.count(id => id == edge) > 1 {
     spec first = other.edges.find_where(id => id == edge) else 0
     spec second = first + 1 + (other.edges[first + 1..].find_where(id => id == edge) else 0)
     spec to = if other.nodes[first] == other.nodes[second] { second } else { second + 1 }
     spec shorter = without_cycle(other, first, to)
-    cycles_are_no_help(after, other, first, to, start, goal)
+    cycles_are_no_help(after, other, first, to, start, goal, checks)
     progress_keeps_lead(before, after, edge, best, shorter, start, goal, checks)
   } else {
     progress_saves(before, after, edge, best.edges)
     progress_saves(before, after, edge, other.edges)
     prove before.is_possible(other, start, goal)
+    best_scores_least(before, best, other, start, goal, checks)
   }
 }
 
@@ -262,6 +307,89 @@ proof fn progress_saves(before: Roadmap, after: Roadmap, edge: Int, edges: [Int]
       } else {
         0
       }
+}
+
+// Whether one node has been asked about, or found clear when it had no answer.
+spec fn makes_node_progress(before: Roadmap, after: Roadmap, node: Int) -> Bool {
+  (before.node_statuses.get(node) == :unasked and after.has_node_update(before, node, :asked))
+    or (before.node_needs_check(node) and after.has_node_update(before, node, :answered(:clear)))
+}
+
+// The three lemmas above, for a node.
+pub proof fn node_progress_keeps_best(
+  before: Roadmap,
+  after: Roadmap,
+  node: Int,
+  best: Route,
+  start: Int,
+  goal: Int,
+) {
+  require makes_node_progress(before, after, node)
+  require before.is_best(best, start, goal, :nodes_and_edges), best.nodes.has(node)
+  claim after.is_best(best, start, goal, :nodes_and_edges)
+  claim after.is_node_on_best_route(node, start, goal)
+
+  prove every other: Route {
+    if after.is_possible(other, start, goal) {
+      route_score(after, best, :nodes_and_edges) <= route_score(after, other, :nodes_and_edges)
+    }
+  } by {
+    node_progress_keeps_lead(before, after, node, best, other, start, goal)
+  }
+}
+
+proof fn node_progress_keeps_lead(
+  before: Roadmap,
+  after: Roadmap,
+  node: Int,
+  best: Route,
+  other: Route,
+  start: Int,
+  goal: Int,
+) {
+  require makes_node_progress(before, after, node)
+  require before.is_best(best, start, goal, :nodes_and_edges), best.nodes.has(node)
+  require after.is_possible(other, start, goal)
+  decreases other.edges.size
+  claim route_score(after, best, :nodes_and_edges) <= route_score(after, other, :nodes_and_edges)
+
+  if other.nodes.count(id => id == node) > 1 {
+    spec first = other.nodes.find_where(id => id == node) else 0
+    spec second = first + 1 + (other.nodes[first + 1..].find_where(id => id == node) else 0)
+    spec shorter = without_cycle(other, first, second)
+    cycles_are_no_help(after, other, first, second, start, goal, :nodes_and_edges)
+    node_progress_keeps_lead(before, after, node, best, shorter, start, goal)
+  } else {
+    node_progress_saves(before, after, node, best)
+    node_progress_saves(before, after, node, other)
+    prove before.is_possible(other, start, goal)
+    best_scores_least(before, best, other, start, goal, :nodes_and_edges)
+  }
+}
+
+proof fn node_progress_saves(before: Roadmap, after: Roadmap, node: Int, route: Route) {
+  require makes_node_progress(before, after, node)
+
+  spec visits = route.nodes.count(id => id == node)
+  claim total_score(after, route.edges) == total_score(before, route.edges)
+  claim after.node_questions_needed(route.nodes, :nodes_and_edges)
+    == before.node_questions_needed(route.nodes, :nodes_and_edges)
+      - if before.node_statuses.get(node) == :unasked { visits } else { 0 }
+  claim after.node_checks_needed(route.nodes, :nodes_and_edges)
+    == before.node_checks_needed(route.nodes, :nodes_and_edges)
+      - if after.node_needs_check(node) { 0 } else { visits }
+}
+
+proof fn best_scores_least(
+  roadmap: Roadmap,
+  best: Route,
+  other: Route,
+  start: Int,
+  goal: Int,
+  checks: Checks,
+) {
+  require roadmap.is_best(best, start, goal, checks), roadmap.is_possible(other, start, goal)
+  claim route_score(roadmap, best, checks) <= route_score(roadmap, other, checks)
 }
 
 spec fn without_cycle(route: Route, from: Int, to: Int) -> Route {
@@ -281,13 +409,14 @@ proof fn cycles_are_no_help(
   to: Int,
   start: Int,
   goal: Int,
+  checks: Checks,
 ) {
   require roadmap.is_possible(route, start, goal)
   require 0 <= from < to <= route.edges.size, route.nodes[from] == route.nodes[to]
 
   spec shorter = without_cycle(route, from, to)
   claim roadmap.is_possible(shorter, start, goal)
-  claim total_score(roadmap, shorter.edges) <= total_score(roadmap, route.edges)
+  claim route_score(roadmap, shorter, checks) <= route_score(roadmap, route, checks)
 
   // The route's totals are the shorter route's plus the cycle's, which can't be negative.
   spec cycle = route.edges[from..to]
@@ -298,4 +427,12 @@ proof fn cycles_are_no_help(
     and roadmap.checks_needed(route.edges)
       == roadmap.checks_needed(shorter.edges) + roadmap.checks_needed(cycle)
     and roadmap.least_total(cycle) >= 0
+
+  spec passed = route.nodes[from..to]
+  prove roadmap.node_questions_needed(route.nodes, checks)
+      == roadmap.node_questions_needed(shorter.nodes, checks)
+        + roadmap.node_questions_needed(passed, checks)
+    and roadmap.node_checks_needed(route.nodes, checks)
+      == roadmap.node_checks_needed(shorter.nodes, checks)
+        + roadmap.node_checks_needed(passed, checks)
 }
