@@ -3,25 +3,44 @@
 
 import ./core/roadmap { Roadmap }
 import ./lazypath {
-  Answer, NodeAnswer, Planner, Question, Refusal, Route, Step, Strategy, Unanswered,
+  Answer, NodeAnswer, Planner, Question, Refusal, Route, Step, StepWithNodes, Strategy, Unanswered,
+  UnansweredWithNodes,
 }
 
 pub type Call =
   | next(Int, Int, Strategy)
+  | next_with_nodes(Int, Int, Strategy)
   | tentative_route(Int, Int)
+  | tentative_route_with_nodes(Int, Int)
   | answer(Int, Answer)
+  | answer_node(Int, NodeAnswer)
   | withdraw(Int)
+  | withdraw_node(Int)
 
-// Makes a call, which may be refused, and returns the edge that it asked about.
-fn make(edit planner: Planner, call: Call) -> Int? {
+type Subject = node(Int) | edge(Int)
+
+// Makes a call, which may be refused, and returns what it asked about.
+fn make(edit planner: Planner, call: Call) -> Subject? {
   match call {
     :next(start, goal, strategy) => {
       step = planner.next(start, goal, strategy) catch _ { return none }
-      if step is :check(question) { return question.edge }
+      if step is :check(question) { return :edge(question.edge) }
+    }
+    :next_with_nodes(start, goal, strategy) => {
+      step = planner.next_with_nodes(start, goal, strategy) catch _ { return none }
+      if step is :check_node(node) { return :node(node) }
+      if step is :check_edge(question) { return :edge(question.edge) }
     }
     :tentative_route(start, goal) => _ = planner.tentative_route(start, goal) catch _ { none }
+    :tentative_route_with_nodes(start, goal) => _ = planner.tentative_route_with_nodes(
+      start, goal,
+    ) catch _ {
+      none
+    }
     :answer(edge, answer) => planner.answer(edge, answer) catch _ {}
+    :answer_node(node, answer) => planner.answer_node(node, answer) catch _ {}
     :withdraw(edge) => planner.withdraw(edge) catch _ {}
+    :withdraw_node(node) => planner.withdraw_node(node) catch _ {}
   }
 
   none
@@ -41,7 +60,26 @@ pub fn times_asked(edit planner: Planner, edge: Int, calls: [Call]) -> Int {
   for call in calls {
     invariant count == 0 or (count == 1 and planner.roadmap.statuses.get(edge) != :unasked)
 
-    if make(edit planner, call) == edge { count += 1 }
+    if make(edit planner, call) == :edge(edge) { count += 1 }
+  }
+
+  count
+}
+
+// The same for a node.
+pub fn times_node_asked(edit planner: Planner, node: Int, calls: [Call]) -> Int {
+  require not calls.has(:withdraw_node(node))
+
+  claim result <= 1
+  claim if (old planner).roadmap.node_statuses.get(node) is some(:answered(answer)) {
+    result == 0 and planner.roadmap.node_statuses.get(node) == :answered(answer)
+  }
+
+  var count = 0
+  for call in calls {
+    invariant count == 0 or (count == 1 and planner.roadmap.node_statuses.get(node) != :unasked)
+
+    if make(edit planner, call) == :node(node) { count += 1 }
   }
 
   count
@@ -112,6 +150,44 @@ pub fn next_in_world(
   planner.next(start, goal, strategy)
 }
 
+// With node checks, they hit no obstacle at a node either. And nobody pays to check an edge that
+// has an end inside an obstacle.
+pub fn next_with_nodes_in_world(
+  edit planner: Planner,
+  start: Int,
+  goal: Int,
+  strategy: Strategy,
+  world: World,
+) -> StepWithNodes {
+  proved require could_be_in(planner.roadmap, world)
+
+  claim if succeeds and result is :found(route) {
+    planner.roadmap.connects(route, start, goal)
+      and is_clear(world, route)
+      and route.cost == true_cost(world, route)
+  }
+
+  claim every other: Route {
+    if succeeds and planner.roadmap.connects(other, start, goal) and is_clear(world, other) {
+      result is not :unreachable
+        and if result is :found(route) { route.cost <= true_cost(world, other) }
+    }
+  }
+
+  claim if succeeds and result is :check_edge(question) {
+    every node in [start, question.from, question.to, goal] { world.nodes.get(node) == :clear }
+  }
+
+  prove every other: Route {
+    if planner.roadmap.connects(other, start, goal) and is_clear(world, other) {
+      planner.roadmap.is_possible(other, start, goal)
+        and planner.roadmap.least_total(other.edges) <= true_cost(world, other)
+    }
+  }
+
+  planner.next_with_nodes(start, goal, strategy)
+}
+
 pub data SensorDown {}
 
 // A proof knows nothing of what a port will do. So this stands for every check that a user could
@@ -154,4 +230,70 @@ pub fn find_route_by_sensor(
   }
 
   planner.find_route(start, goal, question => Sensor.inspect(question), strategy)
+}
+
+// The same for the two checks of `find_route_with_nodes`.
+pub port Probe {
+  inspect_node(node: Int) -> NodeAnswer fails SensorDown | Refusal | UnansweredWithNodes
+  inspect_edge(question: Question) -> Answer fails SensorDown | Refusal | UnansweredWithNodes
+}
+
+pub fn find_route_by_probe(
+  edit planner: Planner,
+  start: Int,
+  goal: Int,
+  strategy: Strategy,
+) -> Route? {
+  claim terminates
+  claim never panics
+  claim Probe.inspect_node.calls.size == Planner.consult_node.calls.size
+  claim Probe.inspect_edge.calls.size == Planner.consult.calls.size
+  claim before Probe.inspect_node(node) {
+    last Planner.next_with_nodes(_, start, goal, strategy) returned :check_node(node)
+  }
+
+  claim before Probe.inspect_edge(question) {
+    last Planner.next_with_nodes(_, start, goal, strategy) returned :check_edge(question)
+  }
+
+  claim every Probe.inspect_node(node) returned answer {
+    planner.roadmap.node_statuses.get(node) == :answered(answer)
+  }
+
+  claim every Probe.inspect_edge(question) returned answer {
+    if (old planner).roadmap.accepts(question.edge, answer) {
+      planner.roadmap.statuses.get(question.edge) == :answered(answer)
+    }
+  }
+
+  claim every Probe.inspect_edge(question) returned answer {
+    if not (old planner).roadmap.accepts(question.edge, answer) {
+      planner.roadmap.statuses.get(question.edge) == :unasked
+        and fails Refusal(:below_optimistic(_, _, _))
+    }
+  }
+
+  claim every Probe.inspect_node failed failure {
+    match failure {
+      SensorDown(_) => fails SensorDown {}
+      Refusal(refusal) => fails Refusal(passed) and passed == refusal
+      UnansweredWithNodes(unanswered) => fails UnansweredWithNodes(passed) and passed == unanswered
+    }
+  }
+
+  claim every Probe.inspect_edge failed failure {
+    match failure {
+      SensorDown(_) => fails SensorDown {}
+      Refusal(refusal) => fails Refusal(passed) and passed == refusal
+      UnansweredWithNodes(unanswered) => fails UnansweredWithNodes(passed) and passed == unanswered
+    }
+  }
+
+  planner.find_route_with_nodes(
+    start,
+    goal,
+    node => Probe.inspect_node(node),
+    question => Probe.inspect_edge(question),
+    strategy,
+  )
 }

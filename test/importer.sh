@@ -33,9 +33,22 @@ fn cost_after_blocking() -> i128? {
   planner.find_route(0, 1, question => :cost(question.optimistic_cost))?.cost
 }
 
+fn cost_around_node() -> i128? {
+  var planner = Planner(3, [
+    Edge { from: 0, to: 1, optimistic_cost: 10 },
+    Edge { from: 1, to: 2, optimistic_cost: 10 },
+    Edge { from: 0, to: 2, optimistic_cost: 40 },
+  ])
+
+  if planner.next_with_nodes(0, 2) is :check_node(node) { planner.withdraw_node(node) }
+  planner.answer_node(1, :blocked)
+  route = planner.find_route_with_nodes(0, 2, _ => :clear, question => :cost(question.optimistic_cost))
+  route?.cost
+}
+
 fn main() -> u8 {
-  cost = cost_after_blocking() catch _ { return 2 }
-  if cost == 30 { 0 } else { 1 }
+  costs = (cost_after_blocking(), cost_around_node()) catch _ { return 2 }
+  if costs.0 == 30 and costs.1 == 40 { 0 } else { 1 }
 }
 END
 
