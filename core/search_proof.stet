@@ -362,7 +362,6 @@ proof fn node_progress_keeps_lead(
   } else {
     node_progress_saves(before, after, node, best)
     node_progress_saves(before, after, node, other)
-    prove before.is_possible(other, start, goal)
     best_scores_least(before, best, other, start, goal, :nodes_and_edges)
   }
 }

@@ -68,6 +68,8 @@ fn bisect<A>(statuses: [StatusOf<A>], ids: [Int]) -> Int? {
   var middle: Int? = none, longest = 0, stretch = 0
   spec var from = 0
   for at, id in ids {
+    // `stretch` is the size of the unasked stretch that ends here, and `longest` of the longest so
+    // far.
     invariant 0 <= stretch <= at and stretch <= longest and (longest == 0) == (middle is none)
     invariant is_stretch(statuses, ids, at - stretch, stretch)
     invariant stretch == at or statuses.get(ids[at - stretch - 1]) is not some(:unasked)
