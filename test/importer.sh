@@ -42,8 +42,7 @@ fn cost_around_node() -> i128? {
 
   if planner.next_with_nodes(0, 2) is :check_node(node) { planner.withdraw_node(node) }
   planner.answer_node(1, :blocked)
-  route = planner.find_route_with_nodes(0, 2, _ => :clear, question => :cost(question.optimistic_cost))
-  route?.cost
+  planner.find_route_with_nodes(0, 2, _ => :clear, edge => :cost(edge.optimistic_cost))?.cost
 }
 
 fn main() -> u8 {
