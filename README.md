@@ -76,6 +76,58 @@ changed, drop the result of the check that's still running.
 A call fails with a `Refusal` for a true cost below the optimistic one, an answer that contradicts
 one that still stands, or a node or an edge that doesn't exist.
 
+## Checking nodes first
+Testing one pose is often far cheaper than sweeping an edge, and one blocked node rules out every
+edge there. Give a node check too, and no edge is checked until its route's nodes are all clear.
+
+```stet
+import local/lazypath { Answer, Edge, NodeAnswer, Planner, Question }
+
+// This is your cheap check. Here, node 1 is inside an obstacle.
+fn test_pose(node: Int) -> NodeAnswer {
+  if node == 1 { :blocked } else { :clear }
+}
+
+fn sweep(question: Question) -> Answer { :cost(question.optimistic_cost) }
+
+fn main() {
+  var planner = Planner(4, [
+    Edge { from: 0, to: 1, optimistic_cost: 10 },  // These two are never checked.
+    Edge { from: 1, to: 3, optimistic_cost: 10 },
+    Edge { from: 0, to: 2, optimistic_cost: 15 },
+    Edge { from: 2, to: 3, optimistic_cost: 15 },
+  ])
+
+  match planner.find_route_with_nodes(0, 3, test_pose, sweep) {
+    some(route) => Console.print("{route.nodes} costs {route.cost}")  // [0, 2, 3] costs 30
+    none => Console.print("there's no way through")
+  }
+}
+```
+
+| Call | What it does |
+|-|-|
+| `find_route_with_nodes(start, goal, check_node, check_edge, strategy)` | Runs a whole query. Where a step would be waiting, it fails with `UnansweredWithNodes`. |
+| `next_with_nodes(start, goal, strategy)` | Returns `:check_node(node)`, `:check_edge(question)`, `:waiting(nodes, edges)` or the verdict. |
+| `tentative_route_with_nodes(start, goal)` | Returns the best route so far, and asks nothing. |
+| `answer_node(node, answer)` | Records `:clear` or `:blocked`, for this query and all later ones. |
+| `withdraw_node(node)` | Forgets a node's answer or question. |
+| `node_status(node)` | Returns `:unasked`, `:asked` or `:answered(answer)`. |
+
+- Every query avoids blocked nodes, and a blocked start or goal is unreachable, even from itself. A
+  query without node checks counts any other node as clear, and never asks about one or waits for it.
+- Nodes and edges are answered independently. So when you withdraw a blocked node, its edges' answers
+  serve again. An answer that contradicts a node's is refused with `:node_already_answered`.
+- The start is asked about first, then the goal, and then the rest by your strategy. `:costliest`
+  picks nodes as `:bisect` does. `question_count` counts nodes and edges together.
+- Several node questions can be open at once. `:waiting` lists the best route's open questions, in
+  its order.
+- Stet doesn't let two closures in one call share a variable that either changes. If your checks need
+  that, reach it through a port, or call `next_with_nodes` in a loop.
+
+bench/roadmap.stet runs ten queries on 20,000 nodes. With `:bisect`, they take 1,731 edge checks, or
+else 474 and 913 node checks, and the search takes no longer for each question.
+
 ## Strategies
 A strategy changes how many checks a query takes, and never the final cost. Of routes that tie, all
 of them work on the one with the fewest edges left to ask about, so running checks aren't wasted.
@@ -93,73 +145,86 @@ Those figures are from bench/main.stet, on a 300 by 300 grid with 358,202 edges 
 obstacles. Time depends greatly on where those lie. On a 708 by 708 grid, with 2 million edges, a
 query takes from 7 s with `:backward` to nearly 3 minutes with `:costliest`, in 260 MB.
 
-- An answer that's blocked, or above the optimistic cost, redoes the search beyond that edge. If every
-  answer is like that, time can grow with the square of the graph's size. A grid of 20,000 edges that
-  all cost a tenth more than hoped has every edge checked, and takes 9 s.
+- An answer that's blocked, or above the optimistic cost, redoes the search beyond that node or edge.
+  If every answer is like that, time can grow with the square of the graph's size. A grid of 20,000
+  edges that all cost a tenth more than hoped has every edge checked, and takes 9 s.
 - Each question reads the whole route, which adds up to about a second on a route of 10,000 edges,
-  and 20 s on one of 50,000.
+  and 20 s on one of 50,000. With node checks it's about three times that.
 - The planner keeps only the latest query's search, so switching between queries costs a new search,
-  though no answer is lost. Even the shortest takes about 20 ms for each million nodes.
+  though no answer is lost. Even the shortest takes about 20 ms for each million nodes. Turning node
+  checks on or off counts as a switch, even for a tentative route.
 
 ## What's proved
 These hold on any graph, with any strategy, and after any earlier calls.
 
 **Verdicts**
 - A final route leads from the start to the goal, each of its edges was answered as clear, and its
-  cost is the sum of those answers.
-- No route, final or tentative, visits a node twice, even where a cycle costs nothing.
-- No other route is cheaper, whatever the unchecked edges turn out to be, as long as none costs less
-  than its optimistic cost.
-- The goal is only called unreachable if every route has an edge that was answered as blocked.
+  cost is the sum of those answers. With node checks, each of its nodes was answered as clear too.
+- No route, final or tentative, touches a node that's answered as blocked. Nor does it visit a node
+  twice, even where a cycle costs nothing.
+- No other route is cheaper, whatever the unchecked nodes and edges turn out to be, as long as no edge
+  costs less than its optimistic cost.
+- The goal is only called unreachable if every route has a node or an edge that's answered as blocked.
 
-**Questions.** Of the routes that are currently cheapest, a *best* one has the fewest edges left to
-ask about, and after that, the fewest that lack an answer. `tentative_route` returns one.
+**Questions.** Of the routes that are currently cheapest, a *best* one has the fewest questions left
+to put, and after that, the fewest missing answers. Nodes count in those if the query checks them.
+`tentative_route` and `tentative_route_with_nodes` return a best route.
 - `next` only asks about the edge that your strategy picks from a best route.
+- `next_with_nodes` only asks about a best route's start, then its goal, and then the node that your
+  strategy picks. Or it asks about the edge that your strategy picks from a best route whose nodes are
+  all answered as clear.
 - A query that the answers already settle asks nothing, and gets its verdict.
 - Nor is anything asked while a cheapest route lacks only the answers to open questions.
-- `:waiting` lists just the unanswered edges of a best route, and all of them have been asked about.
-- Across any calls of `next`, `tentative_route`, `answer` and `withdraw`, an edge that isn't withdrawn
+- `next`'s `:waiting` lists just the unanswered edges of a best route, and all of them have been asked
+  about. With node checks, it lists just the open questions of a best route on which nothing else may
+  be asked yet.
+- Across any steps, tentative routes, answers and withdrawals, a node or an edge that isn't withdrawn
   is asked about once at most. Once it has an answer, it keeps it and isn't asked about.
+- Asking about, answering or withdrawing one node or edge changes the status of no other.
 - `question_count` starts at 0 and rises by one for each question, up to the largest Int. Nothing
   else changes it.
 
 **Refusals**
 - `Planner` accepts a graph exactly when its edges join nodes that exist, and have no negative cost.
 - `answer` refuses exactly an unknown edge, a cost below the optimistic one, and an answer that
-  contradicts one that stands. A refused answer changes nothing. Nor does repeating an answer, or
-  withdrawing an edge that has nothing to withdraw.
-- `next` and `tentative_route` only refuse an unknown node, and `withdraw` and `status` an unknown edge.
+  contradicts one that stands. `answer_node` refuses exactly an unknown node and such a contradiction.
+- A refused answer changes nothing. Nor does repeating an answer, or withdrawing a node or an edge
+  that has nothing to withdraw.
+- Steps, tentative routes, `withdraw_node` and `node_status` only refuse an unknown node, and
+  `withdraw` and `status` an unknown edge.
 - Each `Refusal` names a fault that the call really has, with the right node, edge and costs.
 
-**`find_route`,** whatever your check answers, and even if it fails
-- It gives the verdicts above, and each question is one that `next` has just put, for your query and
+**`find_route` and `find_route_with_nodes`,** whatever your checks answer, and even if they fail
+- Each gives the verdicts above, and each question is one that a step has just put, for your query and
   strategy. So it's on a route that's best given all the answers until then.
-- It asks about no edge twice, nor about one that already has an answer or an open question.
-- It records just what your check returned, and refuses a cost below the optimistic one. If the check
-  fails or is refused, it leaves that edge unasked and asks no more. Every other edge stays as it
-  was, including the questions of `next`.
-- Your check's failure reaches you unchanged. If that's a `Refusal` or an `Unanswered` from another
-  planner, its numbers are that planner's.
-- It fails exactly when a node is unknown, your check fails or is refused, or a best route lacks only
-  the answers to questions that were already open.
+- It asks about no node or edge twice, nor about one that already has an answer or an open question.
+- It records just what your checks returned, and refuses a cost below the optimistic one. If a check
+  fails or is refused, it leaves that node or edge unasked and asks no more. Every other status stays
+  as it was, including the questions that steps have put.
+- Your check's failure reaches you unchanged. If that's a `Refusal` or an unanswered failure from
+  another planner, its numbers are that planner's.
+- It fails exactly when a node is unknown, your check fails or is refused, or a step would be waiting
+  for questions that were already open.
 
 **No call panics or runs forever,** even with cycles that cost nothing, or the largest costs. So your
-program can say `must not panic` and `must terminate`. `stet add` still mentions 5 loops that may not
+program can say `must not panic` and `must terminate`. `stet add` still mentions 6 loops that may not
 terminate, since it doesn't try the claims that show they do.
 
 ### Where the proofs stop
 - They don't cover running out of memory, or say how long a call takes.
 - Your check is your own code. It's assumed to return or fail, without a panic, and the claims about
-  `find_route`'s questions assume that it doesn't run a planner of its own.
+  a whole query's questions assume that it doesn't run a planner of its own.
 - They show that no question is off a best route, and not that a query takes the fewest checks
   possible.
 
 ## What's only tested
-- That `next` works on the same route that `tentative_route` returns, where several are best.
+- That a step works on the query's tentative route, where several are best.
 - That `:bisect` and `:costliest` take the first of the stretches or edges that tie, and that
   `:bisect` is the default.
 - That a check can run a planner of its own.
-- That a repair keeps the rest of the search, and that the search's queue stays small.
+- That a repair keeps the rest of the search, after a node's answer or an edge's, and that the search's
+  queue stays small.
 
-The tests compare `next` and `find_route` with a plain model on small graphs, and with Stet's `graph`
-library on a larger one. test/importer.sh adds the package to a new program, and proves and runs that.
+The tests compare steps and whole queries, with and without node checks, with a plain model on small
+graphs, and with Stet's `graph` library on a larger one. test/importer.sh adds the package to a new
+program, and proves and runs that.

@@ -2,6 +2,8 @@
 // learning an edge's true cost is expensive.
 //
 // Nodes are numbered from 0, and an edge's number is its position in the list given to Planner.
+// Every query avoids the nodes that are answered as blocked. Only the calls whose names end in
+// `with_nodes` ask about nodes, or wait for them.
 
 pub module
 
