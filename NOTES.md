@@ -1,7 +1,13 @@
 # Notes
 
 ## Open questions
-None.
+- **What should happen when I revise an edge to more than the cost that I've answered for it?** Say
+  that I answered 14, and now revise it to 25. The ticket says that an answer stays, but rule 6 allows
+  no true cost below the optimistic one, and forgetting the answer would break rules 5 and 11. For now
+  that revision is refused as `:below_optimistic(edge, 14, 25)`, and changes nothing. I can withdraw
+  the edge and then revise it. This will be common when a limit is lowered on aisles that I've checked.
+  The other choice is to accept it and go on trusting the 14. Then a final route could rest on a time
+  that I've just said is impossible, and I wouldn't be told.
 
 ## Rules that must always hold
 1. A final route leads from my start to my goal, and I have checked every edge of it and found it
@@ -13,7 +19,8 @@ None.
 4. I'm never asked about a node or an edge twice, unless it was withdrawn in between.
 5. My answers are remembered, across queries, until I withdraw them. A node's answer never implies,
    contradicts or erases an edge's, nor the other way round.
-6. A true cost below the optimistic one is refused, and a refused call changes nothing.
+6. A true cost below the optimistic one is refused, whether the answer or the revision comes second.
+   A refused call changes nothing.
 7. I'm only asked about a node or an edge of a route that's currently cheapest, and not at all if my
    answers already settle the query, or the checks that I'm running could.
 8. Which edge of that route I'm asked about is decided by the strategy that I chose. So is which
@@ -21,6 +28,11 @@ None.
 9. No call panics or runs forever, unless my own check does, or memory runs out.
 10. With node checks, I never pay for an edge check until its route's nodes are all clear. Without
     them, no node is asked about or waited for.
+11. A revision never makes me pay again for a check that I've already done. The edge keeps its answer
+    or its open question, and nothing is asked.
+12. Revising one edge changes only its optimistic cost, and nothing about any other edge or any node.
+    Every later query and answer goes by the new cost, even after a withdrawal.
+13. If I never revise, revisions cost me nothing: my questions, routes and speed are the same.
 
 ## Other rules
 - A question that has no answer yet isn't put again. The planner proposes another node or edge of
@@ -40,7 +52,8 @@ None.
 - A question gives an edge's ends as they were declared, whichever way the route crosses it.
 - Loops and parallel edges are allowed. A route from a node to itself has no edges. It's final unless
   that node is blocked, or the query has node checks and the node has no answer yet.
-- The graph is fixed when the planner is made.
+- Nodes and edges can't be added or removed once the planner is made.
+- A revision that names an unknown edge and a negative cost is refused for the edge.
 - `:alternate` takes its turn from `question_count`, so a later query may begin at either end.
 - `question_count` counts questions about nodes and edges together. It counts one again if it's put
   after a withdrawal, and doesn't count an answer that wasn't asked for.
