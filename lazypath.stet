@@ -24,7 +24,7 @@ pub type Strategy = strategies.Strategy
 
 pub const default_strategy: Strategy = :bisect
 
-// An edge to check, with its ends and its optimistic cost as they were given.
+// An edge to check, with its ends as they were given, and its current optimistic cost.
 pub data Question { edge: Int, from: Int, to: Int, optimistic_cost: Int }
 
 pub type Step =
@@ -483,6 +483,26 @@ pub fn Planner.withdraw(edit self, edge: Int) fails Refusal {
   if edit @search is some(search) { search.repair(@roadmap, edge, proof_only(old @roadmap)) }
 }
 
+// Changes an edge's optimistic cost, and keeps its answer or its open question. It refuses a
+// negative cost, and one above a true cost that hasn't been withdrawn.
+pub fn Planner.revise(edit self, edge: Int, optimistic_cost: Int) fails Refusal {
+  claim terminates
+  claim succeeds == (old @roadmap).accepts_revision(edge, optimistic_cost)
+  claim if fails refusal {
+    names_fault_in_revision(refusal, @roadmap, edge, optimistic_cost)
+  }
+
+  claim if succeeds { @roadmap.has_revision(old @roadmap, edge, optimistic_cost) }
+  claim if fails or @roadmap == old @roadmap { identical(self, old self) }
+
+  if @roadmap.edges.get(edge)?.optimistic_cost == optimistic_cost { return }
+  @roadmap.revise(edge, optimistic_cost)
+
+  // The search's estimates rest on the old cost. The next query starts a new one, so many revisions
+  // in a row cost no more searching than one does.
+  @search = none
+}
+
 pub fn Planner.status(self, edge: Int) -> Status fails Refusal {
   claim terminates
   claim if @roadmap.statuses.get(edge) is some(status) {
@@ -620,6 +640,19 @@ spec fn names_fault_in_answer(refusal: Refusal, known: Roadmap, edge: Int, answe
       and known.statuses.get(edge) is some(:answered(earlier))
       and earlier != answer
   }
+}
+
+spec fn names_fault_in_revision(
+  refusal: Refusal,
+  known: Roadmap,
+  edge: Int,
+  optimistic_cost: Int,
+) -> Bool {
+  status = known.statuses.get(edge) else return refusal == :unknown_edge(edge)
+  if optimistic_cost < 0 { return refusal == :negative_cost(edge) }
+  status is :answered(:cost(cost))
+    and cost < optimistic_cost
+    and refusal == :below_optimistic(edge, cost, optimistic_cost)
 }
 
 // Whether a best route lacks the answers for just these edges, and all of them have been asked for.

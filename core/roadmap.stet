@@ -167,6 +167,19 @@ pub fn Roadmap.withdraw(edit self, edge: Int) fails Refusal {
   @statuses[edge] = :unasked
 }
 
+pub fn Roadmap.revise(edit self, edge: Int, optimistic_cost: Int) fails Refusal {
+  claim succeeds == (old self).accepts_revision(edge, optimistic_cost)
+  claim if succeeds { @has_revision(old self, edge, optimistic_cost) } else { self == old self }
+
+  status = @status(edge)
+  if optimistic_cost < 0 { fail :negative_cost(edge) }
+  if status is :answered(:cost(cost)) and cost < optimistic_cost {
+    fail :below_optimistic(edge, cost, optimistic_cost)
+  }
+
+  @edges[edge].optimistic_cost = optimistic_cost
+}
+
 pub fn Roadmap.set_node_status(edit self, node: Int, status: NodeStatus) {
   proved require @has_node(node)
   claim @has_node_update(old self, node, status)
@@ -202,6 +215,15 @@ pub spec fn Roadmap.has_node_update(self, earlier: Roadmap, node: Int, status: N
     and @node_statuses == earlier.node_statuses.with_item_at(node, status)
 }
 
+// The same for one edge's optimistic cost.
+pub spec fn Roadmap.has_revision(self, earlier: Roadmap, edge: Int, optimistic_cost: Int) -> Bool {
+  earlier.edges.get(edge) is some(link)
+    and @edges == earlier.edges.with_item_at(edge, Edge { ..link, optimistic_cost })
+    and @touching == earlier.touching
+    and @statuses == earlier.statuses
+    and @node_statuses == earlier.node_statuses
+}
+
 // Whether this has the earlier roadmap's edges, and all of its answers.
 pub spec fn Roadmap.extends(self, earlier: Roadmap) -> Bool {
   @edges == earlier.edges
@@ -217,6 +239,12 @@ pub spec fn Roadmap.accepts(self, edge: Int, answer: Answer) -> Bool {
   0 <= edge < @edges.size
     and (if answer is :cost(cost) { cost >= @edges[edge].optimistic_cost })
     and (if @statuses[edge] is :answered(earlier) { answer == earlier })
+}
+
+pub spec fn Roadmap.accepts_revision(self, edge: Int, optimistic_cost: Int) -> Bool {
+  0 <= edge < @edges.size
+    and optimistic_cost >= 0
+    and (if @statuses[edge] is :answered(:cost(cost)) { cost >= optimistic_cost })
 }
 
 // No way over this many edges can cost more, since each cost is an Int.
