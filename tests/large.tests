@@ -114,6 +114,31 @@ test "queries with node checks find the true cost, and check no edge of a blocke
   }
 }
 
+test "queries between revisions find the true cost, and check no edge twice" {
+  strategy = each(Strategy.all)
+  var rng = random.new(9)
+  edges = grid(() => rng.below(100))
+  world = edges.map(edge => true_answer(edit rng, edge))
+  var planner = Planner(side * side, edges), asked = Set<Int>()
+  (start, goal) = (rng.below(side * side), rng.below(side * side))
+  for _ in 0..6 {
+    route = planner.find_route(start, goal, question => {
+      expect not asked.has(question.edge)
+      asked.add(question.edge)
+      world[question.edge]
+    }, strategy)
+
+    expect route.map(found => Int(found.cost)) == eager_cost(edges, world, start, goal)
+
+    // A new estimate may be better or worse than the last, but it's still optimistic.
+    for _ in 0..1000 {
+      edge = rng.below(edges.size)
+      most = if world[edge] is :cost(cost) { cost } else { 200 }
+      planner.revise(edge, most - rng.below(most / 4 + 1))
+    }
+  }
+}
+
 // Every staircase from corner to corner costs the same, so one route's checks are enough.
 test "two callers who cross an empty grid in opposite directions share their running checks" {
   strategy = each(Strategy.all)

@@ -237,6 +237,17 @@ fn Trial.withdraw(edit self, edge: Int) {
   _ = @model.asked.swap_remove(edge)
 }
 
+fn Trial.revise(edit self, edge: Int, optimistic_cost: Int) {
+  if optimistic_cost < 0 {
+    expect @planner.revise(edge, optimistic_cost) fails :negative_cost(named) and named == edge
+  } else if @model.answers.get(edge) is some(:cost(cost)) and cost < optimistic_cost {
+    expect @planner.revise(edge, optimistic_cost) fails :below_optimistic(_, _, _)
+  } else {
+    @planner.revise(edge, optimistic_cost)
+    @model.edges[edge].optimistic_cost = optimistic_cost
+  }
+}
+
 fn Trial.answer_node(edit self, node: Int, answer: NodeAnswer) {
   if @model.node_answers.get(node) is some(earlier) and earlier != answer {
     expect @planner.answer_node(node, answer) fails :node_already_answered(named) and named == node
@@ -413,6 +424,9 @@ fn Trial.find_route_with_nodes(
   @model = twin.model
 }
 
+// A revised cost, which is small so that routes still tie, and may be negative.
+type NewCost = Int where -1 <= it < 10
+
 // A number picks one of the nodes or edges that there are.
 type Action =
   | ask(Strategy)
@@ -420,6 +434,7 @@ type Action =
   | find_route(Strategy, List<Reply>)
   | answer(u8, Reply)
   | withdraw(u8)
+  | revise(u8, NewCost)
   | ask_with_nodes(Strategy)
   | ask_and_answer_with_nodes(Strategy, NodeAnswer, Reply)
   | find_route_with_nodes(Strategy, List<NodeAnswer>, List<Reply>)
@@ -437,6 +452,7 @@ fn Trial.act(edit self, action: Action) {
     :find_route(strategy, replies) => @find_route(strategy, replies)
     :answer(pick, reply) => if edge_count > 0 { @answer(Int(pick) % edge_count, reply) }
     :withdraw(pick) => if edge_count > 0 { @withdraw(Int(pick) % edge_count) }
+    :revise(pick, cost) => if edge_count > 0 { @revise(Int(pick) % edge_count, cost) }
     :ask_with_nodes(strategy) => _ = @next_with_nodes(strategy)
     :ask_and_answer_with_nodes(strategy, answer, reply) => match @next_with_nodes(strategy) {
       :check_node(node) => @answer_node(node, answer)
@@ -538,6 +554,9 @@ fn with_node_checks(edit rng: random.Rng, action: Action) -> Action {
 test "a long run on a larger graph agrees with the model" {
   // Whether any node is answered, and the share of queries that have node checks.
   (uses_nodes, percent_checked) = each((false, 0), (true, 0), (true, 80), (true, 100))
+
+  // A revision starts a new search, so half of the runs have none.
+  revises = each(false, true)
   var rng = random.new(each(0..100))
   node_count = 2 + rng.below(30)
   cost_limit = 1 + rng.below(8)
@@ -561,5 +580,6 @@ test "a long run on a larger graph agrees with the model" {
     checks_nodes = uses_nodes and rng.below(100) < percent_checked
     trial.act(if checks_nodes { with_node_checks(edit rng, action) } else { action })
     if uses_nodes and rng.below(3) == 0 { trial.act(random_node_action(edit rng)) }
+    if revises and rng.below(4) == 0 { trial.act(:revise(u8(rng.below(256)), rng.below(11) - 1)) }
   }
 }
