@@ -16,6 +16,7 @@ pub type Call =
   | answer_node(Int, NodeAnswer)
   | withdraw(Int)
   | withdraw_node(Int)
+  | revise(Int, Int)
 
 type Subject = node(Int) | edge(Int)
 
@@ -41,6 +42,7 @@ fn make(edit planner: Planner, call: Call) -> Subject? {
     :answer_node(node, answer) => planner.answer_node(node, answer) catch _ {}
     :withdraw(edge) => planner.withdraw(edge) catch _ {}
     :withdraw_node(node) => planner.withdraw_node(node) catch _ {}
+    :revise(edge, optimistic_cost) => planner.revise(edge, optimistic_cost) catch _ {}
   }
 
   none
@@ -85,6 +87,37 @@ pub fn times_node_asked(edit planner: Planner, node: Int, calls: [Call]) -> Int 
   count
 }
 
+// A revised cost lasts until that edge is revised again. No withdrawal brings the old one back, and
+// no other edge's revision disturbs it.
+pub fn revise_and_go_on(edit planner: Planner, edge: Int, optimistic_cost: Int, calls: [Call]) {
+  require calls.all(call => not (call is :revise(revised, _) and revised == edge))
+
+  claim if succeeds {
+    planner.roadmap.edges.get(edge)?.optimistic_cost == optimistic_cost
+  }
+
+  planner.revise(edge, optimistic_cost)
+  for call in calls { _ = make(edit planner, call) }
+}
+
+// Whatever cost is tried, nobody is then given a final route that's said to cost less than they
+// believe its edges can.
+pub fn revise_and_step(
+  edit planner: Planner,
+  edge: Int,
+  optimistic_cost: Int,
+  start: Int,
+  goal: Int,
+  strategy: Strategy,
+) -> Step {
+  claim if succeeds and result is :found(route) {
+    route.cost >= route.edges.sum(id => planner.roadmap.edges.get(id)?.optimistic_cost else 0)
+  }
+
+  planner.revise(edge, optimistic_cost) catch _ {}
+  planner.next(start, goal, strategy)
+}
+
 // The true answer for every node and edge, asked or not.
 pub data World { nodes: List<NodeAnswer>, edges: List<Answer> }
 
@@ -112,6 +145,17 @@ spec fn is_clear(world: World, route: Route) -> Bool {
 
 spec fn true_cost(world: World, route: Route) -> Int {
   route.edges.sum(edge => if world.edges.get(edge) is some(:cost(cost)) { cost } else { 0 })
+}
+
+// A cost that really is optimistic is never refused, and the two laws below still apply after it.
+pub fn revise_in_world(edit planner: Planner, edge: Int, optimistic_cost: Int, world: World) {
+  proved require could_be_in(planner.roadmap, world), 0 <= edge < world.edges.size
+  proved require optimistic_cost >= 0,
+    if world.edges[edge] is :cost(cost) { optimistic_cost <= cost }
+
+  claim succeeds and could_be_in(planner.roadmap, world)
+
+  planner.revise(edge, optimistic_cost)
 }
 
 // Checking all the other edges could never show that a verdict was wrong. Nobody who follows a
