@@ -45,9 +45,15 @@ fn cost_around_node() -> i128? {
   planner.find_route_with_nodes(0, 2, _ => :clear, edge => :cost(edge.optimistic_cost))?.cost
 }
 
+fn cost_after_revising() -> i128? {
+  var planner = Planner(2, [Edge { from: 0, to: 1, optimistic_cost: 10 }])
+  planner.revise(0, 50)
+  planner.tentative_route(0, 1)?.cost
+}
+
 fn main() -> u8 {
-  costs = (cost_after_blocking(), cost_around_node()) catch _ { return 2 }
-  if costs.0 == 30 and costs.1 == 40 { 0 } else { 1 }
+  costs = (cost_after_blocking(), cost_around_node(), cost_after_revising()) catch _ { return 2 }
+  if costs.0 == 30 and costs.1 == 40 and costs.2 == 50 { 0 } else { 1 }
 }
 END
 
