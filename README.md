@@ -66,6 +66,7 @@ the best route, so several checks can run at the same time. When that route has 
 | `next(start, goal, strategy)` | Returns an edge to check, or the verdict. |
 | `answer(edge, answer)` | Records `:cost(n)` or `:blocked`, for this query and all later ones. |
 | `withdraw(edge)` | Forgets an answer or a question, as you would when the world changes. |
+| `revise(edge, optimistic_cost)` | Changes an edge's optimistic cost, and keeps its answer or its open question. |
 | `status(edge)` | Returns `:unasked`, `:asked` or `:answered(answer)`. |
 | `tentative_route(start, goal)` | Returns the best route so far, and asks nothing. |
 | `question_count` | The number of questions put so far. |
@@ -74,7 +75,27 @@ An answer doesn't say which question it's for. So if you withdraw a question bec
 changed, drop the result of the check that's still running.
 
 A call fails with a `Refusal` for a true cost below the optimistic one, an answer that contradicts
-one that still stands, or a node or an edge that doesn't exist.
+one that still stands, a negative optimistic cost, or a node or an edge that doesn't exist.
+
+## Revising an optimistic cost
+When a speed limit changes, or you find a better estimate, call `revise`. You can do that between
+queries, or between the steps of one. With the planner from the first example, before its query:
+
+```stet
+planner.revise(0, 25)
+Console.print("{planner.tentative_route(0, 3)?.cost else 0}")  // 30, by node 2. It was 20.
+```
+
+- The new cost may be higher or lower, down to 0. Every later question, route and answer goes by it,
+  with or without node checks, even after you withdraw the edge.
+- A revision asks nothing. An open question stays open, and its answer is held to the new cost. An
+  answer stays too, and routes go on using it in place of the optimistic cost.
+- **A cost above the edge's answered true cost is refused** with `:below_optimistic`, since they can't
+  both be right. If the answer is out of date, withdraw it and then revise. If you know the new true
+  cost, `answer` takes it without a check. A blocked edge can be revised to any cost.
+- The next query starts a new search, as it does after a switch from another, however many edges you
+  revised. In bench/revisions.stet, on 138,864 edges, a thousand revisions and a tentative route take
+  20 ms, against 18 ms after a switch. Revising an edge to the cost that it has keeps the search.
 
 ## Checking nodes first
 Testing one pose is often far cheaper than sweeping an edge, and one blocked node rules out every
@@ -178,18 +199,26 @@ to put, and after that, the fewest missing answers. Nodes count in those if the 
 - `next`'s `:waiting` lists just the unanswered edges of a best route, and all of them have been asked
   about. With node checks, it lists just the open questions of a best route on which nothing else may
   be asked yet.
-- Across any steps, tentative routes, answers and withdrawals, a node or an edge that isn't withdrawn
-  is asked about once at most. Once it has an answer, it keeps it and isn't asked about.
+- Across any steps, tentative routes, answers, withdrawals and revisions, a node or an edge that isn't
+  withdrawn is asked about once at most. Once it has an answer, it keeps it and isn't asked about.
 - Asking about, answering or withdrawing one node or edge changes the status of no other.
 - `question_count` starts at 0 and rises by one for each question, up to the largest Int. Nothing
   else changes it.
+
+**Revisions**
+- A revision sets one edge's optimistic cost. It changes nothing else about that edge, any other edge
+  or any node, so every answer and open question stays.
+- The new cost lasts until that edge is revised again. Everything else that's proved here goes by it.
+- No answer that stands is below its edge's optimistic cost.
 
 **Refusals**
 - `Planner` accepts a graph exactly when its edges join nodes that exist, and have no negative cost.
 - `answer` refuses exactly an unknown edge, a cost below the optimistic one, and an answer that
   contradicts one that stands. `answer_node` refuses exactly an unknown node and such a contradiction.
-- A refused answer changes nothing. Nor does repeating an answer, or withdrawing a node or an edge
-  that has nothing to withdraw.
+- `revise` refuses exactly an unknown edge, a negative cost, and a cost above the true cost that's
+  answered for the edge.
+- A refused answer or revision changes nothing. Nor does repeating an answer, revising an edge to the
+  cost that it has, or withdrawing a node or an edge that has nothing to withdraw.
 - Steps, tentative routes, `withdraw_node` and `node_status` only refuse an unknown node, and
   `withdraw` and `status` an unknown edge.
 - Each `Refusal` names a fault that the call really has, with the right node, edge and costs.
@@ -224,6 +253,7 @@ terminate, since it doesn't try the claims that show they do.
 - That a check can run a planner of its own.
 - That a repair keeps the rest of the search, after a node's answer or an edge's, and that the search's
   queue stays small.
+- That a thousand revisions add little to the next query's time, which test/revisions.sh measures.
 
 The tests compare steps and whole queries, with and without node checks, with a plain model on small
 graphs, and with Stet's `graph` library on a larger one. test/importer.sh adds the package to a new
