@@ -176,31 +176,31 @@ query takes from 7 s with `:backward` to nearly 3 minutes with `:costliest`, in 
   checks on or off counts as a switch, even for a tentative route.
 
 ## What's proved
-These hold on any graph, with any strategy, and after any earlier calls.
+These hold on any graph, with any strategy, and after any earlier calls. A *step* is a call of `next`
+or `next_with_nodes`, and a question is *open* until you answer or withdraw it.
 
 **Verdicts**
 - A final route leads from the start to the goal, each of its edges was answered as clear, and its
   cost is the sum of those answers. With node checks, each of its nodes was answered as clear too.
 - No route, final or tentative, touches a node that's answered as blocked. Nor does it visit a node
   twice, even where a cycle costs nothing.
-- No other route is cheaper, whatever the unchecked nodes and edges turn out to be, as long as no edge
-  costs less than its optimistic cost.
+- No route is cheaper than a final one, whatever the unchecked nodes and edges turn out to be, as long
+  as no edge costs less than its optimistic cost.
 - The goal is only called unreachable if every route has a node or an edge that's answered as blocked.
 
-**Questions.** Of the routes that are currently cheapest, a *best* one has the fewest questions left
-to put, and after that, the fewest missing answers. Nodes count in those if the query checks them.
-`tentative_route` and `tentative_route_with_nodes` return a best route.
+**Questions.** A *best* route is the cheapest that isn't known to be blocked, counting each unanswered
+edge at its optimistic cost. Ties go to the fewest questions left to put, and then to the fewest open
+ones. With node checks, that includes questions about nodes.
+- `tentative_route` and `tentative_route_with_nodes` return a best route.
 - `next` only asks about the edge that your strategy picks from a best route.
-- `next_with_nodes` only asks about a best route's start, then its goal, and then the node that your
-  strategy picks. Or it asks about the edge that your strategy picks from a best route whose nodes are
-  all answered as clear.
-- A query that the answers already settle asks nothing, and gets its verdict.
+- `next_with_nodes` only asks about a best route: its start, its goal, and then its other nodes as your
+  strategy picks them. Once all of those are answered as clear, your strategy picks among its edges.
+- If your answers already show a final route, or that there's none, you're told so and asked nothing.
 - Nor is anything asked while a cheapest route lacks only the answers to open questions.
-- `next`'s `:waiting` lists just the unanswered edges of a best route, and all of them have been asked
-  about. With node checks, it lists just the open questions of a best route on which nothing else may
-  be asked yet.
-- Across any steps, tentative routes, answers, withdrawals and revisions, a node or an edge that isn't
-  withdrawn is asked about once at most. Once it has an answer, it keeps it and isn't asked about.
+- `:waiting` lists just a best route's open questions, and only comes when that route has nothing else
+  that may be asked yet.
+- Until you withdraw it, a node or an edge keeps its answer, and isn't asked about if it has an answer
+  or an open question.
 - Asking about, answering or withdrawing one node or edge changes the status of no other.
 - `question_count` starts at 0 and rises by one for each question, up to the largest Int. Nothing
   else changes it.
@@ -224,12 +224,12 @@ to put, and after that, the fewest missing answers. Nodes count in those if the 
 - Each `Refusal` names a fault that the call really has, with the right node, edge and costs.
 
 **`find_route` and `find_route_with_nodes`,** whatever your checks answer, and even if they fail
-- Each gives the verdicts above, and each question is one that a step has just put, for your query and
-  strategy. So it's on a route that's best given all the answers until then.
+- The rules for verdicts and questions above hold for a whole query too.
 - It asks about no node or edge twice, nor about one that already has an answer or an open question.
-- It records just what your checks returned, and refuses a cost below the optimistic one. If a check
-  fails or is refused, it leaves that node or edge unasked and asks no more. Every other status stays
-  as it was, including the questions that steps have put.
+- It records just what your checks returned, and refuses a cost below the optimistic one. Every other
+  answer and open question stays as it was.
+- If a check fails or is refused, the query stops and leaves that node or edge unasked, so a later
+  query may ask about it again.
 - Your check's failure reaches you unchanged. If that's a `Refusal` or an unanswered failure from
   another planner, its numbers are that planner's.
 - It fails exactly when a node is unknown, your check fails or is refused, or a step would be waiting
@@ -240,9 +240,14 @@ program can say `must not panic` and `must terminate`. `stet add` still mentions
 terminate, since it doesn't try the claims that show they do.
 
 ### Where the proofs stop
+- They take your answers as true and up to date. A late answer to a withdrawn question counts like any
+  other, so it can put a route through an obstacle that has appeared since.
+- They take your optimistic costs on trust. One that's too high can hide a cheaper route, and is only
+  noticed if that edge is answered.
 - They don't cover running out of memory, or say how long a call takes.
-- Your check is your own code. It's assumed to return or fail, without a panic, and the claims about
-  a whole query's questions assume that it doesn't run a planner of its own.
+- `Planner` takes its number of nodes as a `Size`. A negative one panics in your code, before the call.
+- Your check is assumed to return or fail, without a panic. What's proved of a whole query's questions
+  also assumes that your check doesn't run a planner of its own.
 - They show that no question is off a best route, and not that a query takes the fewest checks
   possible.
 
