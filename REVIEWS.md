@@ -38,3 +38,44 @@ edges 0 to 3, which join 0 and 1 at 10, 1 and 3 at 10, 0 and 2 at 15, and 2 and 
 4. **Optimistic costs that are all too low are slow even on a small map.** On a 150 by 150 grid with
    four neighbors, where each edge costs 110 and was hoped to cost 100, all 44,700 edges are checked
    and the search takes about 40 s. With optimistic costs of zero, it takes up to 60 s.
+
+## 2027-01-08, at 7949a2b
+**No bug found.**
+
+I looked where the review above didn't, and tried:
+- The ticket's rule for a caller who never revises. 450,000 random calls on graphs of up to 150 nodes
+  gave the same questions and routes here as before the ticket (ca9545b). bench/main.stet and
+  bench/roadmap.stet gave README.md's counts of checks on both, in about the same time.
+- A thousand revisions and then a whole query with node checks, on 138,864 edges, with a near, a
+  middling and a far goal. Each took about as long as after a switch, or less, and asked nothing again.
+- 24 tasks sharing one planner, with answers out of order and revisions in between. Each got the
+  right cost, and no edge was asked about twice. Also a deadline that ends in the middle of a check.
+- `stet release` of the package, and an importer released for Python, JavaScript and Wasm. The three
+  agreed on 40,000 queries, with costs near 0, 2^32, 2^53 and the largest Int. An importer can save
+  edges, statuses and routes as JSON, and read them back.
+- Answering, withdrawing and revising all of 2 million edges while a search is kept, in three orders.
+  Each took under a second. Two million withdrawals and queries on one planner stayed under 14 MB.
+- Times on a complete graph of 500 nodes, one goal joined to 45,000 nodes, a corridor of 20,000 edges,
+  true costs that are off by rounding, mazes and floors of rooms. All five strategies gave one cost
+  wherever I ran them all.
+
+### For the owner to decide
+The four items above still stand. These are also what README.md or the ticket says will happen, and
+use the same diamond.
+
+5. **A revision can waste a check that's running.** A forward step from 0 to 3 asks about edge 0.
+   Revise it to 15 while the check runs. The check's 14 is refused, and the question stays open, so
+   `find_route` fails as unanswered. Withdraw it, and edge 0 is asked about again. The ticket holds an
+   answer to the new cost, but also says that a revision never makes me pay for a check twice. This is
+   NOTES.md's open question with the calls in the other order, so decide the two together.
+6. **A revision that's too high gives a dearer route, with no warning.** Revise edge 0 to 25 when it
+   really costs 10. The query never checks it, and gives 0, 2, 3 at 30 as final, where 0, 1, 3 costs
+   20. The planner can't know, and README.md only warns of this under "Where the proofs stop". Should
+   the part on revisions say it too?
+7. **Walls make a map of modest size take minutes.** On a 400 by 400 grid with four neighbors and
+   costs of 100 (319,200 edges), where the clear edges form a maze with one way through, `:bisect` took
+   577 s for 91,566 checks, and `:forward` 396 s for 51,451. On a 600 by 600 floor of rooms 20 nodes
+   wide, with a door in three walls of four, `:bisect` took 282 s for 32,893. (Three ran at once, on
+   four cores.) As with item 3, I don't count it as a bug: it's 6 to 9 ms for each check, and README.md
+   warns that time can grow with the square of the size. But it says so of a graph where every answer
+   is a surprise, and its table shows about 1 s for a grid with as many edges as this maze.
