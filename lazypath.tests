@@ -655,3 +655,27 @@ test "revisions to the largest cost add up" {
   planner.revise(3, most - 1)
   expect planner.find_route(0, 3, clear) == Route { ..lower, cost: i128(most) * 2 - 1 }
 }
+
+test "a late answer to a withdrawn question doesn't put the route through a blocked edge" {
+  var planner = diamond()
+  expect planner.next(0, 3, :forward) is :check(Question { edge: 0, .. })
+  planner.withdraw(0)
+  expect planner.next(0, 3, :forward) is :check(Question { edge: 0, .. })
+
+  // The first check ends, and then the second.
+  planner.answer(0, :cost(10)) catch _ {}
+  planner.answer(0, :blocked) catch _ {}
+  expect run(edit planner, 0, 3) == ("edge 2, edge 3", lower)
+}
+
+test "a late answer to a withdrawn question doesn't put the route through a blocked node" {
+  var planner = diamond()
+  for node in [0, 3] { planner.answer_node(node, :clear) }
+  expect planner.next_with_nodes(0, 3, :forward) == :check_node(1)
+  planner.withdraw_node(1)
+  expect planner.next_with_nodes(0, 3, :forward) == :check_node(1)
+
+  planner.answer_node(1, :clear) catch _ {}
+  planner.answer_node(1, :blocked) catch _ {}
+  expect run_with_nodes(edit planner, 0, 3, []) == ("node 2, edge 2, edge 3", lower)
+}
