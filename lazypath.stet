@@ -9,6 +9,7 @@ pub module
 
 must not panic
 
+import ./core/ledger { Ledger }
 import ./core/roadmap { Checks, Roadmap, has_no_repeats }
 import ./core/search { Search, node_progress_keeps_best, progress_keeps_best }
 import ./core/strategy as strategies
@@ -26,6 +27,10 @@ pub const default_strategy: Strategy = :bisect
 
 // An edge to check, with its ends as they were given, and its current optimistic cost.
 pub data Question { edge: Int, from: Int, to: Int, optimistic_cost: Int }
+
+// Names one question. Those about each edge are numbered from 1, and so are those about each node.
+pub data QuestionId { edge: Int, number: Int }
+pub data NodeQuestionId { node: Int, number: Int }
 
 pub type Step =
   // Check this edge, and pass what you learn to `answer`.
@@ -74,6 +79,8 @@ UnansweredWithNodes is Shown {
 pub type Planner {
   internal readonly roadmap: Roadmap,
   search: Search?,
+  internal readonly edge_questions: Ledger,
+  internal readonly node_questions: Ledger,
   // How many questions have been put, in all queries together. It stops at the largest Int, which
   // is centuries away, so that a program that must not panic can use this package.
   pub readonly question_count: Int,
@@ -106,7 +113,13 @@ pub fn Planner.new(node_count: Size, edges: [Edge]) -> Planner fails Refusal {
       and result.question_count == 0
   }
 
-  Planner { roadmap: Roadmap(node_count, edges), search: none, question_count: 0 }
+  Planner {
+    roadmap: Roadmap(node_count, edges),
+    search: none,
+    edge_questions: Ledger(),
+    node_questions: Ledger(),
+    question_count: 0,
+  }
 }
 
 // Runs a whole query, calling `check` for each question. Returns the final route, or none if the
@@ -381,6 +394,7 @@ pub fn Planner.next_with_nodes(
   if strategies.choose_node(strategy, @roadmap, route.nodes, @question_count) is some(node) {
     @set_node_status(node, :asked)
     proof node_progress_keeps_best(old @roadmap, @roadmap, node, route, start, goal)
+    @node_questions.put(node)
     @question_count = @question_count.saturating_add(1)
     return :check_node(node)
   }
@@ -403,6 +417,7 @@ fn Planner.ask(edit self, edge: Int) -> Question {
 
   @roadmap.ask(edge)
   if edit @search is some(search) { search.repair(@roadmap, edge, proof_only(old @roadmap)) }
+  @edge_questions.put(edge)
   @question_count = @question_count.saturating_add(1)
   Edge { from, to, optimistic_cost, .. } = @roadmap.edges[edge]
   Question { edge, from, to, optimistic_cost }
@@ -471,6 +486,22 @@ pub fn Planner.answer(edit self, edge: Int, answer: Answer) fails Refusal {
   if edit @search is some(search) { search.repair(@roadmap, edge, proof_only(old @roadmap)) }
 }
 
+// Names the last question that was put about an edge. Call this straight after the step that asks,
+// and not when your check ends, since the edge may have been asked about again by then.
+pub fn Planner.question_id(self, edge: Int) -> QuestionId fails Refusal {
+  _ = @status(edge)
+  number = @edge_questions.latest(edge)
+  if number == 0 { fail :unknown_question(edge) }
+  QuestionId { edge, number }
+}
+
+// The same as `answer`, for the question that you name. It refuses one that was never put.
+pub fn Planner.answer_question(edit self, id: QuestionId, answer: Answer) fails Refusal {
+  _ = @status(id.edge)
+  if not @edge_questions.was_put(id.edge, id.number) { fail :unknown_question(id.edge) }
+  @answer(id.edge, answer)
+}
+
 // Forgets an edge's answer, or a question that you won't answer, so that it can be asked again.
 pub fn Planner.withdraw(edit self, edge: Int) fails Refusal {
   claim terminates
@@ -530,6 +561,22 @@ pub fn Planner.answer_node(edit self, node: Int, answer: NodeAnswer) fails Refus
     :answered(earlier) => if earlier != answer { fail :node_already_answered(node) }
     :unasked | :asked => @set_node_status(node, :answered(answer))
   }
+}
+
+// The same as `question_id`, for a node.
+pub fn Planner.node_question_id(self, node: Int) -> NodeQuestionId fails Refusal {
+  _ = @node_status(node)
+  number = @node_questions.latest(node)
+  if number == 0 { fail :unknown_node_question(node) }
+  NodeQuestionId { node, number }
+}
+
+// The same as `answer_question`, for a node.
+pub fn Planner.answer_node_question(edit self, id: NodeQuestionId, answer: NodeAnswer)
+    fails Refusal {
+  _ = @node_status(id.node)
+  if not @node_questions.was_put(id.node, id.number) { fail :unknown_node_question(id.node) }
+  @answer_node(id.node, answer)
 }
 
 // Forgets a node's answer, or a question that you won't answer, so that it can be asked again.

@@ -656,26 +656,85 @@ test "revisions to the largest cost add up" {
   expect planner.find_route(0, 3, clear) == Route { ..lower, cost: i128(most) * 2 - 1 }
 }
 
+// Expects the next step from 0 to 3 to ask about this edge, and names that question.
+fn expect_question(edit planner: Planner, edge: Int) -> QuestionId {
+  expect planner.next(0, 3, :forward) is :check(question) and question.edge == edge
+  planner.question_id(edge)
+}
+
+fn expect_node_question(edit planner: Planner, node: Int) -> NodeQuestionId {
+  expect planner.next_with_nodes(0, 3, :forward) == :check_node(node)
+  planner.node_question_id(node)
+}
+
 test "a late answer to a withdrawn question doesn't put the route through a blocked edge" {
   var planner = diamond()
-  expect planner.next(0, 3, :forward) is :check(Question { edge: 0, .. })
+  first = expect_question(edit planner, 0)
   planner.withdraw(0)
-  expect planner.next(0, 3, :forward) is :check(Question { edge: 0, .. })
+  second = expect_question(edit planner, 0)
 
-  // The first check ends, and then the second.
-  planner.answer(0, :cost(10)) catch _ {}
-  planner.answer(0, :blocked) catch _ {}
+  planner.answer_question(first, :cost(10)) catch _ {}
+  planner.answer_question(second, :blocked) catch _ {}
   expect run(edit planner, 0, 3) == ("edge 2, edge 3", lower)
 }
 
 test "a late answer to a withdrawn question doesn't put the route through a blocked node" {
   var planner = diamond()
   for node in [0, 3] { planner.answer_node(node, :clear) }
-  expect planner.next_with_nodes(0, 3, :forward) == :check_node(1)
+  first = expect_node_question(edit planner, 1)
   planner.withdraw_node(1)
-  expect planner.next_with_nodes(0, 3, :forward) == :check_node(1)
+  second = expect_node_question(edit planner, 1)
 
-  planner.answer_node(1, :clear) catch _ {}
-  planner.answer_node(1, :blocked) catch _ {}
+  planner.answer_node_question(first, :clear) catch _ {}
+  planner.answer_node_question(second, :blocked) catch _ {}
   expect run_with_nodes(edit planner, 0, 3, []) == ("node 2, edge 2, edge 3", lower)
 }
+
+test "a result that's refused after a revision is kept by revising down to it" {
+  var planner = diamond()
+  id = expect_question(edit planner, 0)
+  planner.revise(0, 15)
+  expect planner.answer_question(id, :cost(14)) fails :below_optimistic(0, 14, 15)
+
+  planner.revise(0, 14)
+  planner.answer_question(id, :cost(14))
+  expect run(edit planner, 0, 3) == ("edge 1", Route { ..upper, cost: 24 })
+  expect planner.question_count == 2
+}
+
+test "a question that was never put about an edge is refused" {
+  var planner = diamond()
+  id = expect_question(edit planner, 0)
+  planner.answer(1, :cost(10))
+  planner.withdraw(1)
+  expect planner.question_id(1) fails :unknown_question(1)
+  expect planner.question_id(4) fails :unknown_edge(4)
+  expect planner.answer_question(QuestionId { ..id, edge: 1 }, :blocked) fails :unknown_question(1)
+  expect planner.answer_question(QuestionId { ..id, edge: 4 }, :blocked) fails :unknown_edge(4)
+
+  number = each(Int.min_value(), 0, 2, Int.max_value())
+  expect planner.answer_question(QuestionId { ..id, number }, :cost(9)) fails :unknown_question(0)
+  expect planner.status(0) == :asked and planner.status(1) == :unasked
+}
+
+test "a question that was never put about a node is refused, even if an edge of that number has one" {
+  var planner = diamond()
+  _ = expect_node_question(edit planner, 0)
+  for edge in [0, 1] { _ = expect_question(edit planner, edge) }
+  expect planner.node_question_id(1) fails :unknown_node_question(1)
+  expect planner.node_question_id(4) fails :unknown_node(4)
+  expect planner.answer_node_question(
+    NodeQuestionId { node: 4, number: 1 },
+    :clear,
+  ) fails :unknown_node(4)
+
+  (node, number) = each((1, 1), (0, 0), (0, 2))
+  expect planner.answer_node_question(
+    NodeQuestionId { node, number },
+    :clear,
+  ) fails :unknown_node_question(named) and named == node
+  expect planner.node_status(0) == :asked and planner.node_status(1) == :unasked
+}
+
+expect "{Refusal.unknown_question(1)}" == "no such question was put about edge 1"
+expect "{Refusal.unknown_node_question(1)}" == "no such question was put about node 1"

@@ -37,6 +37,8 @@ pub type Refusal =
   | below_optimistic(edge: Int, cost: Int, optimistic_cost: Int)
   | already_answered(edge: Int)
   | node_already_answered(node: Int)
+  | unknown_question(edge: Int)
+  | unknown_node_question(node: Int)
 
 Refusal is Shown {
   fn text(self) -> Text {
@@ -48,6 +50,8 @@ Refusal is Shown {
         "edge {edge} can't cost {cost}, which is below its optimistic cost of {optimistic_cost}"
       :already_answered(edge) => "edge {edge} has a different answer, so withdraw that first"
       :node_already_answered(node) => "node {node} has a different answer, so withdraw that first"
+      :unknown_question(edge) => "no such question was put about edge {edge}"
+      :unknown_node_question(node) => "no such question was put about node {node}"
     }
   }
 }
