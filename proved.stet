@@ -3,8 +3,8 @@
 
 import ./core/roadmap { Roadmap }
 import ./lazypath {
-  Answer, NodeAnswer, Planner, Question, Refusal, Route, Step, StepWithNodes, Strategy, Unanswered,
-  UnansweredWithNodes,
+  Answer, NodeAnswer, NodeQuestionId, Planner, Question, QuestionId, Refusal, Route, Step,
+  StepWithNodes, Strategy, Unanswered, UnansweredWithNodes,
 }
 
 pub type Call =
@@ -14,6 +14,8 @@ pub type Call =
   | tentative_route_with_nodes(Int, Int)
   | answer(Int, Answer)
   | answer_node(Int, NodeAnswer)
+  | answer_question(QuestionId, Answer)
+  | answer_node_question(NodeQuestionId, NodeAnswer)
   | withdraw(Int)
   | withdraw_node(Int)
   | revise(Int, Int)
@@ -40,6 +42,8 @@ fn make(edit planner: Planner, call: Call) -> Subject? {
     }
     :answer(edge, answer) => planner.answer(edge, answer) catch _ {}
     :answer_node(node, answer) => planner.answer_node(node, answer) catch _ {}
+    :answer_question(id, answer) => planner.answer_question(id, answer) catch _ {}
+    :answer_node_question(id, answer) => planner.answer_node_question(id, answer) catch _ {}
     :withdraw(edge) => planner.withdraw(edge) catch _ {}
     :withdraw_node(node) => planner.withdraw_node(node) catch _ {}
     :revise(edge, optimistic_cost) => planner.revise(edge, optimistic_cost) catch _ {}
@@ -85,6 +89,60 @@ pub fn times_node_asked(edit planner: Planner, node: Int, calls: [Call]) -> Int 
   }
 
   count
+}
+
+// A step asks about an edge, and any calls are made while its check runs. If one of them withdraws
+// the edge, the check's result changes nothing. If none does, naming the question costs nothing, as
+// long as the count of questions hasn't run out.
+pub fn answer_late(
+  edit planner: Planner,
+  step: Call,
+  calls: [Call],
+  answer: Answer,
+) -> ProofOnly<Bool> {
+  claim succeeds and result
+
+  some(:edge(edge)) = make(edit planner, step) else return proof_only(true)
+  id = planner.question_id(edge)
+  for call in calls { _ = make(edit planner, call) }
+
+  spec before = planner
+  var refusal: Refusal? = none
+  planner.answer_question(id, answer) catch failure { refusal = failure }
+  proof_only(
+    if calls.has(:withdraw(edge)) {
+      refusal == :out_of_date(edge) and identical(planner, before)
+    } else if before.question_count < Int.max_value() and before.roadmap.accepts(edge, answer) {
+      refusal is none and planner.roadmap.has_update(before.roadmap, edge, :answered(answer))
+    }
+  )
+}
+
+// The same for a node.
+pub fn answer_node_late(
+  edit planner: Planner,
+  step: Call,
+  calls: [Call],
+  answer: NodeAnswer,
+) -> ProofOnly<Bool> {
+  claim succeeds and result
+
+  some(:node(node)) = make(edit planner, step) else return proof_only(true)
+  id = planner.node_question_id(node)
+  for call in calls { _ = make(edit planner, call) }
+
+  spec before = planner
+  spec contradicts =
+    before.roadmap.node_statuses.get(node) is some(:answered(earlier)) and earlier != answer
+  var refusal: Refusal? = none
+  planner.answer_node_question(id, answer) catch failure { refusal = failure }
+  proof_only(
+    if calls.has(:withdraw_node(node)) {
+      refusal == :node_out_of_date(node) and identical(planner, before)
+    } else if before.question_count < Int.max_value() and not contradicts {
+      refusal is none and planner.roadmap.has_node_update(before.roadmap, node, :answered(answer))
+    }
+  )
 }
 
 // A revised cost lasts until that edge is revised again. No withdrawal brings the old one back, and

@@ -39,6 +39,8 @@ pub type Refusal =
   | node_already_answered(node: Int)
   | unknown_question(edge: Int)
   | unknown_node_question(node: Int)
+  | out_of_date(edge: Int)
+  | node_out_of_date(node: Int)
 
 Refusal is Shown {
   fn text(self) -> Text {
@@ -52,6 +54,8 @@ Refusal is Shown {
       :node_already_answered(node) => "node {node} has a different answer, so withdraw that first"
       :unknown_question(edge) => "no such question was put about edge {edge}"
       :unknown_node_question(node) => "no such question was put about node {node}"
+      :out_of_date(edge) => "this answer is out of date, since edge {edge} has been withdrawn"
+      :node_out_of_date(node) => "this answer is out of date, since node {node} has been withdrawn"
     }
   }
 }

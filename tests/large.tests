@@ -1,7 +1,9 @@
 // Compares the planner on a large graph with the graph library, which is given every true cost.
 
 import graph
-import lazypath { Answer, Edge, Planner, StepWithNodes, Strategy }
+import lazypath {
+  Answer, Edge, NodeAnswer, NodeQuestionId, Planner, QuestionId, StepWithNodes, Strategy,
+}
 import random
 
 const side = 50
@@ -184,4 +186,63 @@ test "two such callers share their running node checks too" {
 
   edge_count = 2 * (side - 1)
   expect planner.question_count == edge_count + (edge_count + 1)
+}
+
+// A running check, with what it saw when it began.
+type Check = edge(QuestionId, Answer) | node(NodeQuestionId, NodeAnswer)
+
+test "no final route crosses an obstacle that appears while eight checks are running" {
+  var rng = random.new(each(0..5))
+  strategy = each(Strategy.all)
+  edges = grid(() => rng.below(100))
+  var world = edges.map(edge => Answer.cost(edge.optimistic_cost))
+  var node_world = List.filled(side * side, NodeAnswer.clear)
+  var planner = Planner(side * side, edges), running = List<Check>(), late_count = 0
+  (start, goal) = (10 * side + 10, 30 * side + 30)
+  loop {
+    match planner.next_with_nodes(start, goal, strategy) {
+      :check_node(node) => running.push(:node(planner.node_question_id(node), node_world[node]))
+      :check_edge(question) =>
+        running.push(:edge(planner.question_id(question.edge), world[question.edge]))
+      :waiting(_, _) => late_count += finish_one(edit planner, edit running, edit rng)
+      :found(route) => {
+        expect route.edges.all(edge => world[edge] != :blocked)
+        expect route.nodes.all(node => node_world[node] == :clear)
+        break
+      }
+      :unreachable => panic("a few obstacles don't cut the grid in two")
+    }
+
+    if running.size == 8 {
+      late_count += finish_one(edit planner, edit running, edit rng)
+    }
+
+    if late_count < 10 and rng.below(8) == 0 {
+      match running.last() {
+        some(:edge(id, _)) => {
+          world[id.edge] = :blocked
+          planner.withdraw(id.edge)
+        }
+        some(:node(id, _)) if id.node != start and id.node != goal => {
+          node_world[id.node] = :blocked
+          planner.withdraw_node(id.node)
+        }
+        else => {}
+      }
+    }
+  }
+
+  expect late_count > 0
+}
+
+// Any running check may be the next to end. Returns 1 if its result is out of date.
+fn finish_one(edit planner: Planner, edit running: List<Check>, edit rng: random.Rng) -> Int {
+  match running.remove(rng.below(running.size)) {
+    :edge(id, answer) => planner.answer_question(id, answer) catch :out_of_date(_) { return 1 }
+    :node(id, answer) => planner.answer_node_question(id, answer) catch :node_out_of_date(_) {
+      return 1
+    }
+  }
+
+  0
 }

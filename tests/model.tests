@@ -1,13 +1,16 @@
 // Drives a planner at random, and judges each thing that it says by a slow, plain model.
 
 import lazypath {
-  Answer, Edge, NodeAnswer, Planner, Question, Refusal, Route, Step, StepWithNodes, Strategy,
-  Unanswered, UnansweredWithNodes,
+  Answer, Edge, NodeAnswer, NodeQuestionId, Planner, Question, QuestionId, Refusal, Route, Step,
+  StepWithNodes, Strategy, Unanswered, UnansweredWithNodes,
 }
 import random
 
 // A route's cost, how many questions it has left to put, and how many answers it lacks.
 type Score = (Int, Int, Int)
+
+// A question that was put about an edge or a node, and whether that has been withdrawn since.
+type Put<Id> { subject: Int, id: Id, is_withdrawn: Bool = false }
 
 type Model {
   node_count: Size,
@@ -17,6 +20,8 @@ type Model {
   asked: Set<Int> = Set(),
   node_answers: Map<Int, NodeAnswer> = Map(),
   asked_nodes: Set<Int> = Set(),
+  questions: List<Put<QuestionId>> = [],
+  node_questions: List<Put<NodeQuestionId>> = [],
   question_count: Int = 0,
   // Whether the current query has node checks.
   checks_nodes: Bool = false,
@@ -170,6 +175,16 @@ fn Trial.tentative_route(edit self, checks_nodes: Bool) -> Route? {
   tentative
 }
 
+fn Trial.note_question(edit self, edge: Int) {
+  @model.asked.add(edge)
+  @model.questions.push(Put { subject: edge, id: @planner.question_id(edge) })
+}
+
+fn Trial.note_node_question(edit self, node: Int) {
+  @model.asked_nodes.add(node)
+  @model.node_questions.push(Put { subject: node, id: @planner.node_question_id(node) })
+}
+
 fn Trial.next(edit self, strategy: Strategy) -> Step {
   tentative = @tentative_route(false)
   step = @planner.next(@start, @goal, strategy)
@@ -182,7 +197,7 @@ fn Trial.next(edit self, strategy: Strategy) -> Step {
   unasked = unanswered.filter(edge => not @model.asked.has(edge))
   if step is :check(question) {
     expect unasked.has(question.edge) and question.edge == @model.choice(strategy, route)
-    @model.asked.add(question.edge)
+    @note_question(question.edge)
     @model.question_count += 1
   } else {
     expect unasked.is_empty()
@@ -197,8 +212,8 @@ fn Trial.next_with_nodes(edit self, strategy: Strategy) -> StepWithNodes {
   step = @planner.next_with_nodes(@start, @goal, strategy)
   expect step == (tentative.map(route => @model.step_with_nodes(strategy, route)) else :unreachable)
   match step {
-    :check_node(node) => @model.asked_nodes.add(node)
-    :check_edge(question) => @model.asked.add(question.edge)
+    :check_node(node) => @note_node_question(node)
+    :check_edge(question) => @note_question(question.edge)
     :waiting(_, _) | :found(_) | :unreachable => return step
   }
 
@@ -219,14 +234,24 @@ fn Reply.to(self, hoped: Int) -> Answer {
   }
 }
 
-fn Trial.answer(edit self, edge: Int, reply: Reply) {
+fn Trial.send(edit self, edge: Int, answer: Answer, put: Put<QuestionId>?) {
+  match put {
+    some(Put { id, .. }) => @planner.answer_question(id, answer)
+    none => @planner.answer(edge, answer)
+  }
+}
+
+// The answer names a question if one is given.
+fn Trial.answer(edit self, edge: Int, reply: Reply, put: Put<QuestionId>? = none) {
   answer = reply.to(@model.edges[edge].optimistic_cost)
-  if reply is :too_low {
-    expect @planner.answer(edge, answer) fails :below_optimistic(_, _, _)
+  if put?.is_withdrawn == true {
+    expect @send(edge, answer, put) fails :out_of_date(named) and named == edge
+  } else if reply is :too_low {
+    expect @send(edge, answer, put) fails :below_optimistic(_, _, _)
   } else if @model.answers.get(edge) is some(earlier) and earlier != answer {
-    expect @planner.answer(edge, answer) fails :already_answered(_)
+    expect @send(edge, answer, put) fails :already_answered(_)
   } else {
-    @planner.answer(edge, answer)
+    @send(edge, answer, put)
     @model.answers[edge] = answer
   }
 }
@@ -235,6 +260,9 @@ fn Trial.withdraw(edit self, edge: Int) {
   @planner.withdraw(edge)
   _ = @model.answers.swap_remove(edge)
   _ = @model.asked.swap_remove(edge)
+  for edit put in @model.questions {
+    if put.subject == edge { put.is_withdrawn = true }
+  }
 }
 
 fn Trial.revise(edit self, edge: Int, optimistic_cost: Int) {
@@ -248,11 +276,20 @@ fn Trial.revise(edit self, edge: Int, optimistic_cost: Int) {
   }
 }
 
-fn Trial.answer_node(edit self, node: Int, answer: NodeAnswer) {
-  if @model.node_answers.get(node) is some(earlier) and earlier != answer {
-    expect @planner.answer_node(node, answer) fails :node_already_answered(named) and named == node
+fn Trial.send_node(edit self, node: Int, answer: NodeAnswer, put: Put<NodeQuestionId>?) {
+  match put {
+    some(Put { id, .. }) => @planner.answer_node_question(id, answer)
+    none => @planner.answer_node(node, answer)
+  }
+}
+
+fn Trial.answer_node(edit self, node: Int, answer: NodeAnswer, put: Put<NodeQuestionId>? = none) {
+  if put?.is_withdrawn == true {
+    expect @send_node(node, answer, put) fails :node_out_of_date(named) and named == node
+  } else if @model.node_answers.get(node) is some(earlier) and earlier != answer {
+    expect @send_node(node, answer, put) fails :node_already_answered(named) and named == node
   } else {
-    @planner.answer_node(node, answer)
+    @send_node(node, answer, put)
     @model.node_answers[node] = answer
   }
 }
@@ -261,6 +298,9 @@ fn Trial.withdraw_node(edit self, node: Int) {
   @planner.withdraw_node(node)
   _ = @model.node_answers.swap_remove(node)
   _ = @model.asked_nodes.swap_remove(node)
+  for edit put in @model.node_questions {
+    if put.subject == node { put.is_withdrawn = true }
+  }
 }
 
 data OutOfReplies {}
@@ -427,20 +467,27 @@ fn Trial.find_route_with_nodes(
 // A revised cost, which is small so that routes still tie, and may be negative.
 type NewCost = Int where -1 <= it < 10
 
-// A number picks one of the nodes or edges that there are.
+// A number picks one of the nodes or edges that there are, or one of the questions put so far.
 type Action =
   | ask(Strategy)
   | ask_and_answer(Strategy, Reply)
   | find_route(Strategy, List<Reply>)
   | answer(u8, Reply)
+  | answer_question(u8, Reply)
   | withdraw(u8)
   | revise(u8, NewCost)
   | ask_with_nodes(Strategy)
   | ask_and_answer_with_nodes(Strategy, NodeAnswer, Reply)
   | find_route_with_nodes(Strategy, List<NodeAnswer>, List<Reply>)
   | answer_node(u8, NodeAnswer)
+  | answer_node_question(u8, NodeAnswer)
   | withdraw_node(u8)
   | query(u8, u8)
+
+// Counts back from the latest.
+fn picked<T: Copy>(items: [T], pick: u8) -> T? {
+  if items.is_empty() { none } else { items[items.size - 1 - Int(pick) % items.size] }
+}
 
 fn Trial.act(edit self, action: Action) {
   edge_count = @model.edges.size
@@ -451,6 +498,9 @@ fn Trial.act(edit self, action: Action) {
     }
     :find_route(strategy, replies) => @find_route(strategy, replies)
     :answer(pick, reply) => if edge_count > 0 { @answer(Int(pick) % edge_count, reply) }
+    :answer_question(pick, reply) => if picked(@model.questions, pick) is some(put) {
+      @answer(put.subject, reply, put)
+    }
     :withdraw(pick) => if edge_count > 0 { @withdraw(Int(pick) % edge_count) }
     :revise(pick, cost) => if edge_count > 0 { @revise(Int(pick) % edge_count, cost) }
     :ask_with_nodes(strategy) => _ = @next_with_nodes(strategy)
@@ -462,6 +512,9 @@ fn Trial.act(edit self, action: Action) {
     :find_route_with_nodes(strategy, answers, replies) =>
       @find_route_with_nodes(strategy, answers, replies)
     :answer_node(pick, answer) => @answer_node(Int(pick) % @model.node_count, answer)
+    :answer_node_question(pick, answer) => if picked(@model.node_questions, pick) is some(put) {
+      @answer_node(put.subject, answer, put)
+    }
     :withdraw_node(pick) => @withdraw_node(Int(pick) % @model.node_count)
     :query(start, goal) => {
       @start = Int(start) % @model.node_count
@@ -519,6 +572,16 @@ fn random_action(edit rng: random.Rng) -> Action {
     13..=32 => :withdraw(pick)
     33..=34 => :find_route(strategy, List.filled_by(rng.below(6), _ => random_reply(edit rng)))
     else => :ask_and_answer(strategy, reply)
+  }
+}
+
+// Half of these are for one of the last few questions, which is likelier to be open.
+fn random_late_answer(edit rng: random.Rng) -> Action {
+  pick = u8(rng.below(if rng.below(2) == 0 { 4 } else { 256 }))
+  if rng.below(2) == 0 {
+    :answer_question(pick, random_reply(edit rng))
+  } else {
+    :answer_node_question(pick, random_node_answer(edit rng))
   }
 }
 
@@ -580,6 +643,7 @@ test "a long run on a larger graph agrees with the model" {
     checks_nodes = uses_nodes and rng.below(100) < percent_checked
     trial.act(if checks_nodes { with_node_checks(edit rng, action) } else { action })
     if uses_nodes and rng.below(3) == 0 { trial.act(random_node_action(edit rng)) }
+    if rng.below(4) == 0 { trial.act(random_late_answer(edit rng)) }
     if revises and rng.below(4) == 0 { trial.act(:revise(u8(rng.below(256)), rng.below(11) - 1)) }
   }
 }
