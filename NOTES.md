@@ -1,14 +1,5 @@
 # Notes
 
-## Open questions
-- **What should happen when I revise an edge to more than the cost that I've answered for it?** Say
-  that I answered 14, and now revise it to 25. The ticket says that an answer stays, but rule 6 allows
-  no true cost below the optimistic one, and forgetting the answer would break rules 5 and 11. For now
-  that revision is refused as `:below_optimistic(edge, 14, 25)`, and changes nothing. I can withdraw
-  the edge and then revise it. This will be common when a limit is lowered on aisles that I've checked.
-  The other choice is to accept it and go on trusting the 14. Then a final route could rest on a time
-  that I've just said is impossible, and I wouldn't be told.
-
 ## Rules that must always hold
 1. A final route leads from my start to my goal, and I have checked every edge of it and found it
    clear. With node checks, the same goes for every node of it, both ends included.
@@ -33,6 +24,11 @@
 12. Revising one edge changes only its optimistic cost, and nothing about any other edge or any node.
     Every later query and answer goes by the new cost, even after a withdrawal.
 13. If I never revise, revisions cost me nothing: my questions, routes and speed are the same.
+14. An answer that names a withdrawn question never changes anything. It's refused as out of date,
+    before any refusal for its cost or for a contradiction.
+15. Naming a question that hasn't been withdrawn never costs me an answer that would be accepted
+    without the name.
+16. If I name no question, names cost me nothing: my questions, routes and speed are the same.
 
 ## Other rules
 - A question that has no answer yet isn't put again. The planner proposes another node or edge of
@@ -40,7 +36,9 @@
 - If a check fails or its answer is refused, a whole query withdraws that question itself, and no
   other. So a retry asks about that node or edge again.
 - A node or an edge can be answered without having been asked about, so answers can be loaded from
-  elsewhere. A late answer to a withdrawn question is accepted too.
+  elsewhere.
+- An answer that names an unknown edge or node is refused for that, and not for its question.
+- A whole query's questions are numbered along with those of single steps, and can be named too.
 - A final route may change to one that ties with it, after a different query or a change to any node
   or edge.
 - The number of checks isn't the fewest possible. The planner asks only about a best route, and the

@@ -33,7 +33,7 @@ pub data QuestionId { edge: Int, number: Int }
 pub data NodeQuestionId { node: Int, number: Int }
 
 pub type Step =
-  // Check this edge, and pass what you learn to `answer`.
+  // Check this edge, and pass what you learn to `answer_question` or `answer`.
   | check(Question)
   // The best route needs only the answers for these edges, which you've already been asked about.
   | waiting(List<Int>)
@@ -44,9 +44,9 @@ pub type Step =
 
 // What `next_with_nodes` returns.
 pub type StepWithNodes =
-  // Check this node, and pass what you learn to `answer_node`.
+  // Check this node, and pass what you learn to `answer_node_question` or `answer_node`.
   | check_node(Int)
-  // Check this edge, and pass what you learn to `answer`. Its route's nodes are all clear.
+  // Check this edge, as for `next`. Its route's nodes are all clear.
   | check_edge(Question)
   // Nothing may be asked yet. These are the best route's open questions, in its order.
   | waiting(nodes: List<Int>, edges: List<Int>)
@@ -474,6 +474,7 @@ fn Planner.best_route(edit self, start: Int, goal: Int, checks: Checks) -> Route
 
 // Records an edge's true cost, or that it's blocked, whether or not you were asked. It refuses a
 // cost below the optimistic one, and an answer that differs from one that hasn't been withdrawn.
+// It can't tell that an answer is out of date, as `answer_question` can.
 pub fn Planner.answer(edit self, edge: Int, answer: Answer) fails Refusal {
   claim terminates
   claim succeeds == (old @roadmap).accepts(edge, answer)
@@ -495,11 +496,15 @@ pub fn Planner.question_id(self, edge: Int) -> QuestionId fails Refusal {
   QuestionId { edge, number }
 }
 
-// The same as `answer`, for the question that you name. It refuses one that was never put.
+// The same as `answer`, for the question that you name. It refuses one that was never put, and one
+// whose edge has been withdrawn since, whatever has happened to the edge after that.
 pub fn Planner.answer_question(edit self, id: QuestionId, answer: Answer) fails Refusal {
   _ = @status(id.edge)
-  if not @edge_questions.was_put(id.edge, id.number) { fail :unknown_question(id.edge) }
-  @answer(id.edge, answer)
+  match @edge_questions.standing(id.edge, id.number) {
+    :never_put => fail :unknown_question(id.edge)
+    :withdrawn => fail :out_of_date(id.edge)
+    :current => @answer(id.edge, answer)
+  }
 }
 
 // Forgets an edge's answer, or a question that you won't answer, so that it can be asked again.
@@ -510,6 +515,7 @@ pub fn Planner.withdraw(edit self, edge: Int) fails Refusal {
   claim if fails or @roadmap == old @roadmap { identical(self, old self) }
 
   if @status(edge) is :unasked { return }
+  @edge_questions.withdraw(edge)
   @roadmap.withdraw(edge)
   if edit @search is some(search) { search.repair(@roadmap, edge, proof_only(old @roadmap)) }
 }
@@ -575,8 +581,11 @@ pub fn Planner.node_question_id(self, node: Int) -> NodeQuestionId fails Refusal
 pub fn Planner.answer_node_question(edit self, id: NodeQuestionId, answer: NodeAnswer)
     fails Refusal {
   _ = @node_status(id.node)
-  if not @node_questions.was_put(id.node, id.number) { fail :unknown_node_question(id.node) }
-  @answer_node(id.node, answer)
+  match @node_questions.standing(id.node, id.number) {
+    :never_put => fail :unknown_node_question(id.node)
+    :withdrawn => fail :node_out_of_date(id.node)
+    :current => @answer_node(id.node, answer)
+  }
 }
 
 // Forgets a node's answer, or a question that you won't answer, so that it can be asked again.
@@ -586,7 +595,9 @@ pub fn Planner.withdraw_node(edit self, node: Int) fails Refusal {
   claim if succeeds { @roadmap.has_node_update(old @roadmap, node, :unasked) }
   claim if fails or @roadmap == old @roadmap { identical(self, old self) }
 
-  if @node_status(node) is not :unasked { @set_node_status(node, :unasked) }
+  if @node_status(node) is :unasked { return }
+  @node_questions.withdraw(node)
+  @set_node_status(node, :unasked)
 }
 
 pub fn Planner.node_status(self, node: Int) -> NodeStatus fails Refusal {

@@ -673,9 +673,11 @@ test "a late answer to a withdrawn question doesn't put the route through a bloc
   planner.withdraw(0)
   second = expect_question(edit planner, 0)
 
-  planner.answer_question(first, :cost(10)) catch _ {}
-  planner.answer_question(second, :blocked) catch _ {}
+  expect planner.answer_question(first, :cost(10)) fails :out_of_date(0)
+  expect planner.status(0) == :asked and planner.question_count == 2
+  planner.answer_question(second, :blocked)
   expect run(edit planner, 0, 3) == ("edge 2, edge 3", lower)
+  expect planner.answer_question(first, each(Answer.cost(10), Answer.blocked)) fails :out_of_date(0)
 }
 
 test "a late answer to a withdrawn question doesn't put the route through a blocked node" {
@@ -685,9 +687,48 @@ test "a late answer to a withdrawn question doesn't put the route through a bloc
   planner.withdraw_node(1)
   second = expect_node_question(edit planner, 1)
 
-  planner.answer_node_question(first, :clear) catch _ {}
-  planner.answer_node_question(second, :blocked) catch _ {}
+  expect planner.answer_node_question(first, :clear) fails :node_out_of_date(1)
+  planner.answer_node_question(second, :blocked)
   expect run_with_nodes(edit planner, 0, 3, []) == ("node 2, edge 2, edge 3", lower)
+  expect planner.question_count == 5
+}
+
+test "a withdrawn question is out of date, though an answer that names none is accepted" {
+  var planner = diamond()
+  id = expect_question(edit planner, 0)
+  planner.withdraw(0)
+  expect planner.answer_question(id, :cost(each(10, 9))) fails :out_of_date(0)
+  expect planner.status(0) == :unasked
+
+  planner.answer(0, :cost(10))
+  expect planner.answer_question(id, :cost(10)) fails :out_of_date(0)
+}
+
+test "an answer that names its question is judged like any other until that's withdrawn" {
+  var planner = diamond()
+  id = expect_question(edit planner, 0)
+  expect planner.answer_question(id, :cost(9)) fails :below_optimistic(0, 9, 10)
+  expect planner.status(0) == :asked
+  planner.answer_question(id, :cost(10))
+  planner.answer_question(id, :cost(10))
+  expect planner.answer_question(id, :cost(11)) fails :already_answered(0)
+
+  planner.withdraw(0)
+  expect planner.answer_question(id, :cost(10)) fails :out_of_date(0)
+}
+
+test "only its own edge's withdrawal puts a question out of date" {
+  var planner = diamond()
+  first = expect_question(edit planner, 0)
+  second = expect_question(edit planner, 1)
+  planner.withdraw(1)
+  planner.answer_node(0, :clear)
+  planner.withdraw_node(0)
+  planner.revise(0, 12)
+  expect planner.tentative_route(2, 1) == Route { nodes: [2, 3, 1], edges: [3, 1], cost: 25 }
+
+  planner.answer_question(first, :cost(12))
+  expect planner.answer_question(second, :cost(10)) fails :out_of_date(1)
 }
 
 test "a result that's refused after a revision is kept by revising down to it" {
@@ -738,3 +779,7 @@ test "a question that was never put about a node is refused, even if an edge of 
 
 expect "{Refusal.unknown_question(1)}" == "no such question was put about edge 1"
 expect "{Refusal.unknown_node_question(1)}" == "no such question was put about node 1"
+expect "{Refusal.out_of_date(1)}" == "this answer is out of date, since edge 1 has been withdrawn"
+
+expect "{Refusal.node_out_of_date(1)}"
+  == "this answer is out of date, since node 1 has been withdrawn"
