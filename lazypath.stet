@@ -86,6 +86,19 @@ pub type Planner {
   pub readonly question_count: Int,
 }
   claim if @search is some(search) { search.is_valid(@roadmap) }
+  claim every edge, status in @roadmap.statuses {
+    if status is :unasked { @edge_questions.has_none_current(edge) }
+  }
+  claim every node, status in @roadmap.node_statuses {
+    if status is :unasked { @node_questions.has_none_current(node) }
+  }
+  claim every subject: Int {
+    @edge_questions.put_count(subject) <= @question_count
+      and @node_questions.put_count(subject) <= @question_count
+  }
+  // Only a withdrawal puts a question out of date, and nothing brings one back.
+  claim every method except [withdraw] { @edge_questions.extends(old @edge_questions) }
+  claim every method except [withdraw_node] { @node_questions.extends(old @node_questions) }
   claim every method except [next, next_with_nodes, find_route, find_route_with_nodes, ask] {
     @question_count == old @question_count
   }
@@ -181,6 +194,7 @@ pub fn Planner.find_route<E>(
     decreases @roadmap.statuses.count(status => status is :unasked)
     invariant has_recorded(@roadmap, old @roadmap, none) and not has_gone_wrong(old @roadmap)
     invariant has_counted(self, old self, Planner.consult.calls.size)
+    invariant keeps_questions(self, old self)
     invariant if (old @roadmap).settles(start, goal, :edges) { @roadmap == old @roadmap }
 
     match @next(start, goal, strategy) {
@@ -276,6 +290,7 @@ pub fn Planner.find_route_with_nodes<E>(
     invariant has_recorded(@roadmap, old @roadmap, none)
       and has_recorded_nodes(@roadmap, old @roadmap, none)
     invariant not has_either_gone_wrong(old @roadmap)
+    invariant keeps_questions(self, old self)
     invariant has_counted(
       self,
       old self,
@@ -329,6 +344,12 @@ pub fn Planner.next(edit self, start: Int, goal: Int, strategy: Strategy = defau
     @roadmap == old @roadmap
   }
 
+  claim if succeeds and result is :check(question) {
+    @edge_questions.has_put(old @edge_questions, question.edge)
+  } else {
+    identical(@edge_questions, old @edge_questions)
+  }
+
   claim has_counted(self, old self, Int(succeeds and result is :check(_)))
   claim if succeeds { is_justified(result, old self, start, goal, strategy) }
   claim if succeeds and (old @roadmap).settles(start, goal, :edges) {
@@ -373,6 +394,18 @@ pub fn Planner.next_with_nodes(
       and @roadmap.is_on_best_route(question.edge, start, goal, :nodes_and_edges)
   } else {
     @roadmap == old @roadmap
+  }
+
+  claim if succeeds and result is :check_node(node) {
+    @node_questions.has_put(old @node_questions, node)
+  } else {
+    identical(@node_questions, old @node_questions)
+  }
+
+  claim if succeeds and result is :check_edge(question) {
+    @edge_questions.has_put(old @edge_questions, question.edge)
+  } else {
+    identical(@edge_questions, old @edge_questions)
   }
 
   claim has_counted(self, old self, Int(succeeds and result is :check_node(_) | :check_edge(_)))
@@ -490,6 +523,15 @@ pub fn Planner.answer(edit self, edge: Int, answer: Answer) fails Refusal {
 // Names the last question that was put about an edge. Call this straight after the step that asks,
 // and not when your check ends, since the edge may have been asked about again by then.
 pub fn Planner.question_id(self, edge: Int) -> QuestionId fails Refusal {
+  claim terminates
+  claim if not @roadmap.has_edge(edge) {
+    fails :unknown_edge(edge)
+  } else if @edge_questions.put_count(edge) == 0 {
+    fails :unknown_question(edge)
+  } else {
+    succeeds and result.edge == edge and result.number == @edge_questions.put_count(edge)
+  }
+
   _ = @status(edge)
   number = @edge_questions.latest(edge)
   if number == 0 { fail :unknown_question(edge) }
@@ -499,6 +541,24 @@ pub fn Planner.question_id(self, edge: Int) -> QuestionId fails Refusal {
 // The same as `answer`, for the question that you name. It refuses one that was never put, and one
 // whose edge has been withdrawn since, whatever has happened to the edge after that.
 pub fn Planner.answer_question(edit self, id: QuestionId, answer: Answer) fails Refusal {
+  claim terminates
+  claim if not @roadmap.has_edge(id.edge) {
+    fails :unknown_edge(id.edge)
+  } else if (old @edge_questions).is_withdrawn(id.edge, id.number) {
+    fails :out_of_date(id.edge)
+  } else if not (old @edge_questions).is_current(id.edge, id.number) {
+    fails :unknown_question(id.edge)
+  } else {
+    succeeds == (old @roadmap).accepts(id.edge, answer)
+      and if fails refusal { names_fault_in_answer(refusal, @roadmap, id.edge, answer) }
+  }
+
+  claim if succeeds {
+    @roadmap.has_update(old @roadmap, id.edge, :answered(answer))
+  }
+
+  claim if fails or @roadmap == old @roadmap { identical(self, old self) }
+
   _ = @status(id.edge)
   match @edge_questions.standing(id.edge, id.number) {
     :never_put => fail :unknown_question(id.edge)
@@ -512,6 +572,7 @@ pub fn Planner.withdraw(edit self, edge: Int) fails Refusal {
   claim terminates
   claim if @roadmap.has_edge(edge) { succeeds } else { fails :unknown_edge(edge) }
   claim if succeeds { @roadmap.has_update(old @roadmap, edge, :unasked) }
+  claim if succeeds { @edge_questions.has_withdrawn(old @edge_questions, edge) }
   claim if fails or @roadmap == old @roadmap { identical(self, old self) }
 
   if @status(edge) is :unasked { return }
@@ -571,6 +632,15 @@ pub fn Planner.answer_node(edit self, node: Int, answer: NodeAnswer) fails Refus
 
 // The same as `question_id`, for a node.
 pub fn Planner.node_question_id(self, node: Int) -> NodeQuestionId fails Refusal {
+  claim terminates
+  claim if not @roadmap.has_node(node) {
+    fails :unknown_node(node)
+  } else if @node_questions.put_count(node) == 0 {
+    fails :unknown_node_question(node)
+  } else {
+    succeeds and result.node == node and result.number == @node_questions.put_count(node)
+  }
+
   _ = @node_status(node)
   number = @node_questions.latest(node)
   if number == 0 { fail :unknown_node_question(node) }
@@ -580,6 +650,19 @@ pub fn Planner.node_question_id(self, node: Int) -> NodeQuestionId fails Refusal
 // The same as `answer_question`, for a node.
 pub fn Planner.answer_node_question(edit self, id: NodeQuestionId, answer: NodeAnswer)
     fails Refusal {
+  claim terminates
+  claim match (old @roadmap).node_statuses.get(id.node) {
+    none => fails :unknown_node(id.node)
+    some(_) if (old @node_questions).is_withdrawn(id.node, id.number) =>
+      fails :node_out_of_date(id.node)
+    some(_) if not (old @node_questions).is_current(id.node, id.number) =>
+      fails :unknown_node_question(id.node)
+    some(:answered(earlier)) if earlier != answer => fails :node_already_answered(id.node)
+    else => succeeds and @roadmap.has_node_update(old @roadmap, id.node, :answered(answer))
+  }
+
+  claim if fails or @roadmap == old @roadmap { identical(self, old self) }
+
   _ = @node_status(id.node)
   match @node_questions.standing(id.node, id.number) {
     :never_put => fail :unknown_node_question(id.node)
@@ -593,6 +676,7 @@ pub fn Planner.withdraw_node(edit self, node: Int) fails Refusal {
   claim terminates
   claim if @roadmap.has_node(node) { succeeds } else { fails :unknown_node(node) }
   claim if succeeds { @roadmap.has_node_update(old @roadmap, node, :unasked) }
+  claim if succeeds { @node_questions.has_withdrawn(old @node_questions, node) }
   claim if fails or @roadmap == old @roadmap { identical(self, old self) }
 
   if @node_status(node) is :unasked { return }
@@ -614,6 +698,7 @@ pub fn Planner.node_status(self, node: Int) -> NodeStatus fails Refusal {
 fn Planner.set_node_status(edit self, node: Int, status: NodeStatus) {
   proved require @roadmap.has_node(node)
   proved require if status is :asked { @roadmap.node_statuses[node] is :unasked }
+  proved require if status is :unasked { @node_questions.has_none_current(node) }
   claim @roadmap.has_node_update(old @roadmap, node, status)
 
   earlier = @roadmap.node_statuses[node]
@@ -782,6 +867,11 @@ spec fn has_gone_wrong(earlier: Roadmap) -> Bool {
 
 spec fn has_either_gone_wrong(earlier: Roadmap) -> Bool {
   Planner.consult_node failed _ or has_gone_wrong(earlier)
+}
+
+spec fn keeps_questions(now: Planner, earlier: Planner) -> Bool {
+  now.edge_questions.extends(earlier.edge_questions)
+    and now.node_questions.extends(earlier.node_questions)
 }
 
 spec fn has_counted(now: Planner, earlier: Planner, questions: Int) -> Bool {

@@ -24,6 +24,19 @@ type Subject = node(Int) | edge(Int)
 
 // Makes a call, which may be refused, and returns what it asked about.
 fn make(edit planner: Planner, call: Call) -> Subject? {
+  claim planner.question_count >= (old planner).question_count
+  claim if call is :withdraw(edge) and planner.roadmap.has_edge(edge) {
+    planner.edge_questions.has_withdrawn((old planner).edge_questions, edge)
+  } else {
+    planner.edge_questions.extends((old planner).edge_questions)
+  }
+
+  claim if call is :withdraw_node(node) and planner.roadmap.has_node(node) {
+    planner.node_questions.has_withdrawn((old planner).node_questions, node)
+  } else {
+    planner.node_questions.extends((old planner).node_questions)
+  }
+
   match call {
     :next(start, goal, strategy) => {
       step = planner.next(start, goal, strategy) catch _ { return none }
@@ -104,7 +117,17 @@ pub fn answer_late(
 
   some(:edge(edge)) = make(edit planner, step) else return proof_only(true)
   id = planner.question_id(edge)
-  for call in calls { _ = make(edit planner, call) }
+  for at, call in calls {
+    invariant planner.roadmap.has_edge(edge)
+    invariant 1 <= id.number <= planner.edge_questions.put_count(edge)
+    invariant if calls[..at].has(:withdraw(edge)) {
+      planner.edge_questions.is_withdrawn(edge, id.number)
+    } else if planner.question_count < Int.max_value() {
+      planner.edge_questions.is_current(edge, id.number)
+    }
+
+    _ = make(edit planner, call)
+  }
 
   spec before = planner
   var refusal: Refusal? = none
@@ -129,7 +152,17 @@ pub fn answer_node_late(
 
   some(:node(node)) = make(edit planner, step) else return proof_only(true)
   id = planner.node_question_id(node)
-  for call in calls { _ = make(edit planner, call) }
+  for at, call in calls {
+    invariant planner.roadmap.has_node(node)
+    invariant 1 <= id.number <= planner.node_questions.put_count(node)
+    invariant if calls[..at].has(:withdraw_node(node)) {
+      planner.node_questions.is_withdrawn(node, id.number)
+    } else if planner.question_count < Int.max_value() {
+      planner.node_questions.is_current(node, id.number)
+    }
+
+    _ = make(edit planner, call)
+  }
 
   spec before = planner
   spec contradicts =
