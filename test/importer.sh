@@ -51,9 +51,22 @@ fn cost_after_revising() -> i128? {
   planner.tentative_route(0, 1)?.cost
 }
 
+fn cost_after_late_answers() -> i128? {
+  var planner = Planner(2, [Edge { from: 0, to: 1, optimistic_cost: 60 }])
+  :check_node(node) = planner.next_with_nodes(0, 1) else return none
+  :check(question) = planner.next(0, 1) else return none
+  (node_id, id) = (planner.node_question_id(node), planner.question_id(question.edge))
+  planner.withdraw_node(node)
+  planner.withdraw(question.edge)
+  planner.answer_node_question(node_id, :blocked) catch :node_out_of_date(_) {}
+  planner.answer_question(id, :blocked) catch :out_of_date(_) {}
+  planner.tentative_route(0, 1)?.cost
+}
+
 fn main() -> u8 {
   costs = (cost_after_blocking(), cost_around_node(), cost_after_revising()) catch _ { return 2 }
-  if costs.0 == 30 and costs.1 == 40 and costs.2 == 50 { 0 } else { 1 }
+  late_cost = cost_after_late_answers() catch _ { return 2 }
+  if costs.0 == 30 and costs.1 == 40 and costs.2 == 50 and late_cost == 60 { 0 } else { 1 }
 }
 END
 
