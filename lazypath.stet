@@ -194,7 +194,6 @@ pub fn Planner.find_route<E>(
     decreases @roadmap.statuses.count(status => status is :unasked)
     invariant has_recorded(@roadmap, old @roadmap, none) and not has_gone_wrong(old @roadmap)
     invariant has_counted(self, old self, Planner.consult.calls.size)
-    invariant keeps_questions(self, old self)
     invariant if (old @roadmap).settles(start, goal, :edges) { @roadmap == old @roadmap }
 
     match @next(start, goal, strategy) {

@@ -118,7 +118,6 @@ pub fn answer_late(
   some(:edge(edge)) = make(edit planner, step) else return proof_only(true)
   id = planner.question_id(edge)
   for at, call in calls {
-    invariant planner.roadmap.has_edge(edge)
     invariant 1 <= id.number <= planner.edge_questions.put_count(edge)
     invariant if calls[..at].has(:withdraw(edge)) {
       planner.edge_questions.is_withdrawn(edge, id.number)
@@ -153,7 +152,6 @@ pub fn answer_node_late(
   some(:node(node)) = make(edit planner, step) else return proof_only(true)
   id = planner.node_question_id(node)
   for at, call in calls {
-    invariant planner.roadmap.has_node(node)
     invariant 1 <= id.number <= planner.node_questions.put_count(node)
     invariant if calls[..at].has(:withdraw_node(node)) {
       planner.node_questions.is_withdrawn(node, id.number)
