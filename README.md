@@ -48,7 +48,11 @@ To run the checks yourself, call `next` in place of `find_route`:
 ```stet
 loop {
   match planner.next(0, 3, :forward) {
-    :check(question) => planner.answer(question.edge, inspect(question))
+    :check(question) => {
+      id = planner.question_id(question.edge)  // Name it now, and keep that with the check.
+      answer = inspect(question)
+      planner.answer_question(id, answer) catch :out_of_date(_) {}  // It's been withdrawn since.
+    }
     :waiting(_) => panic("this loop answers each question at once")
     :found(route) => return Console.print("{route.nodes} costs {route.cost}")
     :unreachable => return Console.print("there's no way through")
@@ -64,18 +68,29 @@ the best route, so several checks can run at the same time. When that route has 
 |-|-|
 | `find_route(start, goal, check, strategy)` | Runs a whole query. If `check` fails, so does this, and calling it again carries on. |
 | `next(start, goal, strategy)` | Returns an edge to check, or the verdict. |
-| `answer(edge, answer)` | Records `:cost(n)` or `:blocked`, for this query and all later ones. |
+| `question_id(edge)` | Names the last question that was put about an edge. |
+| `answer_question(id, answer)` | Records `:cost(n)` or `:blocked`, for this query and all later ones, unless that question is out of date. |
+| `answer(edge, answer)` | Records an answer that names no question, such as one that you load from elsewhere. |
 | `withdraw(edge)` | Forgets an answer or a question, as you would when the world changes. |
 | `revise(edge, optimistic_cost)` | Changes an edge's optimistic cost, and keeps its answer or its open question. |
 | `status(edge)` | Returns `:unasked`, `:asked` or `:answered(answer)`. |
 | `tentative_route(start, goal)` | Returns the best route so far, and asks nothing. |
 | `question_count` | The number of questions put so far. |
 
-An answer doesn't say which question it's for. So if you withdraw a question because the world has
-changed, drop the result of the check that's still running.
+**Only an answer that names its question is protected from coming too late.** Once you withdraw an
+edge, `answer_question` refuses every earlier question about it with `:out_of_date(edge)`, and changes
+nothing. So you can let an old check finish. `answer` would accept its result, and could give you a
+route through an obstacle that has appeared since.
+
+- Call `question_id` straight after the step, before any other call. By the time that your check ends,
+  the edge may have been asked about again, and you'd get the new question's name.
+- A revision, another query, or a change to another edge or node doesn't put a question out of date.
+- A `QuestionId` is an edge and a number. Give it only to the planner that it came from, since another
+  would take it for its own question of that number, if it has one.
 
 A call fails with a `Refusal` for a true cost below the optimistic one, an answer that contradicts
-one that still stands, a negative optimistic cost, or a node or an edge that doesn't exist.
+one that still stands, a question that's out of date or was never put, a negative optimistic cost, or a
+node or an edge that doesn't exist.
 
 ## Revising an optimistic cost
 When a speed limit changes, or you find a better estimate, call `revise`. You can do that between
@@ -86,6 +101,10 @@ planner.revise(0, 25)
 Console.print("{planner.tentative_route(0, 3)?.cost else 0}")  // 30, by node 2. It was 20.
 ```
 
+**A revision above the edge's true cost can give you a dearer route, with no warning.** The planner
+can't know, and may never check that edge. If edges 0 and 1 are really clear at 10 each, the revision
+above gets you 0, 2, 3 at 30 as final, where 0, 1, 3 costs 20.
+
 - The new cost may be higher or lower, down to 0. Every later question, route and answer goes by it,
   with or without node checks, even after you withdraw the edge.
 - A revision asks nothing. An open question stays open, and its answer is held to the new cost. An
@@ -93,6 +112,9 @@ Console.print("{planner.tentative_route(0, 3)?.cost else 0}")  // 30, by node 2.
 - **A cost above the edge's answered true cost is refused** with `:below_optimistic`, since they can't
   both be right. If the answer is out of date, withdraw it and then revise. If you know the new true
   cost, `answer` takes it without a check. A blocked edge can be revised to any cost.
+- **A running check's result is refused too, if it's below the revised cost.** The question stays
+  open. To keep the result, revise the edge down to it and answer again: if 14 is refused after a
+  revision to 15, call `revise(edge, 14)`. Don't withdraw the edge, or you'll pay for another check.
 - The next query starts a new search, as it does after a switch from another, however many edges you
   revised. In bench/revisions.stet, on 138,864 edges, a thousand revisions and a tentative route take
   20 ms, against 18 ms after a switch. Revising an edge to the cost that it has keeps the search.
@@ -131,7 +153,9 @@ fn main() {
 | `find_route_with_nodes(start, goal, check_node, check_edge, strategy)` | Runs a whole query. Where a step would be waiting, it fails with `UnansweredWithNodes`. |
 | `next_with_nodes(start, goal, strategy)` | Returns `:check_node(node)`, `:check_edge(question)`, `:waiting(nodes, edges)` or the verdict. |
 | `tentative_route_with_nodes(start, goal)` | Returns the best route so far, and asks nothing. |
-| `answer_node(node, answer)` | Records `:clear` or `:blocked`, for this query and all later ones. |
+| `node_question_id(node)` | Names the last question that was put about a node. Call it straight after the step. |
+| `answer_node_question(id, answer)` | Records `:clear` or `:blocked`, for this query and all later ones. If the node has been withdrawn since that question, it fails with `:node_out_of_date`. |
+| `answer_node(node, answer)` | Records an answer that names no question, and so isn't protected from coming too late. |
 | `withdraw_node(node)` | Forgets a node's answer or question. |
 | `node_status(node)` | Returns `:unasked`, `:asked` or `:answered(answer)`. |
 
@@ -205,6 +229,15 @@ ones. With node checks, that includes questions about nodes.
 - `question_count` starts at 0 and rises by one for each question, up to the largest Int. Nothing
   else changes it.
 
+**Answers that name a question**
+- If its edge or node has been withdrawn since the question was put, the answer is refused as out of
+  date and changes nothing, whatever the answer is and whatever else has happened since.
+- Otherwise it's accepted or refused by the same rules as one that names none, as long as
+  `question_count` hasn't reached the largest Int. Nothing but that withdrawal puts a question out of
+  date, not even a whole query.
+- A step numbers only the question that it puts, and a number that no question about that edge or node
+  has had is refused.
+
 **Revisions**
 - A revision sets one edge's optimistic cost. It changes nothing else about that edge, any other edge
   or any node, so every answer and open question stays.
@@ -220,7 +253,8 @@ ones. With node checks, that includes questions about nodes.
 - A refused answer or revision changes nothing. Nor does repeating an answer, revising an edge to the
   cost that it has, or withdrawing a node or an edge that has nothing to withdraw.
 - Steps, tentative routes, `withdraw_node` and `node_status` only refuse an unknown node, and
-  `withdraw` and `status` an unknown edge.
+  `withdraw` and `status` an unknown edge. `question_id` and `node_question_id` refuse exactly an edge
+  or a node that's unknown, or has never been asked about.
 - Each `Refusal` names a fault that the call really has, with the right node, edge and costs.
 
 **`find_route` and `find_route_with_nodes`,** whatever your checks answer, and even if they fail
@@ -240,8 +274,8 @@ program can say `must not panic` and `must terminate`. `stet add` still mentions
 terminate, since it doesn't try the claims that show they do.
 
 ### Where the proofs stop
-- They take your answers as true and up to date. A late answer to a withdrawn question counts like any
-  other, so it can put a route through an obstacle that has appeared since.
+- They take the answers that are accepted as true. It's up to you to withdraw what has changed, and to
+  name the question that your check was really for.
 - They take your optimistic costs on trust. One that's too high can hide a cheaper route, and is only
   noticed if that edge is answered.
 - They don't cover running out of memory, or say how long a call takes.
@@ -258,6 +292,7 @@ terminate, since it doesn't try the claims that show they do.
 - That a check can run a planner of its own.
 - That a repair keeps the rest of the search, after a node's answer or an edge's, and that the search's
   queue stays small.
+- That no final route crosses an obstacle that appears while eight checks are running.
 - That a thousand revisions add little to the next query's time, which test/revisions.sh measures.
 
 The tests compare steps and whole queries, with and without node checks, with a plain model on small
