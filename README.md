@@ -190,9 +190,23 @@ Those figures are from bench/main.stet, on a 300 by 300 grid with 358,202 edges 
 obstacles. Time depends greatly on where those lie. On a 708 by 708 grid, with 2 million edges, a
 query takes from 7 s with `:backward` to nearly 3 minutes with `:costliest`, in 260 MB.
 
+**Other maps take minutes, and `:bisect` doesn't always need the fewest checks.** These go from corner
+to corner of a grid with four neighbors, with optimistic costs of 100 and checks that take no time.
+
+| Map | Strategy | Checks | Search time |
+|-|-|-:|-:|
+| 400 by 400, a maze with one way through | `:bisect` | 131,636 | 536 s |
+| 1000 by 1000, a tenth of the nodes blocked at random | `:bisect` | 10,791 | 274 s |
+| The same | `:forward` | 2,248 | 30 s |
+| The same | `:backward` | 22,283 | 5 s |
+| 150 by 150, every true cost 110 | `:bisect` | all 44,700 | 32 s |
+
+The package suits a map where most edges cost just what you hoped, and checks are slow. Among small,
+scattered obstacles, try `:forward` for fewer checks, or `:backward` for less searching. No strategy
+is quick in a maze, or where every cost is above your estimate, so an ordinary search may do better.
+
 - An answer that's blocked, or above the optimistic cost, redoes the search beyond that node or edge.
-  If every answer is like that, time can grow with the square of the graph's size. A grid of 20,000
-  edges that all cost a tenth more than hoped has every edge checked, and takes 9 s.
+  If many answers are like that, time can grow with the square of the graph's size.
 - Each question reads the whole route, which adds up to about a second on a route of 10,000 edges,
   and 20 s on one of 50,000. With node checks it's about three times that.
 - The planner keeps only the latest query's search, so switching between queries costs a new search,
