@@ -249,8 +249,8 @@ ones. With node checks, that includes questions about nodes.
 - Otherwise it's accepted or refused by the same rules as one that names none, as long as
   `question_count` hasn't reached the largest Int. Nothing but that withdrawal puts a question out of
   date, not even a whole query.
-- A step numbers only the question that it puts, and a number that no question about that edge or node
-  has had is refused.
+- A step gives its question the next number for that edge or node, and numbers nothing else. Only steps
+  and whole queries give out numbers, and an answer that names any other number is refused.
 
 **Revisions**
 - A revision sets one edge's optimistic cost. It changes nothing else about that edge, any other edge
@@ -268,7 +268,7 @@ ones. With node checks, that includes questions about nodes.
   cost that it has, or withdrawing a node or an edge that has nothing to withdraw.
 - Steps, tentative routes, `withdraw_node` and `node_status` only refuse an unknown node, and
   `withdraw` and `status` an unknown edge. `question_id` and `node_question_id` refuse exactly an edge
-  or a node that's unknown, or has never been asked about.
+  or a node that's unknown, or has had no number given out.
 - Each `Refusal` names a fault that the call really has, with the right node, edge and costs.
 
 **`find_route` and `find_route_with_nodes`,** whatever your checks answer, and even if they fail
@@ -306,6 +306,7 @@ terminate, since it doesn't try the claims that show they do.
 - That a check can run a planner of its own.
 - That a repair keeps the rest of the search, after a node's answer or an edge's, and that the search's
   queue stays small.
+- That a whole query numbers its questions as steps would.
 - That no final route crosses an obstacle that appears while eight checks are running.
 - That a thousand revisions add little to the next query's time, which test/revisions.sh measures.
 

@@ -100,7 +100,10 @@ pub type Planner {
   claim every method except [withdraw] { @edge_questions.extends(old @edge_questions) }
   claim every method except [withdraw_node] { @node_questions.extends(old @node_questions) }
   claim every method except [next, next_with_nodes, find_route, find_route_with_nodes, ask] {
-    @question_count == old @question_count
+    @question_count == old @question_count and every subject: Int {
+      @edge_questions.put_count(subject) == (old @edge_questions).put_count(subject)
+        and @node_questions.put_count(subject) == (old @node_questions).put_count(subject)
+    }
   }
 
 // Refuses an edge that has a negative optimistic cost, or an end that isn't one of the nodes.
@@ -349,6 +352,7 @@ pub fn Planner.next(edit self, start: Int, goal: Int, strategy: Strategy = defau
     identical(@edge_questions, old @edge_questions)
   }
 
+  claim identical(@node_questions, old @node_questions)
   claim has_counted(self, old self, Int(succeeds and result is :check(_)))
   claim if succeeds { is_justified(result, old self, start, goal, strategy) }
   claim if succeeds and (old @roadmap).settles(start, goal, :edges) {

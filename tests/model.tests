@@ -523,6 +523,11 @@ fn Trial.act(edit self, action: Action) {
   }
 
   expect @planner.question_count == @model.question_count
+  if @model.questions.last() is some(put) { expect @planner.question_id(put.subject) == put.id }
+  if @model.node_questions.last() is some(put) {
+    expect @planner.node_question_id(put.subject) == put.id
+  }
+
   for edge in 0..edge_count {
     expect match @planner.status(edge) {
       :answered(answer) => @model.answers.get(edge) == answer
