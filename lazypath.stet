@@ -99,7 +99,14 @@ pub type Planner {
   // Only a withdrawal puts a question out of date, and nothing brings one back.
   claim every method except [withdraw] { @edge_questions.extends(old @edge_questions) }
   claim every method except [withdraw_node] { @node_questions.extends(old @node_questions) }
-  claim every method except [next, next_with_nodes, find_route, find_route_with_nodes, ask] {
+  claim every method except [
+    next,
+    next_with_nodes,
+    find_route,
+    find_route_with_nodes,
+    ask_edge,
+    ask_node,
+  ] {
     @question_count == old @question_count and every subject: Int {
       @edge_questions.put_count(subject) == (old @edge_questions).put_count(subject)
         and @node_questions.put_count(subject) == (old @node_questions).put_count(subject)
@@ -367,7 +374,7 @@ pub fn Planner.next(edit self, start: Int, goal: Int, strategy: Strategy = defau
   proof roadmap.best_is_furthest_along(@roadmap, route, start, goal, :edges)
 
   if strategies.choose(strategy, @roadmap, route.edges, @question_count) is some(edge) {
-    question = @ask(edge)
+    question = @ask_edge(edge)
     proof progress_keeps_best(old @roadmap, @roadmap, edge, route, start, goal, :edges)
     return :check(question)
   }
@@ -428,10 +435,8 @@ pub fn Planner.next_with_nodes(
   proof roadmap.best_is_furthest_along(@roadmap, route, start, goal, :nodes_and_edges)
 
   if strategies.choose_node(strategy, @roadmap, route.nodes, @question_count) is some(node) {
-    @set_node_status(node, :asked)
+    @ask_node(node)
     proof node_progress_keeps_best(old @roadmap, @roadmap, node, route, start, goal)
-    @node_questions.put(node)
-    @question_count = @question_count.saturating_add(1)
     return :check_node(node)
   }
 
@@ -439,7 +444,7 @@ pub fn Planner.next_with_nodes(
   nodes = route.nodes.filter(node => @roadmap.node_statuses[node] is :asked)
   if nodes.is_empty()
       and strategies.choose(strategy, @roadmap, route.edges, @question_count) is some(edge) {
-    question = @ask(edge)
+    question = @ask_edge(edge)
     proof progress_keeps_best(old @roadmap, @roadmap, edge, route, start, goal, :nodes_and_edges)
     return :check_edge(question)
   }
@@ -448,15 +453,24 @@ pub fn Planner.next_with_nodes(
   if nodes.is_empty() and edges.is_empty() { :found(route) } else { :waiting(nodes, edges) }
 }
 
-fn Planner.ask(edit self, edge: Int) -> Question {
+fn Planner.ask_edge(edit self, edge: Int) -> Question {
   proved require @roadmap.statuses.get(edge) == :unasked
+  claim @roadmap.has_update(old @roadmap, edge, :asked)
 
-  @roadmap.ask(edge)
-  if edit @search is some(search) { search.repair(@roadmap, edge, proof_only(old @roadmap)) }
+  @set_edge_status(edge, :asked)
   @edge_questions.put(edge)
   @question_count = @question_count.saturating_add(1)
   Edge { from, to, optimistic_cost, .. } = @roadmap.edges[edge]
   Question { edge, from, to, optimistic_cost }
+}
+
+fn Planner.ask_node(edit self, node: Int) {
+  proved require @roadmap.node_statuses.get(node) == :unasked
+  claim @roadmap.has_node_update(old @roadmap, node, :asked)
+
+  @set_node_status(node, :asked)
+  @node_questions.put(node)
+  @question_count = @question_count.saturating_add(1)
 }
 
 // Returns the route that's cheapest if every unchecked edge has its optimistic cost, or none if the
@@ -496,8 +510,8 @@ pub fn Planner.tentative_route_with_nodes(edit self, start: Int, goal: Int) -> R
 }
 
 fn Planner.best_route(edit self, start: Int, goal: Int, checks: Checks) -> Route? fails Refusal {
-  _ = @node_status(start)
-  _ = @node_status(goal)
+  @roadmap.refuse_unknown_node(start)
+  @roadmap.refuse_unknown_node(goal)
   var search = match @search.take() {
     some(last) if last.start == start and last.goal == goal and last.checks == checks => last
     else => Search(@roadmap, start, goal, checks)
@@ -519,8 +533,8 @@ pub fn Planner.answer(edit self, edge: Int, answer: Answer) fails Refusal {
   claim if fails or @roadmap == old @roadmap { identical(self, old self) }
 
   if @status(edge) == :answered(answer) { return }
-  @roadmap.answer(edge, answer)
-  if edit @search is some(search) { search.repair(@roadmap, edge, proof_only(old @roadmap)) }
+  @roadmap.refuse_bad_edge_answer(edge, answer)
+  @set_edge_status(edge, :answered(answer))
 }
 
 // Names the last question that was put about an edge. Call this straight after the step that asks,
@@ -535,7 +549,7 @@ pub fn Planner.question_id(self, edge: Int) -> QuestionId fails Refusal {
     succeeds and result.edge == edge and result.number == @edge_questions.put_count(edge)
   }
 
-  _ = @status(edge)
+  @roadmap.refuse_unknown_edge(edge)
   number = @edge_questions.latest(edge)
   if number == 0 { fail :unknown_question(edge) }
   QuestionId { edge, number }
@@ -562,7 +576,7 @@ pub fn Planner.answer_question(edit self, id: QuestionId, answer: Answer) fails 
 
   claim if fails or @roadmap == old @roadmap { identical(self, old self) }
 
-  _ = @status(id.edge)
+  @roadmap.refuse_unknown_edge(id.edge)
   match @edge_questions.standing(id.edge, id.number) {
     :never_put => fail :unknown_question(id.edge)
     :withdrawn => fail :out_of_date(id.edge)
@@ -580,8 +594,7 @@ pub fn Planner.withdraw(edit self, edge: Int) fails Refusal {
 
   if @status(edge) is :unasked { return }
   @edge_questions.withdraw(edge)
-  @roadmap.withdraw(edge)
-  if edit @search is some(search) { search.repair(@roadmap, edge, proof_only(old @roadmap)) }
+  @set_edge_status(edge, :unasked)
 }
 
 // Changes an edge's optimistic cost, and keeps its answer or its open question. It refuses a
@@ -627,10 +640,9 @@ pub fn Planner.answer_node(edit self, node: Int, answer: NodeAnswer) fails Refus
 
   claim if fails or @roadmap == old @roadmap { identical(self, old self) }
 
-  match @node_status(node) {
-    :answered(earlier) => if earlier != answer { fail :node_already_answered(node) }
-    :unasked | :asked => @set_node_status(node, :answered(answer))
-  }
+  if @node_status(node) == :answered(answer) { return }
+  @roadmap.refuse_bad_node_answer(node, answer)
+  @set_node_status(node, :answered(answer))
 }
 
 // The same as `question_id`, for a node.
@@ -644,7 +656,7 @@ pub fn Planner.node_question_id(self, node: Int) -> NodeQuestionId fails Refusal
     succeeds and result.node == node and result.number == @node_questions.put_count(node)
   }
 
-  _ = @node_status(node)
+  @roadmap.refuse_unknown_node(node)
   number = @node_questions.latest(node)
   if number == 0 { fail :unknown_node_question(node) }
   NodeQuestionId { node, number }
@@ -666,7 +678,7 @@ pub fn Planner.answer_node_question(edit self, id: NodeQuestionId, answer: NodeA
 
   claim if fails or @roadmap == old @roadmap { identical(self, old self) }
 
-  _ = @node_status(id.node)
+  @roadmap.refuse_unknown_node(id.node)
   match @node_questions.standing(id.node, id.number) {
     :never_put => fail :unknown_node_question(id.node)
     :withdrawn => fail :node_out_of_date(id.node)
@@ -698,9 +710,18 @@ pub fn Planner.node_status(self, node: Int) -> NodeStatus fails Refusal {
   @roadmap.node_status(node)
 }
 
+// Every change to a status goes through one of these two, which bring the search up to date.
+fn Planner.set_edge_status(edit self, edge: Int, status: Status) {
+  proved require @roadmap.allows_edge_status(edge, status)
+  proved require if status is :unasked { @edge_questions.has_none_current(edge) }
+  claim @roadmap.has_update(old @roadmap, edge, status)
+
+  @roadmap.set_edge_status(edge, status)
+  if edit @search is some(search) { search.repair(@roadmap, edge, proof_only(old @roadmap)) }
+}
+
 fn Planner.set_node_status(edit self, node: Int, status: NodeStatus) {
-  proved require @roadmap.has_node(node)
-  proved require if status is :asked { @roadmap.node_statuses[node] is :unasked }
+  proved require @roadmap.allows_node_status(node, status)
   proved require if status is :unasked { @node_questions.has_none_current(node) }
   claim @roadmap.has_node_update(old @roadmap, node, status)
 

@@ -21,7 +21,7 @@ test "nodes beyond the start get the start's bound" {
 
 test "answers are left out, since they may be withdrawn" {
   var roadmap = ring()
-  roadmap.answer(1, :blocked)
-  roadmap.answer(2, :cost(99))
+  roadmap.set_edge_status(1, :answered(:blocked))
+  roadmap.set_edge_status(2, :answered(:cost(99)))
   expect costs_to_goal(roadmap, 0, 3) == [70, 60, 40, 0]
 }

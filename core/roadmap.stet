@@ -110,12 +110,12 @@ pub fn Roadmap.new(node_count: Size, edges: [Edge]) -> Roadmap fails Refusal {
   }
 }
 
-pub fn Roadmap.node_status(self, node: Int) -> NodeStatus fails Refusal {
-  @node_statuses.get(node) else fail :unknown_node(node)
-}
-
 pub fn Roadmap.status(self, edge: Int) -> Status fails Refusal {
   @statuses.get(edge) else fail :unknown_edge(edge)
+}
+
+pub fn Roadmap.node_status(self, node: Int) -> NodeStatus fails Refusal {
+  @node_statuses.get(node) else fail :unknown_node(node)
 }
 
 // The least that an edge could cost, given its answer so far, or none if it's blocked.
@@ -145,34 +145,52 @@ pub fn Roadmap.is_on_track(self, edge: Int) -> Bool {
   @statuses[edge] is :asked or @statuses[edge] == :answered(:cost(@edges[edge].optimistic_cost))
 }
 
-pub fn Roadmap.ask(edit self, edge: Int) {
-  proved require @statuses.get(edge) == :unasked
+pub fn Roadmap.refuse_unknown_edge(self, edge: Int) fails Refusal {
+  claim succeeds == @has_edge(edge)
 
-  claim @has_update(old self, edge, :asked)
-
-  @statuses[edge] = :asked
+  if not 0 <= edge < @edges.size { fail :unknown_edge(edge) }
 }
 
-pub fn Roadmap.answer(edit self, edge: Int, answer: Answer) fails Refusal {
-  claim succeeds == (old self).accepts(edge, answer)
-  claim if succeeds { @has_update(old self, edge, :answered(answer)) } else { self == old self }
+pub fn Roadmap.refuse_unknown_node(self, node: Int) fails Refusal {
+  claim succeeds == @has_node(node)
 
-  status = @status(edge)
+  if not 0 <= node < @touching.size { fail :unknown_node(node) }
+}
+
+pub fn Roadmap.refuse_bad_edge_answer(self, edge: Int, answer: Answer) fails Refusal {
+  claim succeeds == @accepts(edge, answer)
+
+  @refuse_unknown_edge(edge)
   optimistic_cost = @edges[edge].optimistic_cost
   if answer is :cost(cost) and cost < optimistic_cost {
     fail :below_optimistic(edge, cost, optimistic_cost)
   }
 
-  if status is :answered(earlier) and earlier != answer { fail :already_answered(edge) }
-  @statuses[edge] = :answered(answer)
+  if @statuses[edge] is :answered(earlier) and earlier != answer { fail :already_answered(edge) }
 }
 
-pub fn Roadmap.withdraw(edit self, edge: Int) fails Refusal {
-  claim succeeds == (0 <= edge < @edges.size)
-  claim if succeeds { @has_update(old self, edge, :unasked) } else { self == old self }
+pub fn Roadmap.refuse_bad_node_answer(self, node: Int, answer: NodeAnswer) fails Refusal {
+  claim succeeds == @accepts_node_answer(node, answer)
 
-  if not 0 <= edge < @edges.size { fail :unknown_edge(edge) }
-  @statuses[edge] = :unasked
+  @refuse_unknown_node(node)
+  if @node_statuses[node] is :answered(earlier) and earlier != answer {
+    fail :node_already_answered(node)
+  }
+}
+
+// Records a question, an answer or a withdrawal. The caller has already refused a bad one.
+pub fn Roadmap.set_edge_status(edit self, edge: Int, status: Status) {
+  proved require @allows_edge_status(edge, status)
+  claim @has_update(old self, edge, status)
+
+  @statuses[edge] = status
+}
+
+pub fn Roadmap.set_node_status(edit self, node: Int, status: NodeStatus) {
+  proved require @allows_node_status(node, status)
+  claim @has_node_update(old self, node, status)
+
+  @node_statuses[node] = status
 }
 
 pub fn Roadmap.revise(edit self, edge: Int, optimistic_cost: Int) fails Refusal {
@@ -186,13 +204,6 @@ pub fn Roadmap.revise(edit self, edge: Int, optimistic_cost: Int) fails Refusal 
   }
 
   @edges[edge].optimistic_cost = optimistic_cost
-}
-
-pub fn Roadmap.set_node_status(edit self, node: Int, status: NodeStatus) {
-  proved require @has_node(node)
-  claim @has_node_update(old self, node, status)
-
-  @node_statuses[node] = status
 }
 
 // The package's claims are written in terms of the definitions below. None of them calls the code,
@@ -247,6 +258,29 @@ pub spec fn Roadmap.accepts(self, edge: Int, answer: Answer) -> Bool {
   0 <= edge < @edges.size
     and (if answer is :cost(cost) { cost >= @edges[edge].optimistic_cost })
     and (if @statuses[edge] is :answered(earlier) { answer == earlier })
+}
+
+pub spec fn Roadmap.accepts_node_answer(self, node: Int, answer: NodeAnswer) -> Bool {
+  0 <= node < @node_statuses.size
+    and (if @node_statuses[node] is :answered(earlier) { answer == earlier })
+}
+
+// Whether an edge may be given this status, whether by a withdrawal, a question or an answer.
+pub spec fn Roadmap.allows_edge_status(self, edge: Int, status: Status) -> Bool {
+  @has_edge(edge) and match status {
+    :unasked => true
+    :asked => @statuses[edge] is :unasked
+    :answered(answer) => @accepts(edge, answer)
+  }
+}
+
+// The same for a node.
+pub spec fn Roadmap.allows_node_status(self, node: Int, status: NodeStatus) -> Bool {
+  @has_node(node) and match status {
+    :unasked => true
+    :asked => @node_statuses[node] is :unasked
+    :answered(answer) => @accepts_node_answer(node, answer)
+  }
 }
 
 pub spec fn Roadmap.accepts_revision(self, edge: Int, optimistic_cost: Int) -> Bool {

@@ -11,6 +11,12 @@ test "an optimistic cost can be zero, but not negative" {
   expect Roadmap(2, [free, Edge { ..free, optimistic_cost: -1 }]) fails :negative_cost(1)
 }
 
+// Records an answer as the planner does, unless it's refused.
+fn Roadmap.answer(edit self, edge: Int, answer: Answer) {
+  @refuse_bad_edge_answer(edge, answer)
+  @set_edge_status(edge, :answered(answer))
+}
+
 test "a true cost below the optimistic one is refused" {
   var roadmap = one_edge()
   expect roadmap.answer(0, :cost(9)) fails :below_optimistic(0, 9, 10)
@@ -25,7 +31,7 @@ test "an answer can be repeated, but only changed once it's withdrawn" {
   expect roadmap.answer(0, :cost(12)) fails :already_answered(0)
   expect roadmap.status(0) == :answered(answer)
 
-  roadmap.withdraw(0)
+  roadmap.set_edge_status(0, :unasked)
   expect roadmap.status(0) == :unasked
   roadmap.answer(0, :cost(12))
   expect roadmap.status(0) == :answered(:cost(12))
@@ -36,5 +42,5 @@ test "an edge that doesn't exist is refused" {
   var roadmap = one_edge()
   expect roadmap.status(edge) fails :unknown_edge(_)
   expect roadmap.answer(edge, :blocked) fails :unknown_edge(_)
-  expect roadmap.withdraw(edge) fails :unknown_edge(_)
+  expect roadmap.refuse_unknown_edge(edge) fails :unknown_edge(_)
 }

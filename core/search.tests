@@ -1,4 +1,4 @@
-import ./roadmap { Answer, Edge }
+import ./roadmap { Edge, Status }
 
 fn two_way(node_count: Size, edges: [(Int, Int, Int)]) -> Roadmap {
   Roadmap(node_count, edges.map(((from, to, optimistic_cost)) => Edge {
@@ -23,16 +23,16 @@ expect best(two_way(3, [(0, 1, 1)]), 0, 2) is none
 
 test "an answer takes the place of the optimistic cost" {
   var roadmap = diamond()
-  roadmap.answer(0, :cost(19))
+  roadmap.set_edge_status(0, :answered(:cost(19)))
   expect best(roadmap, 0, 3)?.cost == 29
-  roadmap.answer(1, :blocked)
+  roadmap.set_edge_status(1, :answered(:blocked))
   expect best(roadmap, 0, 3) == Route { nodes: [0, 2, 3], edges: [2, 3], cost: 30 }
 }
 
 test "of two routes that tie, the one that needs fewer checks wins" {
   checked = each(0..4)
   var roadmap = two_way(4, [(0, 1, 5), (1, 3, 5), (0, 2, 5), (2, 3, 5)])
-  roadmap.answer(checked, :cost(5))
+  roadmap.set_edge_status(checked, :answered(:cost(5)))
   expect best(roadmap, 0, 3) is some(route) and route.edges.has(checked)
 }
 
@@ -51,9 +51,9 @@ test "a route can cost more than an Int holds" {
   expect best(two_way(3, [(0, 1, most), (1, 2, most)]), 0, 2)?.cost == i128(most) * 2
 }
 
-// Gives or withdraws an answer, and repairs the search.
-fn change(edit search: Search, edit roadmap: Roadmap, edge: Int, answer: Answer?) {
-  if answer is some(given) { roadmap.answer(edge, given) } else { roadmap.withdraw(edge) }
+// Sets an edge's status, and repairs the search.
+fn change_edge(edit search: Search, edit roadmap: Roadmap, edge: Int, status: Status) {
+  roadmap.set_edge_status(edge, status)
   search.repair(roadmap, edge, proof_only(old roadmap))
 }
 
@@ -62,22 +62,22 @@ test "a repair keeps the labels that didn't rely on the edge" {
   var search = Search(roadmap, 0, 4)
   expect search.best_route(roadmap)?.cost == 4
 
-  change(edit search, edit roadmap, 2, :blocked)
+  change_edge(edit search, edit roadmap, 2, :answered(:blocked))
   expect [0, 1, 2].all(node => search.frontier.is_closed(node))
   expect search.frontier.labels[3] is none
   expect search.best_route(roadmap)?.cost == 7
 
-  change(edit search, edit roadmap, 2, none)
+  change_edge(edit search, edit roadmap, 2, :unasked)
   expect search.best_route(roadmap)?.cost == 4
 }
 
 test "a cycle that costs nothing doesn't keep itself reachable" {
   var roadmap = two_way(5, [(0, 1, 1), (1, 2, 0), (2, 3, 0), (3, 1, 0), (3, 4, 1)])
-  for edge in 1..=3 { roadmap.answer(edge, :cost(0)) }
+  for edge in 1..=3 { roadmap.set_edge_status(edge, :answered(:cost(0))) }
   var search = Search(roadmap, 0, 4)
   expect search.best_route(roadmap)?.cost == 2
 
-  change(edit search, edit roadmap, 0, :blocked)
+  change_edge(edit search, edit roadmap, 0, :answered(:blocked))
   expect search.best_route(roadmap) is none
 }
 
@@ -85,10 +85,10 @@ test "confirming the best route's edges needs no more searching" {
   var roadmap = diamond()
   var search = Search(roadmap, 0, 3)
   route = search.best_route(roadmap)
-  change(edit search, edit roadmap, 0, :cost(10))
+  change_edge(edit search, edit roadmap, 0, :answered(:cost(10)))
   expect search.route == route
 
-  change(edit search, edit roadmap, 1, :cost(11))
+  change_edge(edit search, edit roadmap, 1, :answered(:cost(11)))
   expect search.route is none
 }
 

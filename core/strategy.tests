@@ -15,7 +15,7 @@ fn line() -> Roadmap {
 fn asking_order(strategy: Strategy) -> List<Int> {
   var roadmap = line(), order = List<Int>()
   while choose(strategy, roadmap, route, order.size) is some(edge) {
-    roadmap.ask(edge)
+    roadmap.set_edge_status(edge, :asked)
     order.push(edge)
   }
 
