@@ -4,8 +4,24 @@
 // Nodes are numbered from 0, and an edge's number is its position in the list given to Planner.
 // Every query avoids the nodes that are answered as blocked. Only the calls whose names end in
 // `with_nodes` ask about nodes, or wait for them.
+//
+// This file has the public types, and then every public call, in this order:
+//
+//   A planner        new
+//   Whole queries    find_route, find_route_with_nodes
+//   Single steps     next, next_with_nodes, tentative_route, tentative_route_with_nodes
+//   Answers          answer, answer_node
+//   Named answers    question_id, node_question_id, answer_question, answer_node_question
+//   Changes          withdraw, withdraw_node, revise
+//   What's known     status, node_status
+//
+// Each call begins with its claims, which say what's proved of it. planner/ has the private
+// helpers, and the terms that those claims use. `stet doc lazypath.stet --code` prints the calls
+// alone.
 
 pub module
+
+part planner/helpers, planner/refusal_terms, planner/step_terms, planner/whole_query_terms
 
 must not panic
 
@@ -326,18 +342,6 @@ pub fn Planner.find_route_with_nodes<E>(
   }
 }
 
-// Claims can't name a closure's calls, so a whole query makes them all through these two. They take
-// self so that claims can say what was known at the time.
-fn Planner.consult<E>(self, question: Question, check: fn(Question) -> Answer fails E) -> Answer
-    fails E {
-  check(question)
-}
-
-fn Planner.consult_node<E>(self, node: Int, check: fn(Int) -> NodeAnswer fails E) -> NodeAnswer
-    fails E {
-  check(node)
-}
-
 // Says what to do next to get from start to goal. Each question is put only once, so answer it or
 // withdraw it. Until you do, further calls propose the best route's other edges.
 pub fn Planner.next(edit self, start: Int, goal: Int, strategy: Strategy = default_strategy) -> Step
@@ -453,26 +457,6 @@ pub fn Planner.next_with_nodes(
   if nodes.is_empty() and edges.is_empty() { :found(route) } else { :waiting(nodes, edges) }
 }
 
-fn Planner.ask_edge(edit self, edge: Int) -> Question {
-  proved require @roadmap.statuses.get(edge) == :unasked
-  claim @roadmap.has_update(old @roadmap, edge, :asked)
-
-  @set_edge_status(edge, :asked)
-  @edge_questions.put(edge)
-  @question_count = @question_count.saturating_add(1)
-  Edge { from, to, optimistic_cost, .. } = @roadmap.edges[edge]
-  Question { edge, from, to, optimistic_cost }
-}
-
-fn Planner.ask_node(edit self, node: Int) {
-  proved require @roadmap.node_statuses.get(node) == :unasked
-  claim @roadmap.has_node_update(old @roadmap, node, :asked)
-
-  @set_node_status(node, :asked)
-  @node_questions.put(node)
-  @question_count = @question_count.saturating_add(1)
-}
-
 // Returns the route that's cheapest if every unchecked edge has its optimistic cost, or none if the
 // goal is unreachable. It may turn out to be blocked, but no final route will cost less.
 pub fn Planner.tentative_route(edit self, start: Int, goal: Int) -> Route? fails Refusal {
@@ -509,19 +493,6 @@ pub fn Planner.tentative_route_with_nodes(edit self, start: Int, goal: Int) -> R
   @best_route(start, goal, :nodes_and_edges)
 }
 
-fn Planner.best_route(edit self, start: Int, goal: Int, checks: Checks) -> Route? fails Refusal {
-  @roadmap.refuse_unknown_node(start)
-  @roadmap.refuse_unknown_node(goal)
-  var search = match @search.take() {
-    some(last) if last.start == start and last.goal == goal and last.checks == checks => last
-    else => Search(@roadmap, start, goal, checks)
-  }
-
-  route = search.best_route(@roadmap)
-  @search = search
-  route
-}
-
 // Records an edge's true cost, or that it's blocked, whether or not you were asked. It refuses a
 // cost below the optimistic one, and an answer that differs from one that hasn't been withdrawn.
 // It can't tell that an answer is out of date, as `answer_question` can.
@@ -535,6 +506,23 @@ pub fn Planner.answer(edit self, edge: Int, answer: Answer) fails Refusal {
   if @status(edge) == :answered(answer) { return }
   @roadmap.refuse_bad_edge_answer(edge, answer)
   @set_edge_status(edge, :answered(answer))
+}
+
+// Records that a node is clear or blocked, whether or not you were asked. It refuses an answer that
+// differs from one that hasn't been withdrawn. The node's edges keep their own answers.
+pub fn Planner.answer_node(edit self, node: Int, answer: NodeAnswer) fails Refusal {
+  claim terminates
+  claim match (old @roadmap).node_statuses.get(node) {
+    none => fails :unknown_node(node)
+    some(:answered(earlier)) if earlier != answer => fails :node_already_answered(node)
+    else => succeeds and @roadmap.has_node_update(old @roadmap, node, :answered(answer))
+  }
+
+  claim if fails or @roadmap == old @roadmap { identical(self, old self) }
+
+  if @node_status(node) == :answered(answer) { return }
+  @roadmap.refuse_bad_node_answer(node, answer)
+  @set_node_status(node, :answered(answer))
 }
 
 // Names the last question that was put about an edge. Call this straight after the step that asks,
@@ -553,6 +541,23 @@ pub fn Planner.question_id(self, edge: Int) -> QuestionId fails Refusal {
   number = @edge_questions.latest(edge)
   if number == 0 { fail :unknown_question(edge) }
   QuestionId { edge, number }
+}
+
+// The same as `question_id`, for a node.
+pub fn Planner.node_question_id(self, node: Int) -> NodeQuestionId fails Refusal {
+  claim terminates
+  claim if not @roadmap.has_node(node) {
+    fails :unknown_node(node)
+  } else if @node_questions.put_count(node) == 0 {
+    fails :unknown_node_question(node)
+  } else {
+    succeeds and result.node == node and result.number == @node_questions.put_count(node)
+  }
+
+  @roadmap.refuse_unknown_node(node)
+  number = @node_questions.latest(node)
+  if number == 0 { fail :unknown_node_question(node) }
+  NodeQuestionId { node, number }
 }
 
 // The same as `answer`, for the question that you name. It refuses one that was never put, and one
@@ -584,6 +589,30 @@ pub fn Planner.answer_question(edit self, id: QuestionId, answer: Answer) fails 
   }
 }
 
+// The same as `answer_question`, for a node.
+pub fn Planner.answer_node_question(edit self, id: NodeQuestionId, answer: NodeAnswer)
+    fails Refusal {
+  claim terminates
+  claim match (old @roadmap).node_statuses.get(id.node) {
+    none => fails :unknown_node(id.node)
+    some(_) if (old @node_questions).is_withdrawn(id.node, id.number) =>
+      fails :node_out_of_date(id.node)
+    some(_) if not (old @node_questions).is_current(id.node, id.number) =>
+      fails :unknown_node_question(id.node)
+    some(:answered(earlier)) if earlier != answer => fails :node_already_answered(id.node)
+    else => succeeds and @roadmap.has_node_update(old @roadmap, id.node, :answered(answer))
+  }
+
+  claim if fails or @roadmap == old @roadmap { identical(self, old self) }
+
+  @roadmap.refuse_unknown_node(id.node)
+  match @node_questions.standing(id.node, id.number) {
+    :never_put => fail :unknown_node_question(id.node)
+    :withdrawn => fail :node_out_of_date(id.node)
+    :current => @answer_node(id.node, answer)
+  }
+}
+
 // Forgets an edge's answer, or a question that you won't answer, so that it can be asked again.
 pub fn Planner.withdraw(edit self, edge: Int) fails Refusal {
   claim terminates
@@ -595,6 +624,19 @@ pub fn Planner.withdraw(edit self, edge: Int) fails Refusal {
   if @status(edge) is :unasked { return }
   @edge_questions.withdraw(edge)
   @set_edge_status(edge, :unasked)
+}
+
+// Forgets a node's answer, or a question that you won't answer, so that it can be asked again.
+pub fn Planner.withdraw_node(edit self, node: Int) fails Refusal {
+  claim terminates
+  claim if @roadmap.has_node(node) { succeeds } else { fails :unknown_node(node) }
+  claim if succeeds { @roadmap.has_node_update(old @roadmap, node, :unasked) }
+  claim if succeeds { @node_questions.has_withdrawn(old @node_questions, node) }
+  claim if fails or @roadmap == old @roadmap { identical(self, old self) }
+
+  if @node_status(node) is :unasked { return }
+  @node_questions.withdraw(node)
+  @set_node_status(node, :unasked)
 }
 
 // Changes an edge's optimistic cost, and keeps its answer or its open question. It refuses a
@@ -628,77 +670,6 @@ pub fn Planner.status(self, edge: Int) -> Status fails Refusal {
   @roadmap.status(edge)
 }
 
-// Records that a node is clear or blocked, whether or not you were asked. It refuses an answer that
-// differs from one that hasn't been withdrawn. The node's edges keep their own answers.
-pub fn Planner.answer_node(edit self, node: Int, answer: NodeAnswer) fails Refusal {
-  claim terminates
-  claim match (old @roadmap).node_statuses.get(node) {
-    none => fails :unknown_node(node)
-    some(:answered(earlier)) if earlier != answer => fails :node_already_answered(node)
-    else => succeeds and @roadmap.has_node_update(old @roadmap, node, :answered(answer))
-  }
-
-  claim if fails or @roadmap == old @roadmap { identical(self, old self) }
-
-  if @node_status(node) == :answered(answer) { return }
-  @roadmap.refuse_bad_node_answer(node, answer)
-  @set_node_status(node, :answered(answer))
-}
-
-// The same as `question_id`, for a node.
-pub fn Planner.node_question_id(self, node: Int) -> NodeQuestionId fails Refusal {
-  claim terminates
-  claim if not @roadmap.has_node(node) {
-    fails :unknown_node(node)
-  } else if @node_questions.put_count(node) == 0 {
-    fails :unknown_node_question(node)
-  } else {
-    succeeds and result.node == node and result.number == @node_questions.put_count(node)
-  }
-
-  @roadmap.refuse_unknown_node(node)
-  number = @node_questions.latest(node)
-  if number == 0 { fail :unknown_node_question(node) }
-  NodeQuestionId { node, number }
-}
-
-// The same as `answer_question`, for a node.
-pub fn Planner.answer_node_question(edit self, id: NodeQuestionId, answer: NodeAnswer)
-    fails Refusal {
-  claim terminates
-  claim match (old @roadmap).node_statuses.get(id.node) {
-    none => fails :unknown_node(id.node)
-    some(_) if (old @node_questions).is_withdrawn(id.node, id.number) =>
-      fails :node_out_of_date(id.node)
-    some(_) if not (old @node_questions).is_current(id.node, id.number) =>
-      fails :unknown_node_question(id.node)
-    some(:answered(earlier)) if earlier != answer => fails :node_already_answered(id.node)
-    else => succeeds and @roadmap.has_node_update(old @roadmap, id.node, :answered(answer))
-  }
-
-  claim if fails or @roadmap == old @roadmap { identical(self, old self) }
-
-  @roadmap.refuse_unknown_node(id.node)
-  match @node_questions.standing(id.node, id.number) {
-    :never_put => fail :unknown_node_question(id.node)
-    :withdrawn => fail :node_out_of_date(id.node)
-    :current => @answer_node(id.node, answer)
-  }
-}
-
-// Forgets a node's answer, or a question that you won't answer, so that it can be asked again.
-pub fn Planner.withdraw_node(edit self, node: Int) fails Refusal {
-  claim terminates
-  claim if @roadmap.has_node(node) { succeeds } else { fails :unknown_node(node) }
-  claim if succeeds { @roadmap.has_node_update(old @roadmap, node, :unasked) }
-  claim if succeeds { @node_questions.has_withdrawn(old @node_questions, node) }
-  claim if fails or @roadmap == old @roadmap { identical(self, old self) }
-
-  if @node_status(node) is :unasked { return }
-  @node_questions.withdraw(node)
-  @set_node_status(node, :unasked)
-}
-
 pub fn Planner.node_status(self, node: Int) -> NodeStatus fails Refusal {
   claim terminates
   claim if @roadmap.node_statuses.get(node) is some(status) {
@@ -708,196 +679,4 @@ pub fn Planner.node_status(self, node: Int) -> NodeStatus fails Refusal {
   }
 
   @roadmap.node_status(node)
-}
-
-// Every change to a status goes through one of these two, which bring the search up to date.
-fn Planner.set_edge_status(edit self, edge: Int, status: Status) {
-  proved require @roadmap.allows_edge_status(edge, status)
-  proved require if status is :unasked { @edge_questions.has_none_current(edge) }
-  claim @roadmap.has_update(old @roadmap, edge, status)
-
-  @roadmap.set_edge_status(edge, status)
-  if edit @search is some(search) { search.repair(@roadmap, edge, proof_only(old @roadmap)) }
-}
-
-fn Planner.set_node_status(edit self, node: Int, status: NodeStatus) {
-  proved require @roadmap.allows_node_status(node, status)
-  proved require if status is :unasked { @node_questions.has_none_current(node) }
-  claim @roadmap.has_node_update(old @roadmap, node, status)
-
-  earlier = @roadmap.node_statuses[node]
-  @roadmap.set_node_status(node, status)
-  if edit @search is some(search) {
-    search.repair_node(@roadmap, node, earlier, proof_only(old @roadmap))
-  }
-}
-
-spec fn is_justified(
-  step: Step,
-  planner: Planner,
-  start: Int,
-  goal: Int,
-  strategy: Strategy,
-) -> Bool {
-  known = planner.roadmap
-  match step {
-    :check(question) => is_due(question, planner, start, goal, strategy, :edges)
-    :waiting(edges) => is_held_up(known, start, goal, edges)
-    :found(route) => known.is_final(route, start, goal, :edges) and has_no_repeats(route.nodes)
-    :unreachable => known.is_unreachable(start, goal)
-  }
-}
-
-spec fn is_justified_with_nodes(
-  step: StepWithNodes,
-  planner: Planner,
-  start: Int,
-  goal: Int,
-  strategy: Strategy,
-) -> Bool {
-  known = planner.roadmap
-  match step {
-    :check_node(node) => any route: Route {
-      known.is_best(route, start, goal, :nodes_and_edges)
-        and route.nodes.has(node)
-        and strategies.prescribes_node(strategy, known, route.nodes, planner.question_count, node)
-    }
-    :check_edge(question) => is_due(question, planner, start, goal, strategy, :nodes_and_edges)
-    :waiting(nodes, edges) => is_held_up_with_nodes(known, start, goal, nodes, edges)
-    :found(route) =>
-      known.is_final(route, start, goal, :nodes_and_edges) and has_no_repeats(route.nodes)
-    :unreachable => known.is_unreachable(start, goal)
-  }
-}
-
-// Whether a question is about the edge that the strategy picks from a best route, which lacks no
-// node's answer.
-spec fn is_due(
-  question: Question,
-  planner: Planner,
-  start: Int,
-  goal: Int,
-  strategy: Strategy,
-  checks: Checks,
-) -> Bool {
-  known = planner.roadmap
-  known.edges.get(question.edge) is some(edge)
-    and (question.from, question.to) == (edge.from, edge.to)
-    and question.optimistic_cost == edge.optimistic_cost
-    and any route: Route {
-      known.is_best(route, start, goal, checks)
-        and route.edges.has(question.edge)
-        and known.are_cleared(route.nodes, checks)
-        and strategies.prescribes(
-          strategy, known, route.edges, planner.question_count, question.edge,
-        )
-    }
-}
-
-spec fn names_unknown_end(refusal: Refusal, known: Roadmap, start: Int, goal: Int) -> Bool {
-  refusal is :unknown_node(node) and (node == start or node == goal) and not known.has_node(node)
-}
-
-spec fn names_fault_in_answer(refusal: Refusal, known: Roadmap, edge: Int, answer: Answer) -> Bool {
-  link = known.edges.get(edge) else return refusal == :unknown_edge(edge)
-  if answer is :cost(cost) and cost < link.optimistic_cost {
-    refusal == :below_optimistic(edge, cost, link.optimistic_cost)
-  } else {
-    refusal == :already_answered(edge)
-      and known.statuses.get(edge) is some(:answered(earlier))
-      and earlier != answer
-  }
-}
-
-spec fn names_fault_in_revision(
-  refusal: Refusal,
-  known: Roadmap,
-  edge: Int,
-  optimistic_cost: Int,
-) -> Bool {
-  status = known.statuses.get(edge) else return refusal == :unknown_edge(edge)
-  if optimistic_cost < 0 { return refusal == :negative_cost(edge) }
-  status is :answered(:cost(cost))
-    and cost < optimistic_cost
-    and refusal == :below_optimistic(edge, cost, optimistic_cost)
-}
-
-// Whether a best route lacks the answers for just these edges, and all of them have been asked for.
-spec fn is_held_up(known: Roadmap, start: Int, goal: Int, edges: [Int]) -> Bool {
-  edges.size > 0
-    and (every edge in edges { known.statuses.get(edge) == :asked })
-    and any route: Route {
-      known.is_best(route, start, goal, :edges)
-        and edges == route.edges.filter(edge => known.needs_check(edge))
-    }
-}
-
-// Whether these are a best route's open questions, and nothing else on it may be asked about yet.
-spec fn is_held_up_with_nodes(
-  known: Roadmap,
-  start: Int,
-  goal: Int,
-  nodes: [Int],
-  edges: [Int],
-) -> Bool {
-  nodes.size + edges.size > 0 and any route: Route {
-    known.is_best(route, start, goal, :nodes_and_edges)
-      and nodes == route.nodes.filter(node => known.node_needs_check(node))
-      and edges == route.edges.filter(edge => known.statuses.get(edge) == :asked)
-      and (every node in nodes { known.node_statuses.get(node) == :asked })
-      and (nodes.size > 0 or every edge in route.edges { known.statuses.get(edge) != :unasked })
-  }
-}
-
-// Whether the edge check's answers are recorded, apart from one that had to be refused, and no
-// other edge has changed but the one that's being asked about.
-spec fn has_recorded(now: Roadmap, earlier: Roadmap, pending: Int?) -> Bool {
-  now.edges == earlier.edges
-    and (every Planner.consult(_, question) returned answer {
-      now.statuses.get(question.edge)
-        == if earlier.accepts(question.edge, answer) {
-          Status.answered(answer)
-        } else {
-          Status.unasked
-        }
-    })
-    and every edge, status in earlier.statuses {
-      now.statuses.get(edge) == status
-        or pending == edge
-        or any Planner.consult(_, question) returned _ { question.edge == edge }
-    }
-}
-
-// The same for the node check, whose answers are never refused.
-spec fn has_recorded_nodes(now: Roadmap, earlier: Roadmap, pending: Int?) -> Bool {
-  now.node_count() == earlier.node_count()
-    and (every Planner.consult_node(_, node) returned answer {
-      now.node_statuses.get(node) == NodeStatus.answered(answer)
-    })
-    and every node, status in earlier.node_statuses {
-      now.node_statuses.get(node) == status
-        or pending == node
-        or any Planner.consult_node(_, asked) returned _ { asked == node }
-    }
-}
-
-// Whether the edge check has failed, or given an answer that has to be refused.
-spec fn has_gone_wrong(earlier: Roadmap) -> Bool {
-  Planner.consult failed _
-    or any Planner.consult(_, question) returned answer {
-      not earlier.accepts(question.edge, answer)
-    }
-}
-
-spec fn has_either_gone_wrong(earlier: Roadmap) -> Bool {
-  Planner.consult_node failed _ or has_gone_wrong(earlier)
-}
-
-spec fn keeps_questions(now: Planner, earlier: Planner) -> Bool {
-  now.edge_questions.extends(earlier.edge_questions)
-    and now.node_questions.extends(earlier.node_questions)
-}
-
-spec fn has_counted(now: Planner, earlier: Planner, questions: Int) -> Bool {
-  now.question_count == min(earlier.question_count + questions, Int.max_value())
 }
