@@ -15,9 +15,8 @@
 //   Changes          withdraw, withdraw_node, revise
 //   What's known     status, node_status
 //
-// Each call begins with its claims, which say what's proved of it. planner/ has the private
-// helpers, and the terms that those claims use. `stet doc lazypath.stet --code` prints the calls
-// alone.
+// Each call begins with its claims, which say what's proved of it. To read the calls without them,
+// run `stet doc lazypath.stet --code`. The private helpers and the claims' terms are in planner/.
 
 pub module
 
@@ -174,13 +173,7 @@ pub fn Planner.find_route<E>(
   strategy: Strategy = default_strategy,
 ) -> Route? fails Refusal | Unanswered | E {
   claim @roadmap.extends(old @roadmap)
-  claim if succeeds {
-    if result is some(route) {
-      @roadmap.is_final(route, start, goal, :edges) and has_no_repeats(route.nodes)
-    } else {
-      @roadmap.is_unreachable(start, goal)
-    }
-  }
+  claim if succeeds { is_verdict(result, @roadmap, start, goal, :edges) }
 
   // Each question is the one that `next` has just put, about a route that's best at that moment.
   claim before Planner.consult(now, question) {
@@ -191,9 +184,7 @@ pub fn Planner.find_route<E>(
 
   // No edge is asked about twice, whether the first time was before this call or in it.
   claim before Planner.consult(_, question) {
-    (old @roadmap).statuses.get(question.edge) == :unasked
-      and not has_gone_wrong(old @roadmap)
-      and every Planner.consult(_, earlier) returned _ { earlier.edge != question.edge }
+    is_new_edge(question.edge, old @roadmap) and not has_gone_wrong(old @roadmap)
   }
 
   claim if (old @roadmap).settles(start, goal, :edges) { Planner.consult never called }
@@ -210,17 +201,12 @@ pub fn Planner.find_route<E>(
       or fails Unanswered(_))
   claim if fails Unanswered { edges } { is_held_up(@roadmap, start, goal, edges) }
   claim if fails Refusal(refusal) and not Planner.consult failed _ {
-    names_unknown_end(refusal, @roadmap, start, goal)
-      or any Planner.consult(_, question) returned answer {
-        names_fault_in_answer(refusal, old @roadmap, question.edge, answer)
-      }
+    names_unknown_end(refusal, @roadmap, start, goal) or names_fault_in_check(refusal, old @roadmap)
   }
 
   loop {
-    decreases @roadmap.statuses.count(status => status is :unasked)
-    invariant has_recorded(@roadmap, old @roadmap, none) and not has_gone_wrong(old @roadmap)
-    invariant has_counted(self, old self, Planner.consult.calls.size)
-    invariant if (old @roadmap).settles(start, goal, :edges) { @roadmap == old @roadmap }
+    decreases unasked_count(@roadmap)
+    invariant is_under_way(self, old self, start, goal)
 
     match @next(start, goal, strategy) {
       :check(question) => @answer(question.edge, @consult(question, check)) catch failure {
@@ -245,13 +231,7 @@ pub fn Planner.find_route_with_nodes<E>(
   strategy: Strategy = default_strategy,
 ) -> Route? fails Refusal | UnansweredWithNodes | E {
   claim @roadmap.extends(old @roadmap)
-  claim if succeeds {
-    if result is some(route) {
-      @roadmap.is_final(route, start, goal, :nodes_and_edges) and has_no_repeats(route.nodes)
-    } else {
-      @roadmap.is_unreachable(start, goal)
-    }
-  }
+  claim if succeeds { is_verdict(result, @roadmap, start, goal, :nodes_and_edges) }
 
   // Each question is the one that a step has just put, about a route that's best at that moment.
   claim before Planner.consult_node(now, node) {
@@ -270,15 +250,11 @@ pub fn Planner.find_route_with_nodes<E>(
 
   // Nothing is asked about twice, whether the first time was before this call or in it.
   claim before Planner.consult_node(_, node) {
-    (old @roadmap).node_statuses.get(node) == :unasked
-      and not has_either_gone_wrong(old @roadmap)
-      and every Planner.consult_node(_, earlier) returned _ { earlier != node }
+    is_new_node(node, old @roadmap) and not has_either_gone_wrong(old @roadmap)
   }
 
   claim before Planner.consult(_, question) {
-    (old @roadmap).statuses.get(question.edge) == :unasked
-      and not has_either_gone_wrong(old @roadmap)
-      and every Planner.consult(_, earlier) returned _ { earlier.edge != question.edge }
+    is_new_edge(question.edge, old @roadmap) and not has_either_gone_wrong(old @roadmap)
   }
 
   claim if (old @roadmap).settles(start, goal, :nodes_and_edges) {
@@ -303,25 +279,12 @@ pub fn Planner.find_route_with_nodes<E>(
   claim if fails Refusal(refusal)
       and not Planner.consult_node failed _
       and not Planner.consult failed _ {
-    names_unknown_end(refusal, @roadmap, start, goal)
-      or any Planner.consult(_, question) returned answer {
-        names_fault_in_answer(refusal, old @roadmap, question.edge, answer)
-      }
+    names_unknown_end(refusal, @roadmap, start, goal) or names_fault_in_check(refusal, old @roadmap)
   }
 
   loop {
-    decreases @roadmap.node_statuses.count(status => status is :unasked)
-      + @roadmap.statuses.count(status => status is :unasked)
-    invariant has_recorded(@roadmap, old @roadmap, none)
-      and has_recorded_nodes(@roadmap, old @roadmap, none)
-    invariant not has_either_gone_wrong(old @roadmap)
-    invariant keeps_questions(self, old self)
-    invariant has_counted(
-      self,
-      old self,
-      Planner.consult_node.calls.size + Planner.consult.calls.size,
-    )
-    invariant if (old @roadmap).settles(start, goal, :nodes_and_edges) { @roadmap == old @roadmap }
+    decreases unasked_count(@roadmap)
+    invariant is_under_way_with_nodes(self, old self, start, goal)
 
     match @next_with_nodes(start, goal, strategy) {
       :check_node(node) => @answer_node(node, @consult_node(node, check_node)) catch failure {
@@ -464,13 +427,7 @@ pub fn Planner.tentative_route(edit self, start: Int, goal: Int) -> Route? fails
   claim succeeds == (@roadmap.has_node(start) and @roadmap.has_node(goal))
   claim if fails refusal { names_unknown_end(refusal, @roadmap, start, goal) }
   claim @roadmap == old @roadmap
-  claim if succeeds {
-    if result is some(route) {
-      @roadmap.is_best(route, start, goal, :edges)
-    } else {
-      @roadmap.is_unreachable(start, goal)
-    }
-  }
+  claim if succeeds { is_tentative(result, @roadmap, start, goal, :edges) }
 
   @best_route(start, goal, :edges)
 }
@@ -483,11 +440,7 @@ pub fn Planner.tentative_route_with_nodes(edit self, start: Int, goal: Int) -> R
   claim if fails refusal { names_unknown_end(refusal, @roadmap, start, goal) }
   claim @roadmap == old @roadmap
   claim if succeeds {
-    if result is some(route) {
-      @roadmap.is_best(route, start, goal, :nodes_and_edges)
-    } else {
-      @roadmap.is_unreachable(start, goal)
-    }
+    is_tentative(result, @roadmap, start, goal, :nodes_and_edges)
   }
 
   @best_route(start, goal, :nodes_and_edges)
@@ -659,6 +612,7 @@ pub fn Planner.revise(edit self, edge: Int, optimistic_cost: Int) fails Refusal 
   @search = none
 }
 
+// Says whether an edge is unasked, has an open question or has an answer.
 pub fn Planner.status(self, edge: Int) -> Status fails Refusal {
   claim terminates
   claim if @roadmap.statuses.get(edge) is some(status) {
@@ -670,6 +624,7 @@ pub fn Planner.status(self, edge: Int) -> Status fails Refusal {
   @roadmap.status(edge)
 }
 
+// The same for a node.
 pub fn Planner.node_status(self, node: Int) -> NodeStatus fails Refusal {
   claim terminates
   claim if @roadmap.node_statuses.get(node) is some(status) {

@@ -17,6 +17,13 @@ spec fn names_fault_in_answer(refusal: Refusal, known: Roadmap, edge: Int, answe
   }
 }
 
+// The same for one of the answers that a whole query's edge check has given.
+spec fn names_fault_in_check(refusal: Refusal, known: Roadmap) -> Bool {
+  any Planner.consult(_, question) returned answer {
+    names_fault_in_answer(refusal, known, question.edge, answer)
+  }
+}
+
 spec fn names_fault_in_revision(
   refusal: Refusal,
   known: Roadmap,

@@ -1,6 +1,14 @@
-// Terms for the claims about what a step may say.
+// Terms for the claims about what a step or a tentative route may say.
 
 part of lazypath
+
+spec fn is_tentative(route: Route?, known: Roadmap, start: Int, goal: Int, checks: Checks) -> Bool {
+  if route is some(best) {
+    known.is_best(best, start, goal, checks)
+  } else {
+    known.is_unreachable(start, goal)
+  }
+}
 
 spec fn is_justified(
   step: Step,

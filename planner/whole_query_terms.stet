@@ -3,6 +3,26 @@
 
 part of lazypath
 
+spec fn is_verdict(route: Route?, known: Roadmap, start: Int, goal: Int, checks: Checks) -> Bool {
+  if route is some(found) {
+    known.is_final(found, start, goal, checks) and has_no_repeats(found.nodes)
+  } else {
+    known.is_unreachable(start, goal)
+  }
+}
+
+// Whether an edge was unasked when the query began, and hasn't been checked since.
+spec fn is_new_edge(edge: Int, earlier: Roadmap) -> Bool {
+  earlier.statuses.get(edge) == :unasked
+    and every Planner.consult(_, question) returned _ { question.edge != edge }
+}
+
+// The same for a node.
+spec fn is_new_node(node: Int, earlier: Roadmap) -> Bool {
+  earlier.node_statuses.get(node) == :unasked
+    and every Planner.consult_node(_, asked) returned _ { asked != node }
+}
+
 // Whether the edge check's answers are recorded, apart from one that had to be refused, and no
 // other edge has changed but the one that's being asked about.
 spec fn has_recorded(now: Roadmap, earlier: Roadmap, pending: Int?) -> Bool {
@@ -47,7 +67,25 @@ spec fn has_either_gone_wrong(earlier: Roadmap) -> Bool {
   Planner.consult_node failed _ or has_gone_wrong(earlier)
 }
 
-spec fn keeps_questions(now: Planner, earlier: Planner) -> Bool {
-  now.edge_questions.extends(earlier.edge_questions)
-    and now.node_questions.extends(earlier.node_questions)
+// What holds each time around `find_route`'s loop.
+spec fn is_under_way(now: Planner, earlier: Planner, start: Int, goal: Int) -> Bool {
+  has_recorded(now.roadmap, earlier.roadmap, none)
+    and not has_gone_wrong(earlier.roadmap)
+    and has_counted(now, earlier, Planner.consult.calls.size)
+    and if earlier.roadmap.settles(start, goal, :edges) { now.roadmap == earlier.roadmap }
+}
+
+// The same for `find_route_with_nodes`.
+spec fn is_under_way_with_nodes(now: Planner, earlier: Planner, start: Int, goal: Int) -> Bool {
+  has_recorded(now.roadmap, earlier.roadmap, none)
+    and has_recorded_nodes(now.roadmap, earlier.roadmap, none)
+    and not has_either_gone_wrong(earlier.roadmap)
+    and has_counted(now, earlier, Planner.consult_node.calls.size + Planner.consult.calls.size)
+    and if earlier.roadmap.settles(start, goal, :nodes_and_edges) { now.roadmap == earlier.roadmap }
+}
+
+// Each question lowers this, so a whole query has to end.
+spec fn unasked_count(known: Roadmap) -> Int {
+  known.node_statuses.count(status => status is :unasked)
+    + known.statuses.count(status => status is :unasked)
 }
