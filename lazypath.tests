@@ -1,22 +1,5 @@
-// Edges 0 and 1 lead from node 0 to node 3 for a cost of 20, and edges 2 and 3 do for 30.
-fn diamond() -> Planner {
-  Planner(4, [
-    Edge { from: 0, to: 1, optimistic_cost: 10 },
-    Edge { from: 1, to: 3, optimistic_cost: 10 },
-    Edge { from: 0, to: 2, optimistic_cost: 15 },
-    Edge { from: 2, to: 3, optimistic_cost: 15 },
-  ])
-}
-
-const upper = Route { nodes: [0, 1, 3], edges: [0, 1], cost: 20 }
-const lower = Route { nodes: [0, 2, 3], edges: [2, 3], cost: 30 }
-
-// Expects to be asked about these edges in turn on the way from 0 to 3, and answers.
-fn converse(edit planner: Planner, exchanges: [(Int, Answer)]) {
-  for (edge, answer) in exchanges {
-    expect planner.next(0, 3, :forward) is :check(question) and question.edge == edge
-    planner.answer(edge, answer)
-  }
+import ./tests/helpers {
+  Query, SensorDown, ask, clear, converse, diamond, line, lower, run, two_way, upper, with_nodes,
 }
 
 test "only the best route is checked if it's clear" {
@@ -75,11 +58,7 @@ test "a question isn't repeated, and answers can come in any order" {
 }
 
 test "a route that only ties with one that's being checked isn't asked about" {
-  var planner = Planner(3, [
-    Edge { from: 0, to: 1, optimistic_cost: 10 },
-    Edge { from: 1, to: 2, optimistic_cost: 10 },
-    Edge { from: 0, to: 2, optimistic_cost: 20 },
-  ])
+  var planner = Planner(3, two_way([(0, 1, 10), (1, 2, 10), (0, 2, 20)]))
 
   expect planner.next(0, 1) is :check(Question { edge: 0, .. })
   expect planner.next(1, 2) is :check(Question { edge: 1, .. })
@@ -91,12 +70,7 @@ test "a route that only ties with one that's being checked isn't asked about" {
 }
 
 test "repeating an answer, or withdrawing nothing, doesn't change a final route" {
-  var planner = Planner(3, [
-    Edge { from: 0, to: 1, optimistic_cost: 1 },
-    Edge { from: 1, to: 2, optimistic_cost: 2 },
-    Edge { from: 1, to: 2, optimistic_cost: 2 },
-    Edge { from: 0, to: 2, optimistic_cost: 99 },
-  ])
+  var planner = Planner(3, two_way([(0, 1, 1), (1, 2, 2), (1, 2, 2), (0, 2, 99)]))
 
   expect planner.next(0, 2, :backward) is :check(Question { edge: 1, .. })
   planner.answer(2, :cost(2))
@@ -118,8 +92,6 @@ test "a query has to name nodes that exist" {
   expect planner.question_count == 0
 }
 
-fn clear(question: Question) -> Answer { :cost(question.optimistic_cost) }
-
 test "find_route runs a query, and a second run asks nothing" {
   strategy = each(Strategy.all)
   var planner = diamond(), asked = List<Int>()
@@ -139,8 +111,6 @@ test "find_route returns none if every route is blocked" {
   expect planner.find_route(0, 3, _ => :blocked) is none
   expect planner.question_count == 2
 }
-
-data SensorDown {}
 
 test "find_route carries on after a check that failed" {
   var planner = diamond()
@@ -202,12 +172,7 @@ fn cost_across(edit planner: Planner) -> Answer {
 test "a query ends on a cycle that costs nothing, however its edges are answered" {
   strategy = each(Strategy.all)
   blocked = each(0..5)
-  var planner = Planner(5, [(0, 1), (1, 2), (2, 3), (3, 1), (3, 4)].map(((from, to)) => Edge {
-    from,
-    to,
-    optimistic_cost: 0,
-  }))
-
+  var planner = Planner(5, two_way([(0, 1, 0), (1, 2, 0), (2, 3, 0), (3, 1, 0), (3, 4, 0)]))
   for edge in 0..5 { planner.answer(edge, :cost(0)) }
   expect planner.find_route(0, 4, clear, strategy)?.cost == 0
 
@@ -222,12 +187,7 @@ test "a query ends on a cycle that costs nothing, however its edges are answered
 test "the largest costs add up, through answers and withdrawals" {
   strategy = each(Strategy.all)
   most = Int.max_value()
-  var planner = Planner(
-    4,
-    [(0, 1, most), (1, 2, most), (2, 3, most - 1), (2, 3, most)].map(
-      ((from, to, optimistic_cost)) => Edge { from, to, optimistic_cost }
-    ),
-  )
+  var planner = Planner(4, two_way([(0, 1, most), (1, 2, most), (2, 3, most - 1), (2, 3, most)]))
   expect planner.find_route(0, 3, _ => :cost(most), strategy)?.cost == i128(most) * 3
   expect planner.status(3) == :unasked
 
@@ -242,36 +202,23 @@ test "the count of questions stops at the largest Int" {
   expect planner.question_count == Int.max_value()
 }
 
-// A line of seven edges, from node 0 to node 7.
-fn line() -> Planner {
-  var edges = List<Edge>()
-  for from, optimistic_cost in [3, 1, 4, 1, 5, 9, 2] {
-    edges.push(Edge { from, to: from + 1, optimistic_cost })
-  }
+const uneven_costs = [3, 1, 4, 1, 5, 9, 2]
 
-  Planner(8, edges)
+fn edge_order(strategy: Strategy) -> Text {
+  var planner = line(uneven_costs)
+  run(edit planner, Query { goal: 7, strategy }).0
 }
 
-fn asking_order(strategy: Strategy) -> List<Int> {
-  var planner = line(), order = List<Int>()
-  _ = planner.find_route(0, 7, question => {
-    order.push(question.edge)
-    clear(question)
-  }, strategy)
-
-  order
-}
-
-test asking_order {
-  :forward   => [0, 1, 2, 3, 4, 5, 6]
-  :backward  => [6, 5, 4, 3, 2, 1, 0]
-  :alternate => [0, 6, 1, 5, 2, 4, 3]
-  :bisect    => [3, 1, 5, 0, 2, 4, 6]
-  :costliest => [5, 4, 2, 0, 6, 1, 3]
+test edge_order {
+  :forward   => "edge 0, edge 1, edge 2, edge 3, edge 4, edge 5, edge 6"
+  :backward  => "edge 6, edge 5, edge 4, edge 3, edge 2, edge 1, edge 0"
+  :alternate => "edge 0, edge 6, edge 1, edge 5, edge 2, edge 4, edge 3"
+  :bisect    => "edge 3, edge 1, edge 5, edge 0, edge 2, edge 4, edge 6"
+  :costliest => "edge 5, edge 4, edge 2, edge 0, edge 6, edge 1, edge 3"
 }
 
 test "a caller who names no strategy gets bisect" {
-  var planner = line()
+  var planner = line(uneven_costs)
   expect planner.next(0, 7) is :check(Question { edge: 3, .. })
   expect planner.find_route(0, 7, _ => :blocked) is none
   expect planner.status(1) == :answered(:blocked)
@@ -345,12 +292,8 @@ test "an unknown goal is refused even if the start is blocked" {
 test "nodes only count in a tie if the query checks them" {
   // The route by nodes 1 and 2 lacks one edge's answer, and the route by 3 and 4 lacks those
   // nodes'.
-  var planner = Planner(
-    6,
-    [(0, 1, 2), (1, 2, 2), (2, 5, 2), (0, 3, 2), (3, 4, 2), (4, 5, 2)].map(
-      ((from, to, optimistic_cost)) => Edge { from, to, optimistic_cost }
-    ),
-  )
+  edges = two_way([(0, 1, 2), (1, 2, 2), (2, 5, 2), (0, 3, 2), (3, 4, 2), (4, 5, 2)])
+  var planner = Planner(6, edges)
   for edge in 1..6 { planner.answer(edge, :cost(2)) }
   for node in [1, 2] { planner.answer_node(node, :clear) }
   expect planner.tentative_route(0, 5)?.nodes == [0, 3, 4, 5]
@@ -359,30 +302,22 @@ test "nodes only count in a tie if the query checks them" {
   expect planner.question_count == 0
 }
 
-// Nodes 0 to 6, where edge i joins i and i + 1.
-fn chain() -> Planner {
-  Planner(7, List.filled_by(6, from => Edge { from, to: from + 1, optimistic_cost: 10 }))
+fn node_order(strategy: Strategy) -> Text {
+  var planner = line([10; 6])
+  ask(edit planner, Query { ..with_nodes, goal: 6, strategy }, 7)
 }
 
-fn first_seven_questions(strategy: Strategy) -> List<Int> {
-  var planner = chain()
-  List.filled_by(7, _ => {
-    :check_node(node) = planner.next_with_nodes(0, 6, strategy) else panic("a node is due")
-    node
-  })
-}
-
-test first_seven_questions {
-  :forward   => [0, 6, 1, 2, 3, 4, 5]
-  :backward  => [0, 6, 5, 4, 3, 2, 1]
-  :alternate => [0, 6, 1, 5, 2, 4, 3]
-  :bisect    => [0, 6, 3, 1, 4, 2, 5]
-  :costliest => [0, 6, 3, 1, 4, 2, 5]
+test node_order {
+  :forward   => "node 0, node 6, node 1, node 2, node 3, node 4, node 5"
+  :backward  => "node 0, node 6, node 5, node 4, node 3, node 2, node 1"
+  :alternate => "node 0, node 6, node 1, node 5, node 2, node 4, node 3"
+  :bisect    => "node 0, node 6, node 3, node 1, node 4, node 2, node 5"
+  :costliest => "node 0, node 6, node 3, node 1, node 4, node 2, node 5"
 }
 
 test "no edge is asked about until every node of the route is clear" {
   strategy = each(Strategy.all)
-  var planner = chain()
+  var planner = line([10; 6])
   for _ in 0..7 {
     expect planner.next_with_nodes(0, 6, strategy) is :check_node(_)
   }
@@ -397,19 +332,19 @@ test "no edge is asked about until every node of the route is clear" {
 }
 
 test "a waiting step lists just the open questions, in the route's order" {
-  var planner = chain()
+  var planner = line([10; 6])
   for _ in 0..2 { expect planner.next(0, 6) is :check(_) }
   for _ in 0..7 { expect planner.next_with_nodes(6, 0) is :check_node(_) }
   for node in [0, 2, 3, 5, 6] { planner.answer_node(node, :clear) }
   expect planner.next_with_nodes(6, 0) == :waiting([4, 1], [4, 2])
-  expect run_with_nodes(edit planner, 6, 0, []) fails UnansweredWithNodes {
+  expect run(edit planner, Query { ..with_nodes, start: 6, goal: 0 }) fails UnansweredWithNodes {
     nodes: [4, 1],
     edges: [4, 2],
   }
 }
 
 test "a caller who names no strategy for node checks gets bisect" {
-  var planner = chain(), order = List<Int>()
+  var planner = line([10; 6]), order = List<Int>()
   _ = planner.find_route_with_nodes(0, 6, node => {
     order.push(node)
     :clear
@@ -419,8 +354,7 @@ test "a caller who names no strategy for node checks gets bisect" {
 }
 
 test "a node isn't asked about if its route only ties with one that's being checked" {
-  var planner =
-    Planner(4, diamond().roadmap.edges.map(edge => Edge { ..edge, optimistic_cost: 10 }))
+  var planner = Planner(4, two_way([(0, 1, 10), (1, 3, 10), (0, 2, 10), (2, 3, 10)]))
   for edge in 0..4 { planner.answer(edge, :cost(10)) }
   for node in [0, 3] { planner.answer_node(node, :clear) }
   :check_node(asked) = planner.next_with_nodes(0, 3, :forward) else panic("a node is due")
@@ -439,58 +373,13 @@ test "a query with node checks has to name nodes that exist" {
   var planner = diamond()
   expect planner.tentative_route_with_nodes(start, goal) fails :unknown_node(-1 | 4)
   expect planner.next_with_nodes(start, goal) fails :unknown_node(-1 | 4)
-  expect run_with_nodes(edit planner, start, goal, []) fails Refusal.unknown_node(-1 | 4)
+  expect run(edit planner, Query { ..with_nodes, start, goal }) fails Refusal.unknown_node(-1 | 4)
   expect planner.question_count == 0
-}
-
-// Two closures in one call can't change the same list, so the two checks write to this.
-port Diary {
-  note(line: Str)
-}
-
-type Lines { lines: List<Text> = [] }
-
-Lines is Diary {
-  fn note(edit self, line: Str) { @lines.push(line) }
-}
-
-// Runs a whole query forward, in which only these nodes are blocked. Returns what it asked about,
-// and its route.
-fn run_with_nodes(edit planner: Planner, start: Int, goal: Int, blocked: [Int]) -> (Text, Route?) {
-  var asked = Lines {}
-  route = with Diary = edit asked {
-    planner.find_route_with_nodes(
-      start,
-      goal,
-      node => {
-        Diary.note("node {node}")
-        if blocked.has(node) { :blocked } else { :clear }
-      },
-      question => {
-        Diary.note("edge {question.edge}")
-        clear(question)
-      },
-      :forward,
-    )
-  }
-
-  (asked.lines.join(", "), route)
-}
-
-// The same without node checks.
-fn run(edit planner: Planner, start: Int, goal: Int) -> (Text, Route?) {
-  var asked = List<Text>()
-  route = planner.find_route(start, goal, question => {
-    asked.push("edge {question.edge}")
-    clear(question)
-  }, :forward)
-
-  (asked.join(", "), route)
 }
 
 test "a blocked node saves the checks of its edges" {
   var planner = diamond()
-  expect run_with_nodes(edit planner, 0, 3, [1])
+  expect run(edit planner, with_nodes, blocked: [1])
     == ("node 0, node 3, node 1, node 2, edge 2, edge 3", lower)
   expect planner.question_count == 6
   expect planner.status(0) == :unasked and planner.status(1) == :unasked
@@ -498,32 +387,32 @@ test "a blocked node saves the checks of its edges" {
 
 test "queries with and without node checks share a node's answer until it's withdrawn" {
   var planner = diamond()
-  _ = run_with_nodes(edit planner, 0, 3, [1])
+  _ = run(edit planner, with_nodes, blocked: [1])
   planner.withdraw_node(1)
-  expect run_with_nodes(edit planner, 0, 3, []) == ("node 1, edge 0, edge 1", upper)
+  expect run(edit planner, with_nodes) == ("node 1, edge 0, edge 1", upper)
 
   planner.withdraw_node(1)
   planner.answer_node(1, :blocked)
-  expect run_with_nodes(edit planner, 0, 3, []) == ("", lower)
-  expect run(edit planner, 0, 3) == ("", lower)
+  expect run(edit planner, with_nodes) == ("", lower)
+  expect run(edit planner) == ("", lower)
   expect [0, 1].all(edge => planner.status(edge) == :answered(:cost(10)))
 
   planner.withdraw_node(1)
-  expect run(edit planner, 0, 3) == ("", upper)
-  expect run_with_nodes(edit planner, 0, 3, []) == ("node 1", upper)
+  expect run(edit planner) == ("", upper)
+  expect run(edit planner, with_nodes) == ("node 1", upper)
 }
 
 test "a blocked goal ends a query at once, and a route of one node needs that node's check" {
   var planner = diamond()
-  expect run_with_nodes(edit planner, 0, 3, [3]) == ("node 0, node 3", none)
+  expect run(edit planner, with_nodes, blocked: [3]) == ("node 0, node 3", none)
   for goal in [3, 0] {
-    expect run_with_nodes(edit planner, 3, goal, []) == ("", none)
-    expect run(edit planner, 3, goal) == ("", none)
+    expect run(edit planner, Query { ..with_nodes, start: 3, goal }) == ("", none)
+    expect run(edit planner, Query { start: 3, goal }) == ("", none)
   }
 
   alone = Route { nodes: [2], edges: [], cost: 0 }
-  expect run(edit planner, 2, 2) == ("", alone)
-  expect run_with_nodes(edit planner, 2, 2, []) == ("node 2", alone)
+  expect run(edit planner, Query { start: 2, goal: 2 }) == ("", alone)
+  expect run(edit planner, Query { ..with_nodes, start: 2, goal: 2 }) == ("node 2", alone)
 }
 
 test "a node check that fails is withdrawn, and one that's open only holds up node checks" {
@@ -536,10 +425,10 @@ test "a node check that fails is withdrawn, and one that's open only holds up no
   expect [0, 3].all(node => planner.node_status(node) == :answered(:clear))
   expect planner.node_status(1) == :unasked
   expect planner.next_with_nodes(0, 3, :forward) == :check_node(1)
-  expect run_with_nodes(edit planner, 0, 3, []) fails UnansweredWithNodes { nodes: [1], edges: [] }
+  expect run(edit planner, with_nodes) fails UnansweredWithNodes { nodes: [1], edges: [] }
   expect planner.question_count == 4
 
-  expect run(edit planner, 0, 3) == ("edge 0, edge 1", upper)
+  expect run(edit planner) == ("edge 0, edge 1", upper)
   expect planner.node_status(1) == :asked
 }
 
@@ -564,7 +453,7 @@ test "a route is dropped unchecked once its edge is revised up" {
   if each(false, true) { expect planner.tentative_route(0, 3) == upper }
   planner.revise(0, 25)
   expect planner.tentative_route(0, 3) == lower and planner.question_count == 0
-  expect run(edit planner, 0, 3) == ("edge 2, edge 3", lower)
+  expect run(edit planner) == ("edge 2, edge 3", lower)
   expect planner.status(0) == :unasked
 }
 
@@ -574,7 +463,7 @@ test "a query with node checks takes a route whose edge is revised down" {
   planner.revise(2, 4)
 
   // Each edge is answered at the cost that its question gives, so edge 2's question gave 4.
-  expect run_with_nodes(edit planner, 0, 3, [])
+  expect run(edit planner, with_nodes)
     == ("node 0, node 3, node 2, edge 2, edge 3", Route { ..lower, cost: 19 })
   expect planner.status(2) == :answered(:cost(4))
 }
@@ -598,7 +487,8 @@ test "an answer outlasts a revision, and a revision outlasts a withdrawal" {
   planner.revise(0, 5)
   planner.revise(1, 11)
   expect planner.status(0) == :answered(:cost(14)) and planner.status(1) == :answered(:blocked)
-  expect run(edit planner, 0, 1) == ("", Route { nodes: [0, 1], edges: [0], cost: 14 })
+  expect run(edit planner, Query { start: 0, goal: 1 })
+    == ("", Route { nodes: [0, 1], edges: [0], cost: 14 })
 
   planner.withdraw(0)
   expect planner.next(0, 1, :forward)
@@ -656,14 +546,14 @@ test "revisions to the largest cost add up" {
   expect planner.find_route(0, 3, clear) == Route { ..lower, cost: i128(most) * 2 - 1 }
 }
 
-// Expects the next step from 0 to 3 to ask about this edge, and names that question.
+// Expects the next step across the diamond to ask about this edge, and names that question.
 fn expect_question(edit planner: Planner, edge: Int) -> QuestionId {
-  expect planner.next(0, 3, :forward) is :check(question) and question.edge == edge
+  expect ask(edit planner) == "edge {edge}"
   planner.question_id(edge)
 }
 
 fn expect_node_question(edit planner: Planner, node: Int) -> NodeQuestionId {
-  expect planner.next_with_nodes(0, 3, :forward) == :check_node(node)
+  expect ask(edit planner, with_nodes) == "node {node}"
   planner.node_question_id(node)
 }
 
@@ -676,7 +566,7 @@ test "a late answer to a withdrawn question doesn't put the route through a bloc
   expect planner.answer_question(first, :cost(10)) fails :out_of_date(0)
   expect planner.status(0) == :asked and planner.question_count == 2
   planner.answer_question(second, :blocked)
-  expect run(edit planner, 0, 3) == ("edge 2, edge 3", lower)
+  expect run(edit planner) == ("edge 2, edge 3", lower)
   expect planner.answer_question(first, each(Answer.cost(10), Answer.blocked)) fails :out_of_date(0)
 }
 
@@ -689,7 +579,7 @@ test "a late answer to a withdrawn question doesn't put the route through a bloc
 
   expect planner.answer_node_question(first, :clear) fails :node_out_of_date(1)
   planner.answer_node_question(second, :blocked)
-  expect run_with_nodes(edit planner, 0, 3, []) == ("node 2, edge 2, edge 3", lower)
+  expect run(edit planner, with_nodes) == ("node 2, edge 2, edge 3", lower)
   expect planner.question_count == 5
 }
 
@@ -739,7 +629,7 @@ test "a result that's refused after a revision is kept by revising down to it" {
 
   planner.revise(0, 14)
   planner.answer_question(id, :cost(14))
-  expect run(edit planner, 0, 3) == ("edge 1", Route { ..upper, cost: 24 })
+  expect run(edit planner) == ("edge 1", Route { ..upper, cost: 24 })
   expect planner.question_count == 2
 }
 

@@ -16,6 +16,12 @@ pub fn diamond() -> Planner { Planner(4, diamond_edges) }
 pub const upper = Route { nodes: [0, 1, 3], edges: [0, 1], cost: 20 }
 pub const lower = Route { nodes: [0, 2, 3], edges: [2, 3], cost: 30 }
 
+// Edge i joins nodes i and i + 1.
+pub fn line(costs: [Int]) -> Planner {
+  edges = List.filled_by(costs.size, from => (from, from + 1, costs[from]))
+  Planner(costs.size + 1, two_way(edges))
+}
+
 // A check that finds each edge at its optimistic cost.
 pub fn clear(question: Question) -> Answer { :cost(question.optimistic_cost) }
 
@@ -46,13 +52,21 @@ pub fn take_step(edit planner: Planner, query: Query) -> StepWithNodes {
 
 // Takes so many steps, each of which has to put a question, and leaves those open.
 pub fn ask(edit planner: Planner, query: Query = Query {}, count: Size = 1) -> Text {
-  List
-    .filled_by(count, _ => match take_step(edit planner, query) {
-      :check_node(node) => "node {node}"
-      :check_edge(question) => "edge {question.edge}"
-      :waiting(_, _) | :found(_) | :unreachable => panic("a question is due")
-    })
-    .join(", ")
+  asked = List.filled_by(count, _ => match take_step(edit planner, query) {
+    :check_node(node) => "node {node}"
+    :check_edge(question) => "edge {question.edge}"
+    :waiting(_, _) | :found(_) | :unreachable => panic("a question is due")
+  })
+
+  asked.join(", ")
+}
+
+// Expects steps across the diamond to ask about these edges in turn, and answers.
+pub fn converse(edit planner: Planner, exchanges: [(Int, Answer)]) {
+  for (edge, answer) in exchanges {
+    expect ask(edit planner) == "edge {edge}"
+    planner.answer(edge, answer)
+  }
 }
 
 // Runs a whole query, whose checks find only these nodes blocked and each edge at its optimistic
@@ -63,8 +77,7 @@ pub fn run(edit planner: Planner, query: Query = Query {}, blocked: [Int] = []) 
   (asked.lines.join(", "), route)
 }
 
-// The same for a query that has to fail as unanswered. Returns its questions and the failure's
-// text.
+// The same for a query that has to fail, with the failure's text in place of a route.
 pub fn run_until_held_up(edit planner: Planner, query: Query = Query {}) -> (Text, Text) {
   var asked = Questions {}
   _ = run_noting(edit planner, edit asked, query, []) catch failure {
