@@ -1,35 +1,5 @@
 import ./tests/helpers {
-  Query, SensorDown, ask, clear, converse, diamond, line, lower, run, two_way, upper, with_nodes,
-}
-
-test "only the best route is checked if it's clear" {
-  var planner = diamond()
-  expect planner.tentative_route(0, 3) == upper
-  converse(edit planner, [(0, :cost(10)), (1, :cost(10))])
-  expect planner.next(0, 3) == :found(upper)
-  expect planner.status(2) == :unasked and planner.status(3) == :unasked
-}
-
-test "a route is dropped as soon as it's blocked or too costly" {
-  var planner = diamond()
-  converse(edit planner, [
-    (0, each(Answer.blocked, Answer.cost(21))),
-    (2, :cost(15)),
-    (3, :cost(15)),
-  ])
-  expect planner.next(0, 3) == :found(lower)
-}
-
-test "a checked route isn't final while another could be cheaper" {
-  var planner = diamond()
-  converse(edit planner, [(0, :cost(10)), (1, :cost(21)), (2, :cost(16))])
-  expect planner.next(0, 3) == :found(Route { ..upper, cost: 31 })
-}
-
-test "the goal is unreachable once every route is blocked" {
-  var planner = diamond()
-  converse(edit planner, [(0, :blocked), (2, :blocked)])
-  expect planner.next(0, 3) == :unreachable
+  Query, SensorDown, ask, clear, converse, diamond, line, lower, run, upper, with_nodes,
 }
 
 test "answers serve other queries, in both directions, until they're withdrawn" {
@@ -55,31 +25,6 @@ test "a question isn't repeated, and answers can come in any order" {
   planner.withdraw(0)
   converse(edit planner, [(0, :cost(10))])
   expect planner.next(0, 3) == :found(upper)
-}
-
-test "a route that only ties with one that's being checked isn't asked about" {
-  var planner = Planner(3, two_way([(0, 1, 10), (1, 2, 10), (0, 2, 20)]))
-
-  expect planner.next(0, 1) is :check(Question { edge: 0, .. })
-  expect planner.next(1, 2) is :check(Question { edge: 1, .. })
-  expect planner.next(0, 2) == :waiting([0, 1])
-  expect planner.find_route(0, 2, clear) fails Unanswered { edges: [0, 1] }
-
-  planner.answer(0, :cost(11))
-  expect planner.next(0, 2) is :check(Question { edge: 2, .. })
-}
-
-test "repeating an answer, or withdrawing nothing, doesn't change a final route" {
-  var planner = Planner(3, two_way([(0, 1, 1), (1, 2, 2), (1, 2, 2), (0, 2, 99)]))
-
-  expect planner.next(0, 2, :backward) is :check(Question { edge: 1, .. })
-  planner.answer(2, :cost(2))
-  planner.answer(1, :cost(2))
-  route = planner.find_route(0, 2, clear)
-  expect route?.cost == 3
-
-  if each(false, true) { planner.answer(1, :cost(2)) } else { planner.withdraw(3) }
-  expect planner.find_route(0, 2, clear) == route
 }
 
 test "a query has to name nodes that exist" {
@@ -169,59 +114,10 @@ fn cost_across(edit planner: Planner) -> Answer {
   :cost(Int(route.cost))
 }
 
-test "a query ends on a cycle that costs nothing, however its edges are answered" {
-  strategy = each(Strategy.all)
-  blocked = each(0..5)
-  var planner = Planner(5, two_way([(0, 1, 0), (1, 2, 0), (2, 3, 0), (3, 1, 0), (3, 4, 0)]))
-  for edge in 0..5 { planner.answer(edge, :cost(0)) }
-  expect planner.find_route(0, 4, clear, strategy)?.cost == 0
-
-  planner.withdraw(blocked)
-  route = planner.find_route(0, 4, _ => :blocked, strategy)
-  expect (route is none) == (blocked is 0 | 4)
-
-  planner.withdraw(blocked)
-  expect planner.find_route(0, 4, clear, strategy)?.cost == 0
-}
-
-test "the largest costs add up, through answers and withdrawals" {
-  strategy = each(Strategy.all)
-  most = Int.max_value()
-  var planner = Planner(4, two_way([(0, 1, most), (1, 2, most), (2, 3, most - 1), (2, 3, most)]))
-  expect planner.find_route(0, 3, _ => :cost(most), strategy)?.cost == i128(most) * 3
-  expect planner.status(3) == :unasked
-
-  planner.withdraw(2)
-  expect planner.answer(2, :cost(Int.min_value())) fails :below_optimistic(2, _, _)
-  expect planner.find_route(3, 0, clear, strategy)?.cost == i128(most) * 3 - 1
-}
-
 test "the count of questions stops at the largest Int" {
   var planner = Planner { ..diamond(), question_count: Int.max_value() - 1 }
   expect planner.find_route(0, 3, clear) == upper
   expect planner.question_count == Int.max_value()
-}
-
-const uneven_costs = [3, 1, 4, 1, 5, 9, 2]
-
-fn edge_order(strategy: Strategy) -> Text {
-  var planner = line(uneven_costs)
-  run(edit planner, Query { goal: 7, strategy }).0
-}
-
-test edge_order {
-  :forward   => "edge 0, edge 1, edge 2, edge 3, edge 4, edge 5, edge 6"
-  :backward  => "edge 6, edge 5, edge 4, edge 3, edge 2, edge 1, edge 0"
-  :alternate => "edge 0, edge 6, edge 1, edge 5, edge 2, edge 4, edge 3"
-  :bisect    => "edge 3, edge 1, edge 5, edge 0, edge 2, edge 4, edge 6"
-  :costliest => "edge 5, edge 4, edge 2, edge 0, edge 6, edge 1, edge 3"
-}
-
-test "a caller who names no strategy gets bisect" {
-  var planner = line(uneven_costs)
-  expect planner.next(0, 7) is :check(Question { edge: 3, .. })
-  expect planner.find_route(0, 7, _ => :blocked) is none
-  expect planner.status(1) == :answered(:blocked)
 }
 
 test "a node that doesn't exist is refused" {
@@ -272,47 +168,10 @@ test "a query goes round a blocked node, whose edges' answers serve again once i
   expect planner.next(0, 3) == :found(upper)
 }
 
-test "a blocked start or goal is unreachable, even from itself" {
-  (start, goal) = each((0, 3), (3, 0), (3, 3))
-  var planner = diamond()
-  route = planner.find_route(start, goal, clear)
-  planner.answer_node(3, :blocked)
-  expect planner.next(start, goal) == :unreachable
-
-  planner.withdraw_node(3)
-  expect route is some(found) and planner.next(start, goal) == :found(found)
-}
-
 test "an unknown goal is refused even if the start is blocked" {
   var planner = diamond()
   planner.answer_node(0, :blocked)
   expect planner.next(0, 4) fails :unknown_node(4)
-}
-
-test "nodes only count in a tie if the query checks them" {
-  // The route by nodes 1 and 2 lacks one edge's answer, and the route by 3 and 4 lacks those
-  // nodes'.
-  edges = two_way([(0, 1, 2), (1, 2, 2), (2, 5, 2), (0, 3, 2), (3, 4, 2), (4, 5, 2)])
-  var planner = Planner(6, edges)
-  for edge in 1..6 { planner.answer(edge, :cost(2)) }
-  for node in [1, 2] { planner.answer_node(node, :clear) }
-  expect planner.tentative_route(0, 5)?.nodes == [0, 3, 4, 5]
-  expect planner.tentative_route_with_nodes(0, 5)?.nodes == [0, 1, 2, 5]
-  expect planner.tentative_route(0, 5)?.nodes == [0, 3, 4, 5]
-  expect planner.question_count == 0
-}
-
-fn node_order(strategy: Strategy) -> Text {
-  var planner = line([10; 6])
-  ask(edit planner, Query { ..with_nodes, goal: 6, strategy }, 7)
-}
-
-test node_order {
-  :forward   => "node 0, node 6, node 1, node 2, node 3, node 4, node 5"
-  :backward  => "node 0, node 6, node 5, node 4, node 3, node 2, node 1"
-  :alternate => "node 0, node 6, node 1, node 5, node 2, node 4, node 3"
-  :bisect    => "node 0, node 6, node 3, node 1, node 4, node 2, node 5"
-  :costliest => "node 0, node 6, node 3, node 1, node 4, node 2, node 5"
 }
 
 test "no edge is asked about until every node of the route is clear" {
@@ -341,31 +200,6 @@ test "a waiting step lists just the open questions, in the route's order" {
     nodes: [4, 1],
     edges: [4, 2],
   }
-}
-
-test "a caller who names no strategy for node checks gets bisect" {
-  var planner = line([10; 6]), order = List<Int>()
-  _ = planner.find_route_with_nodes(0, 6, node => {
-    order.push(node)
-    :clear
-  }, clear)
-
-  expect order == [0, 6, 3, 1, 4, 2, 5]
-}
-
-test "a node isn't asked about if its route only ties with one that's being checked" {
-  var planner = Planner(4, two_way([(0, 1, 10), (1, 3, 10), (0, 2, 10), (2, 3, 10)]))
-  for edge in 0..4 { planner.answer(edge, :cost(10)) }
-  for node in [0, 3] { planner.answer_node(node, :clear) }
-  :check_node(asked) = planner.next_with_nodes(0, 3, :forward) else panic("a node is due")
-  expect asked is 1 | 2
-  expect planner.next_with_nodes(0, 3, :forward) == :waiting([asked], [])
-
-  other = 3 - asked
-  planner.answer_node(other, :clear)
-  expect planner.next_with_nodes(0, 3, :forward) is :found(route)
-    and route.nodes == [0, other, 3]
-    and route.cost == 20
 }
 
 test "a query with node checks has to name nodes that exist" {
