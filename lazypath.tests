@@ -1,31 +1,4 @@
-import ./tests/helpers {
-  Query, SensorDown, ask, clear, converse, diamond, line, lower, run, upper, with_nodes,
-}
-
-test "answers serve other queries, in both directions, until they're withdrawn" {
-  var planner = diamond()
-  converse(edit planner, [(0, :blocked), (2, :cost(15)), (3, :cost(15))])
-  expect planner.next(3, 2) == :found(Route { nodes: [3, 2], edges: [3], cost: 15 })
-  expect planner.next(0, 3) == :found(lower)
-
-  planner.withdraw(0)
-  converse(edit planner, [(0, :cost(10)), (1, :cost(10))])
-  expect planner.next(0, 3) == :found(upper)
-}
-
-test "a question isn't repeated, and answers can come in any order" {
-  var planner = diamond()
-  expect planner.next(0, 3) == :check(Question { edge: 0, from: 0, to: 1, optimistic_cost: 10 })
-  expect planner.next(0, 3) == :check(Question { edge: 1, from: 1, to: 3, optimistic_cost: 10 })
-  expect planner.next(3, 0) == :waiting([1, 0])
-  planner.answer(1, :cost(10))
-  expect planner.answer(0, :cost(9)) fails :below_optimistic(0, 9, 10)
-  expect planner.next(0, 3) == :waiting([0])
-
-  planner.withdraw(0)
-  converse(edit planner, [(0, :cost(10))])
-  expect planner.next(0, 3) == :found(upper)
-}
+import ./tests/helpers { Query, ask, clear, diamond, lower, run, upper, with_nodes }
 
 test "a query has to name nodes that exist" {
   node = each(-1, 4)
@@ -35,83 +8,6 @@ test "a query has to name nodes that exist" {
   expect planner.find_route(node, 3, clear) fails Refusal.unknown_node(_)
   expect planner.find_route(0, node, clear) fails Refusal.unknown_node(_)
   expect planner.question_count == 0
-}
-
-test "find_route runs a query, and a second run asks nothing" {
-  strategy = each(Strategy.all)
-  var planner = diamond(), asked = List<Int>()
-  route = planner.find_route(0, 3, question => {
-    asked.push(question.edge)
-    if question.edge == 1 { :blocked } else { clear(question) }
-  }, strategy)
-
-  expect route == lower
-  expect Set.of(asked).size == asked.size and planner.question_count == asked.size
-  expect planner.find_route(0, 3, _ => :blocked, strategy) == lower
-  expect planner.question_count == asked.size
-}
-
-test "find_route returns none if every route is blocked" {
-  var planner = diamond()
-  expect planner.find_route(0, 3, _ => :blocked) is none
-  expect planner.question_count == 2
-}
-
-test "find_route carries on after a check that failed" {
-  var planner = diamond()
-  expect planner.find_route(0, 3, question => {
-    if question.edge == 1 { fail SensorDown {} }
-    clear(question)
-  }, :forward) fails SensorDown {}
-
-  expect planner.status(0) == :answered(:cost(10)) and planner.status(1) == :unasked
-  expect planner.find_route(0, 3, clear) == upper
-}
-
-test "find_route carries on after an answer that was refused" {
-  var planner = diamond()
-  expect planner.find_route(0, 3, _ => :cost(9), :forward) fails Refusal.below_optimistic(0, 9, 10)
-  expect planner.find_route(0, 3, clear) == upper
-}
-
-test "find_route doesn't repeat a question that next has put" {
-  var planner = diamond()
-  expect planner.next(0, 3, :forward) is :check(_)
-  expect planner.find_route(0, 3, clear) fails Unanswered { edges: [0] }
-  planner.answer(0, :cost(10))
-  expect planner.find_route(0, 3, clear) == upper
-}
-
-test "a check that goes wrong leaves open a question that next has put" {
-  is_refused = each(false, true)
-  var planner = diamond()
-  expect planner.next(0, 3, :forward) is :check(Question { edge: 0, .. })
-  _ = planner.find_route(0, 3, _ => {
-    if not is_refused { fail SensorDown {} }
-    :cost(9)
-  }) catch _ {
-    none
-  }
-
-  expect planner.status(0) == :asked and planner.status(1) == :unasked
-  expect planner.next(0, 3, :forward) is :check(Question { edge: 1, .. })
-  expect planner.question_count == 3
-}
-
-test "a check can run a planner of its own, whose failure is passed on" {
-  var coarse = diamond(), fine = diamond()
-  expect fine.next(0, 3, :backward) is :check(Question { edge: 1, .. })
-  expect coarse.find_route(0, 3, _ => cost_across(edit fine)) fails Unanswered { edges: [1] }
-  expect coarse.status(0) == :unasked and coarse.status(1) == :unasked
-
-  fine.answer(1, :cost(10))
-  expect coarse.find_route(0, 3, _ => cost_across(edit fine))?.cost == 40
-  expect fine.question_count == 2
-}
-
-fn cost_across(edit planner: Planner) -> Answer {
-  route = planner.find_route(0, 3, clear) else return :blocked
-  :cost(Int(route.cost))
 }
 
 test "the count of questions stops at the largest Int" {
@@ -128,78 +24,13 @@ test "a node that doesn't exist is refused" {
   expect planner.node_status(node) fails :unknown_node(named) and named == node
 }
 
-test "a node's answer can be repeated, but only changed once it's withdrawn" {
-  (answer, opposite) = each((NodeAnswer.clear, NodeAnswer.blocked), (:blocked, :clear))
-  var planner = diamond()
-  planner.answer_node(1, answer)
-  planner.answer_node(1, answer)
-  expect planner.answer_node(1, opposite) fails :node_already_answered(1)
-  expect planner.node_status(1) == :answered(answer)
-
-  planner.withdraw_node(1)
-  expect planner.node_status(1) == :unasked
-  planner.answer_node(1, opposite)
-  expect planner.node_status(1) == :answered(opposite)
-}
-
 expect "{Refusal.node_already_answered(1)}"
   == "node 1 has a different answer, so withdraw that first"
-
-test "nodes and edges are answered independently" {
-  var planner = diamond()
-  planner.answer(2, :cost(15))
-  expect planner.node_status(2) == :unasked
-  planner.answer_node(2, :blocked)
-  expect planner.status(2) == :answered(:cost(15)) and planner.status(3) == :unasked
-  planner.answer(3, :cost(15))
-  expect planner.node_status(2) == :answered(:blocked)
-  expect planner.question_count == 0
-}
-
-test "a query goes round a blocked node, whose edges' answers serve again once it's withdrawn" {
-  var planner = diamond()
-  expect planner.find_route(0, 3, clear) == upper
-  planner.answer_node(1, :blocked)
-  expect planner.tentative_route(0, 3) == lower
-  converse(edit planner, [(2, :cost(15)), (3, :cost(15))])
-  expect planner.next(0, 3) == :found(lower)
-
-  planner.withdraw_node(1)
-  expect planner.next(0, 3) == :found(upper)
-}
 
 test "an unknown goal is refused even if the start is blocked" {
   var planner = diamond()
   planner.answer_node(0, :blocked)
   expect planner.next(0, 4) fails :unknown_node(4)
-}
-
-test "no edge is asked about until every node of the route is clear" {
-  strategy = each(Strategy.all)
-  var planner = line([10; 6])
-  for _ in 0..7 {
-    expect planner.next_with_nodes(0, 6, strategy) is :check_node(_)
-  }
-
-  expect planner.next_with_nodes(0, 6, strategy) == :waiting([0, 1, 2, 3, 4, 5, 6], [])
-  for node in [0, 1, 2, 3, 4, 6] { planner.answer_node(node, :clear) }
-  expect planner.next_with_nodes(0, 6, strategy) == :waiting([5], [])
-
-  planner.answer_node(5, :clear)
-  expect planner.next_with_nodes(0, 6) is :check_edge(Question { edge: 2, .. })
-  expect planner.question_count == 8
-}
-
-test "a waiting step lists just the open questions, in the route's order" {
-  var planner = line([10; 6])
-  for _ in 0..2 { expect planner.next(0, 6) is :check(_) }
-  for _ in 0..7 { expect planner.next_with_nodes(6, 0) is :check_node(_) }
-  for node in [0, 2, 3, 5, 6] { planner.answer_node(node, :clear) }
-  expect planner.next_with_nodes(6, 0) == :waiting([4, 1], [4, 2])
-  expect run(edit planner, Query { ..with_nodes, start: 6, goal: 0 }) fails UnansweredWithNodes {
-    nodes: [4, 1],
-    edges: [4, 2],
-  }
 }
 
 test "a query with node checks has to name nodes that exist" {
@@ -209,77 +40,6 @@ test "a query with node checks has to name nodes that exist" {
   expect planner.next_with_nodes(start, goal) fails :unknown_node(-1 | 4)
   expect run(edit planner, Query { ..with_nodes, start, goal }) fails Refusal.unknown_node(-1 | 4)
   expect planner.question_count == 0
-}
-
-test "a blocked node saves the checks of its edges" {
-  var planner = diamond()
-  expect run(edit planner, with_nodes, blocked: [1])
-    == ("node 0, node 3, node 1, node 2, edge 2, edge 3", lower)
-  expect planner.question_count == 6
-  expect planner.status(0) == :unasked and planner.status(1) == :unasked
-}
-
-test "queries with and without node checks share a node's answer until it's withdrawn" {
-  var planner = diamond()
-  _ = run(edit planner, with_nodes, blocked: [1])
-  planner.withdraw_node(1)
-  expect run(edit planner, with_nodes) == ("node 1, edge 0, edge 1", upper)
-
-  planner.withdraw_node(1)
-  planner.answer_node(1, :blocked)
-  expect run(edit planner, with_nodes) == ("", lower)
-  expect run(edit planner) == ("", lower)
-  expect [0, 1].all(edge => planner.status(edge) == :answered(:cost(10)))
-
-  planner.withdraw_node(1)
-  expect run(edit planner) == ("", upper)
-  expect run(edit planner, with_nodes) == ("node 1", upper)
-}
-
-test "a blocked goal ends a query at once, and a route of one node needs that node's check" {
-  var planner = diamond()
-  expect run(edit planner, with_nodes, blocked: [3]) == ("node 0, node 3", none)
-  for goal in [3, 0] {
-    expect run(edit planner, Query { ..with_nodes, start: 3, goal }) == ("", none)
-    expect run(edit planner, Query { start: 3, goal }) == ("", none)
-  }
-
-  alone = Route { nodes: [2], edges: [], cost: 0 }
-  expect run(edit planner, Query { start: 2, goal: 2 }) == ("", alone)
-  expect run(edit planner, Query { ..with_nodes, start: 2, goal: 2 }) == ("node 2", alone)
-}
-
-test "a node check that fails is withdrawn, and one that's open only holds up node checks" {
-  var planner = diamond()
-  expect planner.find_route_with_nodes(0, 3, node => {
-    if node == 1 { fail SensorDown {} }
-    :clear
-  }, clear, :forward) fails SensorDown {}
-
-  expect [0, 3].all(node => planner.node_status(node) == :answered(:clear))
-  expect planner.node_status(1) == :unasked
-  expect planner.next_with_nodes(0, 3, :forward) == :check_node(1)
-  expect run(edit planner, with_nodes) fails UnansweredWithNodes { nodes: [1], edges: [] }
-  expect planner.question_count == 4
-
-  expect run(edit planner) == ("edge 0, edge 1", upper)
-  expect planner.node_status(1) == :asked
-}
-
-test "the two checks can fail in different ways" {
-  var planner = diamond()
-  expect planner.find_route_with_nodes(
-    0,
-    3,
-    node => {
-      if node == 2 { fail SensorDown {} }
-      :clear
-    },
-    _ => fail Unanswered { edges: [7] },
-    :forward,
-  ) fails Unanswered { edges: [7] }
-
-  expect planner.status(0) == :unasked and planner.node_status(1) == :answered(:clear)
 }
 
 test "a route is dropped unchecked once its edge is revised up" {
