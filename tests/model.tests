@@ -1,10 +1,11 @@
 // Drives a planner at random, and judges each thing that it says by a slow, plain model.
 
 import lazypath {
-  Answer, Edge, NodeAnswer, NodeQuestionId, Planner, Question, QuestionId, Refusal, Route, Step,
+  Answer, Edge, NodeAnswer, NodeQuestionId, Planner, Question, QuestionId, Refusal, Route,
   StepWithNodes, Strategy, Unanswered, UnansweredWithNodes,
 }
 import random
+import ./helpers { Query, take_step }
 
 // A route's cost, how many questions it has left to put, and how many answers it lacks.
 type Score = (Int, Int, Int)
@@ -17,7 +18,7 @@ type Model {
   edges: List<Edge>,
   answers: Map<Int, Answer> = Map(),
   // The edges that have been asked about since they were last withdrawn.
-  asked: Set<Int> = Set(),
+  asked_edges: Set<Int> = Set(),
   node_answers: Map<Int, NodeAnswer> = Map(),
   asked_nodes: Set<Int> = Set(),
   questions: List<Put<QuestionId>> = [],
@@ -40,7 +41,8 @@ fn Model.visited(self, score: Score, node: Int) -> Score? {
 fn Model.extended(self, score: Score, edge: Int) -> Score? {
   (total, unasked, unchecked) = score
   match @answers.get(edge) {
-    none => (total + @edges[edge].optimistic_cost, unasked + Int(@is_unasked(edge)), unchecked + 1)
+    none =>
+      (total + @edges[edge].optimistic_cost, unasked + Int(@is_edge_unasked(edge)), unchecked + 1)
     some(:cost(cost)) => (total + cost, unasked, unchecked)
     some(:blocked) => none
   }
@@ -92,58 +94,64 @@ fn Model.expect_best(self, route: Route, start: Int, goal: Int) {
   expect @best_score(start, goal) == score and route.cost == score.0
 }
 
-fn Model.is_unasked(self, edge: Int) -> Bool { not @answers.has(edge) and not @asked.has(edge) }
-
-// The edge that a strategy should ask about. Of edges or stretches that tie, the first wins.
-fn Model.choice(self, strategy: Strategy, route: Route) -> Int? {
-  unasked = route.edges.filter(edge => @is_unasked(edge))
-  match strategy {
-    :forward => unasked.first()
-    :backward => unasked.last()
-    :alternate => @choice(if @question_count % 2 == 0 { :forward } else { :backward }, route)
-    :costliest => unasked.sorted_by(edge => -@edges[edge].optimistic_cost).first()
-    :bisect => {
-      stretches = route.edges.split_where(edge => not @is_unasked(edge))
-      longest = try stretches.max_by(stretch => stretch.size)
-      longest.get((longest.size - 1) / 2)
-    }
-  }
+fn Model.is_edge_unasked(self, edge: Int) -> Bool {
+  not @answers.has(edge) and not @asked_edges.has(edge)
 }
 
 fn Model.is_node_unasked(self, node: Int) -> Bool {
   not @node_answers.has(node) and not @asked_nodes.has(node)
 }
 
-fn Model.node_choice(self, strategy: Strategy, route: Route) -> Int? {
-  unasked = route.nodes.filter(node => @is_node_unasked(node))
-  if unasked.first() == route.nodes.first() { return unasked.first() }
-  if unasked.last() == route.nodes.last() { return unasked.last() }
+// What a strategy picks from a route's nodes or edges, if costs play no part. Of stretches that
+// tie, the first wins.
+fn Model.choice_by_place(self, strategy: Strategy, ids: [Int], unasked: [Int]) -> Int? {
   match strategy {
     :forward => unasked.first()
     :backward => unasked.last()
-    :alternate => @node_choice(if @question_count % 2 == 0 { :forward } else { :backward }, route)
+    :alternate => if @question_count % 2 == 0 { unasked.first() } else { unasked.last() }
     :bisect | :costliest => {
-      stretches = route.nodes.split_where(node => not @is_node_unasked(node))
+      stretches = ids.split_where(id => not unasked.has(id))
       longest = try stretches.max_by(stretch => stretch.size)
       longest.get((longest.size - 1) / 2)
     }
   }
 }
 
-// The step that a query with node checks should take on its best route.
-fn Model.step_with_nodes(self, strategy: Strategy, route: Route) -> StepWithNodes {
-  if @node_choice(strategy, route) is some(node) { return :check_node(node) }
-  if route.nodes.all(node => @node_answers.get(node) == :clear) {
+// Of edges that tie as the costliest, the first wins.
+fn Model.edge_choice(self, strategy: Strategy, route: Route) -> Int? {
+  unasked = route.edges.filter(edge => @is_edge_unasked(edge))
+  choice = if strategy is :costliest {
+    unasked.sorted_by(edge => -@edges[edge].optimistic_cost).first()
+  } else {
+    @choice_by_place(strategy, route.edges, unasked)
+  }
+
+  expect if choice is some(edge) { unasked.has(edge) } else { unasked.is_empty() }
+  choice
+}
+
+fn Model.node_choice(self, strategy: Strategy, route: Route) -> Int? {
+  unasked = route.nodes.filter(node => @is_node_unasked(node))
+  if unasked.first() == route.nodes.first() { return unasked.first() }
+  if unasked.last() == route.nodes.last() { return unasked.last() }
+  @choice_by_place(strategy, route.nodes, unasked)
+}
+
+// The step that the current query should take on its best route.
+fn Model.step(self, strategy: Strategy, route: Route) -> StepWithNodes {
+  if @checks_nodes and @node_choice(strategy, route) is some(node) { return :check_node(node) }
+  nodes = if @checks_nodes { route.nodes } else { List<Int>() }
+  if nodes.all(node => @node_answers.get(node) == :clear) {
     if route.edges.all(edge => @answers.has(edge)) { return :found(route) }
-    if @choice(strategy, route) is some(edge) {
+    if @edge_choice(strategy, route) is some(edge) {
       Edge { from, to, optimistic_cost, .. } = @edges[edge]
       return :check_edge(Question { edge, from, to, optimistic_cost })
     }
   }
 
   :waiting(
-    route.nodes.filter(node => @asked_nodes.has(node) and not @node_answers.has(node)),
-    route.edges.filter(edge => @asked.has(edge) and not @answers.has(edge)),
+    nodes.filter(node => @asked_nodes.has(node) and not @node_answers.has(node)),
+    route.edges.filter(edge => @asked_edges.has(edge) and not @answers.has(edge)),
   )
 }
 
@@ -175,45 +183,20 @@ fn Trial.tentative_route(edit self, checks_nodes: Bool) -> Route? {
   tentative
 }
 
-fn Trial.note_question(edit self, edge: Int) {
-  @model.asked.add(edge)
-  @model.questions.push(Put { subject: edge, id: @planner.question_id(edge) })
-}
-
-fn Trial.note_node_question(edit self, node: Int) {
-  @model.asked_nodes.add(node)
-  @model.node_questions.push(Put { subject: node, id: @planner.node_question_id(node) })
-}
-
-fn Trial.next(edit self, strategy: Strategy) -> Step {
-  tentative = @tentative_route(false)
-  step = @planner.next(@start, @goal, strategy)
-  route = tentative else {
-    expect step == :unreachable
-    return step
-  }
-
-  unanswered = route.edges.filter(edge => not @model.answers.has(edge))
-  unasked = unanswered.filter(edge => not @model.asked.has(edge))
-  if step is :check(question) {
-    expect unasked.has(question.edge) and question.edge == @model.choice(strategy, route)
-    @note_question(question.edge)
-    @model.question_count += 1
-  } else {
-    expect unasked.is_empty()
-    expect step == if unanswered.is_empty() { Step.found(route) } else { Step.waiting(unanswered) }
-  }
-
-  step
-}
-
-fn Trial.next_with_nodes(edit self, strategy: Strategy) -> StepWithNodes {
-  tentative = @tentative_route(true)
-  step = @planner.next_with_nodes(@start, @goal, strategy)
-  expect step == (tentative.map(route => @model.step_with_nodes(strategy, route)) else :unreachable)
+// Takes a step of either kind, which has to be just the one that the model would take.
+fn Trial.next(edit self, strategy: Strategy, checks_nodes: Bool) -> StepWithNodes {
+  tentative = @tentative_route(checks_nodes)
+  step = take_step(edit @planner, Query { start: @start, goal: @goal, strategy, checks_nodes })
+  expect step == (tentative.map(route => @model.step(strategy, route)) else :unreachable)
   match step {
-    :check_node(node) => @note_node_question(node)
-    :check_edge(question) => @note_question(question.edge)
+    :check_node(node) => {
+      @model.asked_nodes.add(node)
+      @model.node_questions.push(Put { subject: node, id: @planner.node_question_id(node) })
+    }
+    :check_edge(Question { edge, .. }) => {
+      @model.asked_edges.add(edge)
+      @model.questions.push(Put { subject: edge, id: @planner.question_id(edge) })
+    }
     :waiting(_, _) | :found(_) | :unreachable => return step
   }
 
@@ -259,7 +242,7 @@ fn Trial.answer(edit self, edge: Int, reply: Reply, put: Put<QuestionId>? = none
 fn Trial.withdraw(edit self, edge: Int) {
   @planner.withdraw(edge)
   _ = @model.answers.swap_remove(edge)
-  _ = @model.asked.swap_remove(edge)
+  _ = @model.asked_edges.swap_remove(edge)
   for edit put in @model.questions {
     if put.subject == edge { put.is_withdrawn = true }
   }
@@ -334,9 +317,10 @@ fn run_find_route(edit trial: Trial, strategy: Strategy, replies: [Reply]) -> Tr
 fn run_by_hand(edit trial: Trial, strategy: Strategy, replies: [Reply]) -> Transcript {
   var questions = List<Question>()
   loop {
-    question = match trial.next(strategy) {
-      :check(asked) => asked
-      :waiting(edges) => return Transcript { questions, ending: :waiting(edges) }
+    question = match trial.next(strategy, false) {
+      :check_node(_) => panic("this query has no node checks")
+      :check_edge(asked) => asked
+      :waiting(_, edges) => return Transcript { questions, ending: :waiting(edges) }
       :found(route) => return Transcript { questions, ending: :verdict(route) }
       :unreachable => return Transcript { questions, ending: :verdict(none) }
     }
@@ -423,7 +407,7 @@ fn run_with_nodes_by_hand(
 ) -> NodeTranscript {
   var transcript = NodeTranscript {}
   loop {
-    step = trial.next_with_nodes(strategy)
+    step = trial.next(strategy, true)
     match step {
       :check_node(node) => {
         transcript.nodes.push(node)
@@ -492,8 +476,8 @@ fn picked<T: Copy>(items: [T], pick: u8) -> T? {
 fn Trial.act(edit self, action: Action) {
   edge_count = @model.edges.size
   match action {
-    :ask(strategy) => _ = @next(strategy)
-    :ask_and_answer(strategy, reply) => if @next(strategy) is :check(question) {
+    :ask(strategy) => _ = @next(strategy, false)
+    :ask_and_answer(strategy, reply) => if @next(strategy, false) is :check_edge(question) {
       @answer(question.edge, reply)
     }
     :find_route(strategy, replies) => @find_route(strategy, replies)
@@ -503,8 +487,8 @@ fn Trial.act(edit self, action: Action) {
     }
     :withdraw(pick) => if edge_count > 0 { @withdraw(Int(pick) % edge_count) }
     :revise(pick, cost) => if edge_count > 0 { @revise(Int(pick) % edge_count, cost) }
-    :ask_with_nodes(strategy) => _ = @next_with_nodes(strategy)
-    :ask_and_answer_with_nodes(strategy, answer, reply) => match @next_with_nodes(strategy) {
+    :ask_with_nodes(strategy) => _ = @next(strategy, true)
+    :ask_and_answer_with_nodes(strategy, answer, reply) => match @next(strategy, true) {
       :check_node(node) => @answer_node(node, answer)
       :check_edge(question) => @answer(question.edge, reply)
       :waiting(_, _) | :found(_) | :unreachable => {}
@@ -531,8 +515,8 @@ fn Trial.act(edit self, action: Action) {
   for edge in 0..edge_count {
     expect match @planner.status(edge) {
       :answered(answer) => @model.answers.get(edge) == answer
-      :asked => not @model.answers.has(edge) and @model.asked.has(edge)
-      :unasked => not @model.answers.has(edge) and not @model.asked.has(edge)
+      :asked => not @model.answers.has(edge) and @model.asked_edges.has(edge)
+      :unasked => @model.is_edge_unasked(edge)
     }
   }
 
