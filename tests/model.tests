@@ -288,163 +288,112 @@ fn Trial.withdraw_node(edit self, node: Int) {
 
 data OutOfReplies {}
 
-type Ending = verdict(Route?) | waiting(List<Int>) | refused(Refusal) | check_failed
+// A whole query, whose checks give these answers and replies in turn, and fail once they run out.
+// It has node checks if it has a list of answers for them.
+data Script { strategy: Strategy, replies: List<Reply>, node_answers: List<NodeAnswer>? = none }
 
-// What a whole query asked, and how it ended.
-data Transcript { questions: List<Question>, ending: Ending }
+type Ending =
+  | verdict(Route?)
+  | waiting(nodes: List<Int>, edges: List<Int>)
+  | refused(Refusal)
+  | check_failed
 
-// The check gives these replies in turn, and fails once it has run out.
-fn run_find_route(edit trial: Trial, strategy: Strategy, replies: [Reply]) -> Transcript {
-  var questions = List<Question>()
+// What a whole query asked each check, and how it ended.
+data Transcript { nodes: List<Int>, questions: List<Question>, ending: Ending }
+
+fn Script.check_node(self, edit asked: List<Int>, node: Int) -> NodeAnswer {
+  asked.push(node)
+  answers = @node_answers else panic("this query has no node checks")
+  answers.get(asked.size - 1) else fail OutOfReplies {}
+}
+
+fn Script.check_edge(self, edit asked: List<Question>, question: Question) -> Reply {
+  asked.push(question)
+  @replies.get(asked.size - 1) else fail OutOfReplies {}
+}
+
+fn Trial.run_whole(edit self, script: Script) -> Transcript {
+  var nodes = List<Int>(), questions = List<Question>()
   ending = Ending.verdict(
-    trial.planner.find_route(trial.start, trial.goal, question => {
-      questions.push(question)
-      reply = replies.get(questions.size - 1) else fail OutOfReplies {}
-      reply.to(question.optimistic_cost)
-    }, strategy)
+    if script.node_answers is none {
+      @planner.find_route(
+        @start,
+        @goal,
+        question => script.check_edge(edit questions, question).to(question.optimistic_cost),
+        script.strategy,
+      )
+    } else {
+      @planner.find_route_with_nodes(
+        @start,
+        @goal,
+        node => script.check_node(edit nodes, node),
+        question => script.check_edge(edit questions, question).to(question.optimistic_cost),
+        script.strategy,
+      )
+    }
   ) catch failure {
     match failure {
-      Unanswered(unanswered) => Ending.waiting(unanswered.edges)
+      Unanswered(open) => Ending.waiting([], open.edges)
+      UnansweredWithNodes(open) => Ending.waiting(open.nodes, open.edges)
       Refusal(refusal) => Ending.refused(refusal)
       OutOfReplies(_) => Ending.check_failed
     }
   }
 
-  Transcript { questions, ending }
+  Transcript { nodes, questions, ending }
 }
 
-// The same query, a question at a time, so that the model judges each one.
-fn run_by_hand(edit trial: Trial, strategy: Strategy, replies: [Reply]) -> Transcript {
-  var questions = List<Question>()
-  loop {
-    question = match trial.next(strategy, false) {
-      :check_node(_) => panic("this query has no node checks")
-      :check_edge(asked) => asked
-      :waiting(_, edges) => return Transcript { questions, ending: :waiting(edges) }
-      :found(route) => return Transcript { questions, ending: :verdict(route) }
-      :unreachable => return Transcript { questions, ending: :verdict(none) }
-    }
-
-    questions.push(question)
-    Question { edge, optimistic_cost, .. } = question
-    reply = replies.get(questions.size - 1) else {
-      trial.withdraw(edge)
-      return Transcript { questions, ending: :check_failed }
-    }
-
-    trial.answer(edge, reply)
-    if reply is :too_low {
-      trial.withdraw(edge)
-      refusal = Refusal.below_optimistic(edge, optimistic_cost - 1, optimistic_cost)
-      return Transcript { questions, ending: :refused(refusal) }
-    }
-  }
-}
-
-// The trial carries on with the planner that ran find_route, and the model that followed the other.
-fn Trial.find_route(edit self, strategy: Strategy, replies: [Reply]) {
-  var twin = copy self
-  expect run_find_route(edit self, strategy, replies) == run_by_hand(edit twin, strategy, replies)
-  @model = twin.model
-}
-
-// What a whole query with node checks asked each check, and its last step, unless a check went
-// wrong.
-data NodeTranscript {
-  nodes: List<Int> = [],
-  questions: List<Question> = [],
-  ending: StepWithNodes? = none,
-}
-
-// Each check gives its replies in turn, and fails once it has run out.
-fn run_with_nodes(
-  edit trial: Trial,
-  strategy: Strategy,
-  answers: [NodeAnswer],
-  replies: [Reply],
-) -> NodeTranscript {
+// The same query, a step at a time, so that the model judges each one.
+fn Trial.run_by_steps(edit self, script: Script) -> Transcript {
   var nodes = List<Int>(), questions = List<Question>()
-  route = trial.planner.find_route_with_nodes(
-    trial.start,
-    trial.goal,
-    node => {
-      nodes.push(node)
-      answers.get(nodes.size - 1) else fail OutOfReplies {}
-    },
-    question => {
-      questions.push(question)
-      reply = replies.get(questions.size - 1) else fail OutOfReplies {}
-      reply.to(question.optimistic_cost)
-    },
-    strategy,
-  ) catch failure {
-    match failure {
-      UnansweredWithNodes(open) => return NodeTranscript {
-        nodes,
-        questions,
-        ending: :waiting(open.nodes, open.edges),
-      }
-      Refusal(refusal) =>
-        expect refusal is :below_optimistic(_, _, _) and replies[questions.size - 1] is :too_low
-      OutOfReplies(_) => expect nodes.size > answers.size or questions.size > replies.size
-    }
-
-    return NodeTranscript { nodes, questions }
-  }
-
-  NodeTranscript {
-    nodes,
-    questions,
-    ending: if route is some(found) { :found(found) } else { :unreachable },
-  }
-}
-
-fn run_with_nodes_by_hand(
-  edit trial: Trial,
-  strategy: Strategy,
-  answers: [NodeAnswer],
-  replies: [Reply],
-) -> NodeTranscript {
-  var transcript = NodeTranscript {}
   loop {
-    step = trial.next(strategy, true)
-    match step {
-      :check_node(node) => {
-        transcript.nodes.push(node)
-        answer = answers.get(transcript.nodes.size - 1) else {
-          trial.withdraw_node(node)
-          return transcript
-        }
-
-        trial.answer_node(node, answer)
-      }
-      :check_edge(question) => {
-        transcript.questions.push(question)
-        reply = replies.get(transcript.questions.size - 1)
-        if reply is some(given) and given != :too_low {
-          trial.answer(question.edge, given)
-        } else {
-          trial.withdraw(question.edge)
-          return transcript
-        }
-      }
-      :waiting(_, _) | :found(_) | :unreachable => return NodeTranscript {
-        ..transcript,
-        ending: step,
-      }
+    outcome: Ending? = match @next(script.strategy, script.node_answers is not none) {
+      :check_node(node) => @check_node(script, edit nodes, node)
+      :check_edge(question) => @check_edge(script, edit questions, question)
+      :waiting(open_nodes, open_edges) => :waiting(open_nodes, open_edges)
+      :found(route) => :verdict(route)
+      :unreachable => :verdict(none)
     }
+
+    if outcome is some(ending) { return Transcript { nodes, questions, ending } }
   }
 }
 
-fn Trial.find_route_with_nodes(
+// These two answer a step's question from the script. If that goes wrong, they withdraw the
+// question and return how the query ends.
+fn Trial.check_node(edit self, script: Script, edit asked: List<Int>, node: Int) -> Ending? {
+  answer = script.check_node(edit asked, node) catch OutOfReplies(_) {
+    @withdraw_node(node)
+    return :check_failed
+  }
+
+  @answer_node(node, answer)
+  none
+}
+
+fn Trial.check_edge(
   edit self,
-  strategy: Strategy,
-  answers: [NodeAnswer],
-  replies: [Reply],
-) {
+  script: Script,
+  edit asked: List<Question>,
+  question: Question,
+) -> Ending? {
+  Question { edge, optimistic_cost, .. } = question
+  reply = script.check_edge(edit asked, question) catch OutOfReplies(_) {
+    @withdraw(edge)
+    return :check_failed
+  }
+
+  @answer(edge, reply)
+  if reply is not :too_low { return none }
+  @withdraw(edge)
+  :refused(:below_optimistic(edge, optimistic_cost - 1, optimistic_cost))
+}
+
+// The trial carries on with the planner that ran the whole query, and the model that followed the
+// steps.
+fn Trial.find_route(edit self, script: Script) {
   var twin = copy self
-  expect run_with_nodes(edit self, strategy, answers, replies)
-    == run_with_nodes_by_hand(edit twin, strategy, answers, replies)
+  expect @run_whole(script) == twin.run_by_steps(script)
   @model = twin.model
 }
 
@@ -480,7 +429,7 @@ fn Trial.act(edit self, action: Action) {
     :ask_and_answer(strategy, reply) => if @next(strategy, false) is :check_edge(question) {
       @answer(question.edge, reply)
     }
-    :find_route(strategy, replies) => @find_route(strategy, replies)
+    :find_route(strategy, replies) => @find_route(Script { strategy, replies })
     :answer(pick, reply) => if edge_count > 0 { @answer(Int(pick) % edge_count, reply) }
     :answer_question(pick, reply) => if picked(@model.questions, pick) is some(put) {
       @answer(put.subject, reply, put)
@@ -493,8 +442,8 @@ fn Trial.act(edit self, action: Action) {
       :check_edge(question) => @answer(question.edge, reply)
       :waiting(_, _) | :found(_) | :unreachable => {}
     }
-    :find_route_with_nodes(strategy, answers, replies) =>
-      @find_route_with_nodes(strategy, answers, replies)
+    :find_route_with_nodes(strategy, node_answers, replies) =>
+      @find_route(Script { strategy, replies, node_answers })
     :answer_node(pick, answer) => @answer_node(Int(pick) % @model.node_count, answer)
     :answer_node_question(pick, answer) => if picked(@model.node_questions, pick) is some(put) {
       @answer_node(put.subject, answer, put)
