@@ -26,7 +26,7 @@ must not panic
 
 import ./core/ledger { Ledger }
 import ./core/roadmap { Checks, Roadmap, has_no_repeats }
-import ./core/search { Search, node_progress_keeps_best, progress_keeps_best }
+import ./core/search { Search, node_progress_keeps_best, edge_progress_keeps_best }
 import ./core/strategy as strategies
 
 pub type Edge = roadmap.Edge
@@ -101,7 +101,7 @@ pub type Planner {
   pub readonly question_count: Int,
 }
   claim if @search is some(search) { search.is_valid(@roadmap) }
-  claim every edge, status in @roadmap.statuses {
+  claim every edge, status in @roadmap.edge_statuses {
     if status is :unasked { @edge_questions.has_none_current(edge) }
   }
   claim every node, status in @roadmap.node_statuses {
@@ -146,7 +146,7 @@ pub fn Planner.new(node_count: Size, edges: [Edge]) -> Planner fails Refusal {
   claim if succeeds {
     result.roadmap.edges == edges
       and (every node: Int { result.roadmap.has_node(node) == (0 <= node < node_count) })
-      and (every status in result.roadmap.statuses { status is :unasked })
+      and (every status in result.roadmap.edge_statuses { status is :unasked })
       and (every status in result.roadmap.node_statuses { status is :unasked })
       and result.question_count == 0
   }
@@ -176,31 +176,31 @@ pub fn Planner.find_route<E>(
   claim if succeeds { is_verdict(result, @roadmap, start, goal, :edges) }
 
   // Each question is the one that `next` has just put, about a route that's best at that moment.
-  claim before Planner.consult(now, question) {
+  claim before Planner.consult_edge(now, question) {
     last Planner.next(_, start, goal, strategy) returned :check(question)
-      and now.roadmap.is_on_best_route(question.edge, start, goal, :edges)
-      and has_recorded(now.roadmap, old @roadmap, question.edge)
+      and now.roadmap.is_edge_on_best_route(question.edge, start, goal, :edges)
+      and has_recorded_edges(now.roadmap, old @roadmap, question.edge)
   }
 
   // No edge is asked about twice, whether the first time was before this call or in it.
-  claim before Planner.consult(_, question) {
-    is_new_edge(question.edge, old @roadmap) and not has_gone_wrong(old @roadmap)
+  claim before Planner.consult_edge(_, question) {
+    is_new_edge(question.edge, old @roadmap) and not has_edge_check_gone_wrong(old @roadmap)
   }
 
-  claim if (old @roadmap).settles(start, goal, :edges) { Planner.consult never called }
-  claim has_recorded(@roadmap, old @roadmap, none)
+  claim if (old @roadmap).settles(start, goal, :edges) { Planner.consult_edge never called }
+  claim has_recorded_edges(@roadmap, old @roadmap, none)
   claim @roadmap.node_statuses == (old @roadmap).node_statuses
-  claim has_counted(self, old self, Planner.consult.calls.size)
+  claim has_counted(self, old self, Planner.consult_edge.calls.size)
 
   // It fails just if a node is unknown, a check has gone wrong, or it needs an open question's
   // answer.
   claim fails
     == (not @roadmap.has_node(start)
       or not @roadmap.has_node(goal)
-      or has_gone_wrong(old @roadmap)
+      or has_edge_check_gone_wrong(old @roadmap)
       or fails Unanswered(_))
   claim if fails Unanswered { edges } { is_held_up(@roadmap, start, goal, edges) }
-  claim if fails Refusal(refusal) and not Planner.consult failed _ {
+  claim if fails Refusal(refusal) and not Planner.consult_edge failed _ {
     names_unknown_end(refusal, @roadmap, start, goal) or names_fault_in_check(refusal, old @roadmap)
   }
 
@@ -209,7 +209,7 @@ pub fn Planner.find_route<E>(
     invariant is_under_way(self, old self, start, goal)
 
     match @next(start, goal, strategy) {
-      :check(question) => @answer(question.edge, @consult(question, check)) catch failure {
+      :check(question) => @answer(question.edge, @consult_edge(question, check)) catch failure {
         @withdraw(question.edge)
         fail failure
       }
@@ -237,14 +237,14 @@ pub fn Planner.find_route_with_nodes<E>(
   claim before Planner.consult_node(now, node) {
     last Planner.next_with_nodes(_, start, goal, strategy) returned :check_node(node)
       and now.roadmap.is_node_on_best_route(node, start, goal)
-      and has_recorded(now.roadmap, old @roadmap, none)
+      and has_recorded_edges(now.roadmap, old @roadmap, none)
       and has_recorded_nodes(now.roadmap, old @roadmap, node)
   }
 
-  claim before Planner.consult(now, question) {
+  claim before Planner.consult_edge(now, question) {
     last Planner.next_with_nodes(_, start, goal, strategy) returned :check_edge(question)
-      and now.roadmap.is_on_best_route(question.edge, start, goal, :nodes_and_edges)
-      and has_recorded(now.roadmap, old @roadmap, question.edge)
+      and now.roadmap.is_edge_on_best_route(question.edge, start, goal, :nodes_and_edges)
+      and has_recorded_edges(now.roadmap, old @roadmap, question.edge)
       and has_recorded_nodes(now.roadmap, old @roadmap, none)
   }
 
@@ -253,17 +253,21 @@ pub fn Planner.find_route_with_nodes<E>(
     is_new_node(node, old @roadmap) and not has_either_gone_wrong(old @roadmap)
   }
 
-  claim before Planner.consult(_, question) {
+  claim before Planner.consult_edge(_, question) {
     is_new_edge(question.edge, old @roadmap) and not has_either_gone_wrong(old @roadmap)
   }
 
   claim if (old @roadmap).settles(start, goal, :nodes_and_edges) {
-    Planner.consult_node never called and Planner.consult never called
+    Planner.consult_node never called and Planner.consult_edge never called
   }
 
-  claim has_recorded(@roadmap, old @roadmap, none)
+  claim has_recorded_edges(@roadmap, old @roadmap, none)
   claim has_recorded_nodes(@roadmap, old @roadmap, none)
-  claim has_counted(self, old self, Planner.consult_node.calls.size + Planner.consult.calls.size)
+  claim has_counted(
+    self,
+    old self,
+    Planner.consult_node.calls.size + Planner.consult_edge.calls.size,
+  )
 
   // It fails just if a node is unknown, a check has gone wrong, or it needs an open question's
   // answer.
@@ -278,7 +282,7 @@ pub fn Planner.find_route_with_nodes<E>(
 
   claim if fails Refusal(refusal)
       and not Planner.consult_node failed _
-      and not Planner.consult failed _ {
+      and not Planner.consult_edge failed _ {
     names_unknown_end(refusal, @roadmap, start, goal) or names_fault_in_check(refusal, old @roadmap)
   }
 
@@ -293,7 +297,7 @@ pub fn Planner.find_route_with_nodes<E>(
       }
       :check_edge(question) => @answer(
         question.edge,
-        @consult(question, check_edge),
+        @consult_edge(question, check_edge),
       ) catch failure {
         @withdraw(question.edge)
         fail failure
@@ -313,9 +317,9 @@ pub fn Planner.next(edit self, start: Int, goal: Int, strategy: Strategy = defau
   claim succeeds == (@roadmap.has_node(start) and @roadmap.has_node(goal))
   claim if fails refusal { names_unknown_end(refusal, @roadmap, start, goal) }
   claim if succeeds and result is :check(question) {
-    (old @roadmap).statuses.get(question.edge) == :unasked
-      and @roadmap.has_update(old @roadmap, question.edge, :asked)
-      and @roadmap.is_on_best_route(question.edge, start, goal, :edges)
+    (old @roadmap).edge_statuses.get(question.edge) == :unasked
+      and @roadmap.has_edge_update(old @roadmap, question.edge, :asked)
+      and @roadmap.is_edge_on_best_route(question.edge, start, goal, :edges)
   } else {
     @roadmap == old @roadmap
   }
@@ -340,13 +344,13 @@ pub fn Planner.next(edit self, start: Int, goal: Int, strategy: Strategy = defau
   route = @tentative_route(start, goal) else return :unreachable
   proof roadmap.best_is_furthest_along(@roadmap, route, start, goal, :edges)
 
-  if strategies.choose(strategy, @roadmap, route.edges, @question_count) is some(edge) {
+  if strategies.choose_edge(strategy, @roadmap, route.edges, @question_count) is some(edge) {
     question = @ask_edge(edge)
-    proof progress_keeps_best(old @roadmap, @roadmap, edge, route, start, goal, :edges)
+    proof edge_progress_keeps_best(old @roadmap, @roadmap, edge, route, start, goal, :edges)
     return :check(question)
   }
 
-  unanswered = route.edges.filter(edge => not @roadmap.is_checked(edge))
+  unanswered = route.edges.filter(edge => not @roadmap.is_edge_checked(edge))
   if unanswered.is_empty() { :found(route) } else { :waiting(unanswered) }
 }
 
@@ -366,9 +370,9 @@ pub fn Planner.next_with_nodes(
       and @roadmap.has_node_update(old @roadmap, node, :asked)
       and @roadmap.is_node_on_best_route(node, start, goal)
   } else if succeeds and result is :check_edge(question) {
-    (old @roadmap).statuses.get(question.edge) == :unasked
-      and @roadmap.has_update(old @roadmap, question.edge, :asked)
-      and @roadmap.is_on_best_route(question.edge, start, goal, :nodes_and_edges)
+    (old @roadmap).edge_statuses.get(question.edge) == :unasked
+      and @roadmap.has_edge_update(old @roadmap, question.edge, :asked)
+      and @roadmap.is_edge_on_best_route(question.edge, start, goal, :nodes_and_edges)
   } else {
     @roadmap == old @roadmap
   }
@@ -410,13 +414,21 @@ pub fn Planner.next_with_nodes(
   // No node of the route is unasked or blocked, so they're all clear unless one is being checked.
   nodes = route.nodes.filter(node => @roadmap.node_statuses[node] is :asked)
   if nodes.is_empty()
-      and strategies.choose(strategy, @roadmap, route.edges, @question_count) is some(edge) {
+      and strategies.choose_edge(strategy, @roadmap, route.edges, @question_count) is some(edge) {
     question = @ask_edge(edge)
-    proof progress_keeps_best(old @roadmap, @roadmap, edge, route, start, goal, :nodes_and_edges)
+    proof edge_progress_keeps_best(
+      old @roadmap,
+      @roadmap,
+      edge,
+      route,
+      start,
+      goal,
+      :nodes_and_edges,
+    )
     return :check_edge(question)
   }
 
-  edges = route.edges.filter(edge => @roadmap.statuses[edge] is :asked)
+  edges = route.edges.filter(edge => @roadmap.edge_statuses[edge] is :asked)
   if nodes.is_empty() and edges.is_empty() { :found(route) } else { :waiting(nodes, edges) }
 }
 
@@ -451,9 +463,12 @@ pub fn Planner.tentative_route_with_nodes(edit self, start: Int, goal: Int) -> R
 // It can't tell that an answer is out of date, as `answer_question` can.
 pub fn Planner.answer(edit self, edge: Int, answer: Answer) fails Refusal {
   claim terminates
-  claim succeeds == (old @roadmap).accepts(edge, answer)
+  claim succeeds == (old @roadmap).accepts_edge_answer(edge, answer)
   claim if fails refusal { names_fault_in_answer(refusal, @roadmap, edge, answer) }
-  claim if succeeds { @roadmap.has_update(old @roadmap, edge, :answered(answer)) }
+  claim if succeeds {
+    @roadmap.has_edge_update(old @roadmap, edge, :answered(answer))
+  }
+
   claim if fails or @roadmap == old @roadmap { identical(self, old self) }
 
   if @status(edge) == :answered(answer) { return }
@@ -524,12 +539,12 @@ pub fn Planner.answer_question(edit self, id: QuestionId, answer: Answer) fails 
   } else if not (old @edge_questions).is_current(id.edge, id.number) {
     fails :unknown_question(id.edge)
   } else {
-    succeeds == (old @roadmap).accepts(id.edge, answer)
+    succeeds == (old @roadmap).accepts_edge_answer(id.edge, answer)
       and if fails refusal { names_fault_in_answer(refusal, @roadmap, id.edge, answer) }
   }
 
   claim if succeeds {
-    @roadmap.has_update(old @roadmap, id.edge, :answered(answer))
+    @roadmap.has_edge_update(old @roadmap, id.edge, :answered(answer))
   }
 
   claim if fails or @roadmap == old @roadmap { identical(self, old self) }
@@ -570,7 +585,7 @@ pub fn Planner.answer_node_question(edit self, id: NodeQuestionId, answer: NodeA
 pub fn Planner.withdraw(edit self, edge: Int) fails Refusal {
   claim terminates
   claim if @roadmap.has_edge(edge) { succeeds } else { fails :unknown_edge(edge) }
-  claim if succeeds { @roadmap.has_update(old @roadmap, edge, :unasked) }
+  claim if succeeds { @roadmap.has_edge_update(old @roadmap, edge, :unasked) }
   claim if succeeds { @edge_questions.has_withdrawn(old @edge_questions, edge) }
   claim if fails or @roadmap == old @roadmap { identical(self, old self) }
 
@@ -615,13 +630,13 @@ pub fn Planner.revise(edit self, edge: Int, optimistic_cost: Int) fails Refusal 
 // Says whether an edge is unasked, has an open question or has an answer.
 pub fn Planner.status(self, edge: Int) -> Status fails Refusal {
   claim terminates
-  claim if @roadmap.statuses.get(edge) is some(status) {
+  claim if @roadmap.edge_statuses.get(edge) is some(status) {
     succeeds and result == status
   } else {
     fails :unknown_edge(edge)
   }
 
-  @roadmap.status(edge)
+  @roadmap.edge_status(edge)
 }
 
 // The same for a node.

@@ -71,13 +71,13 @@ pub fn times_asked(edit planner: Planner, edge: Int, calls: [Call]) -> Int {
   require not calls.has(:withdraw(edge))
 
   claim result <= 1
-  claim if (old planner).roadmap.statuses.get(edge) is some(:answered(answer)) {
-    result == 0 and planner.roadmap.statuses.get(edge) == :answered(answer)
+  claim if (old planner).roadmap.edge_statuses.get(edge) is some(:answered(answer)) {
+    result == 0 and planner.roadmap.edge_statuses.get(edge) == :answered(answer)
   }
 
   var count = 0
   for call in calls {
-    invariant count == 0 or (count == 1 and planner.roadmap.statuses.get(edge) != :unasked)
+    invariant count == 0 or (count == 1 and planner.roadmap.edge_statuses.get(edge) != :unasked)
 
     if make(edit planner, call) == :edge(edge) { count += 1 }
   }
@@ -134,8 +134,9 @@ pub fn answer_late(
   proof_only(
     if calls.has(:withdraw(edge)) {
       refusal == :out_of_date(edge) and identical(planner, before)
-    } else if before.question_count < Int.max_value() and before.roadmap.accepts(edge, answer) {
-      refusal is none and planner.roadmap.has_update(before.roadmap, edge, :answered(answer))
+    } else if before.question_count < Int.max_value()
+        and before.roadmap.accepts_edge_answer(edge, answer) {
+      refusal is none and planner.roadmap.has_edge_update(before.roadmap, edge, :answered(answer))
     }
   )
 }
@@ -219,7 +220,7 @@ spec fn could_be_in(known: Roadmap, world: World) -> Bool {
       if known.node_statuses[node] is :answered(answer) { answer == truth }
     })
     and every edge, truth in world.edges {
-      (if known.statuses[edge] is :answered(answer) { answer == truth })
+      (if known.edge_statuses[edge] is :answered(answer) { answer == truth })
         and (if truth is :cost(cost) { cost >= known.edges[edge].optimistic_cost })
     }
 }
@@ -330,8 +331,8 @@ pub port Sensor {
   inspect(question: Question) -> Answer fails SensorDown | Refusal | Unanswered
 }
 
-// This has `find_route`'s claims proved for any check. They speak of the calls of `consult`, so it
-// also shows that those are just the calls that the user's check gets.
+// This has `find_route`'s claims proved for any check. They speak of the calls of `consult_edge`,
+// so it also shows that those are just the calls that the user's check gets.
 pub fn find_route_by_sensor(
   edit planner: Planner,
   start: Int,
@@ -340,16 +341,16 @@ pub fn find_route_by_sensor(
 ) -> Route? {
   claim terminates
   claim never panics
-  claim Sensor.inspect.calls.size == Planner.consult.calls.size
+  claim Sensor.inspect.calls.size == Planner.consult_edge.calls.size
   claim before Sensor.inspect(question) {
     last Planner.next(_, start, goal, strategy) returned :check(question)
   }
 
   claim every Sensor.inspect(question) returned answer {
-    if (old planner).roadmap.accepts(question.edge, answer) {
-      planner.roadmap.statuses.get(question.edge) == :answered(answer)
+    if (old planner).roadmap.accepts_edge_answer(question.edge, answer) {
+      planner.roadmap.edge_statuses.get(question.edge) == :answered(answer)
     } else {
-      planner.roadmap.statuses.get(question.edge) == :unasked
+      planner.roadmap.edge_statuses.get(question.edge) == :unasked
         and fails Refusal(:below_optimistic(_, _, _))
     }
   }
@@ -380,7 +381,7 @@ pub fn find_route_by_probe(
   claim terminates
   claim never panics
   claim Probe.inspect_node.calls.size == Planner.consult_node.calls.size
-  claim Probe.inspect_edge.calls.size == Planner.consult.calls.size
+  claim Probe.inspect_edge.calls.size == Planner.consult_edge.calls.size
   claim before Probe.inspect_node(node) {
     last Planner.next_with_nodes(_, start, goal, strategy) returned :check_node(node)
   }
@@ -394,14 +395,14 @@ pub fn find_route_by_probe(
   }
 
   claim every Probe.inspect_edge(question) returned answer {
-    if (old planner).roadmap.accepts(question.edge, answer) {
-      planner.roadmap.statuses.get(question.edge) == :answered(answer)
+    if (old planner).roadmap.accepts_edge_answer(question.edge, answer) {
+      planner.roadmap.edge_statuses.get(question.edge) == :answered(answer)
     }
   }
 
   claim every Probe.inspect_edge(question) returned answer {
-    if not (old planner).roadmap.accepts(question.edge, answer) {
-      planner.roadmap.statuses.get(question.edge) == :unasked
+    if not (old planner).roadmap.accepts_edge_answer(question.edge, answer) {
+      planner.roadmap.edge_statuses.get(question.edge) == :unasked
         and fails Refusal(:below_optimistic(_, _, _))
     }
   }

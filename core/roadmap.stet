@@ -62,12 +62,12 @@ Refusal is Shown {
 
 pub type Roadmap {
   pub readonly edges: List<Edge>,
-  pub readonly statuses: List<Status>,
+  pub readonly edge_statuses: List<Status>,
   pub readonly node_statuses: List<NodeStatus>,
   // For each node, the edges that have an end there, whichever way they lead.
   pub readonly touching: List<List<Int>>,
 }
-  claim @statuses.size == @edges.size
+  claim @edge_statuses.size == @edges.size
   claim @node_statuses.size == @touching.size
   claim every edge in @edges {
     0 <= edge.from < @touching.size and 0 <= edge.to < @touching.size and edge.optimistic_cost >= 0
@@ -78,7 +78,7 @@ pub type Roadmap {
       0 <= id < @edges.size and (@edges[id].from == node or @edges[id].to == node)
     }
   }
-  claim every id, status in @statuses {
+  claim every id, status in @edge_statuses {
     if status is :answered(:cost(cost)) { cost >= @edges[id].optimistic_cost }
   }
 
@@ -89,7 +89,7 @@ pub fn Roadmap.new(node_count: Size, edges: [Edge]) -> Roadmap fails Refusal {
 
   claim if succeeds { result.edges == edges and result.node_count() == node_count }
   claim if succeeds {
-    (every status in result.statuses { status is :unasked })
+    (every status in result.edge_statuses { status is :unasked })
       and (every status in result.node_statuses { status is :unasked })
   }
 
@@ -104,14 +104,14 @@ pub fn Roadmap.new(node_count: Size, edges: [Edge]) -> Roadmap fails Refusal {
 
   Roadmap {
     edges,
-    statuses: List.filled(edges.size, Status.unasked),
+    edge_statuses: List.filled(edges.size, Status.unasked),
     node_statuses: List.filled(node_count, NodeStatus.unasked),
     touching,
   }
 }
 
-pub fn Roadmap.status(self, edge: Int) -> Status fails Refusal {
-  @statuses.get(edge) else fail :unknown_edge(edge)
+pub fn Roadmap.edge_status(self, edge: Int) -> Status fails Refusal {
+  @edge_statuses.get(edge) else fail :unknown_edge(edge)
 }
 
 pub fn Roadmap.node_status(self, node: Int) -> NodeStatus fails Refusal {
@@ -123,26 +123,31 @@ pub fn Roadmap.least_cost(self, edge: Int) -> Int? {
   proved require @has_edge(edge)
   claim result == @best_case(edge)
 
-  match @statuses[edge] {
+  match @edge_statuses[edge] {
     :unasked | :asked => @edges[edge].optimistic_cost
     :answered(:cost(cost)) => cost
     :answered(:blocked) => none
   }
 }
 
-pub fn Roadmap.is_unasked(self, edge: Int) -> Bool { @statuses.get(edge) is some(:unasked) }
+pub fn Roadmap.is_edge_unasked(self, edge: Int) -> Bool {
+  @edge_statuses.get(edge) is some(:unasked)
+}
 
-pub fn Roadmap.is_checked(self, edge: Int) -> Bool { @statuses.get(edge) is some(:answered(_)) }
+pub fn Roadmap.is_edge_checked(self, edge: Int) -> Bool {
+  @edge_statuses.get(edge) is some(:answered(_))
+}
 
 pub fn Roadmap.is_node_blocked(self, node: Int) -> Bool {
   @node_statuses.get(node) is some(:answered(:blocked))
 }
 
 // Whether an edge is being checked, or was found to cost just what was hoped.
-pub fn Roadmap.is_on_track(self, edge: Int) -> Bool {
+pub fn Roadmap.is_edge_on_track(self, edge: Int) -> Bool {
   proved require @has_edge(edge)
 
-  @statuses[edge] is :asked or @statuses[edge] == :answered(:cost(@edges[edge].optimistic_cost))
+  @edge_statuses[edge] is :asked
+    or @edge_statuses[edge] == :answered(:cost(@edges[edge].optimistic_cost))
 }
 
 pub fn Roadmap.refuse_unknown_edge(self, edge: Int) fails Refusal {
@@ -158,7 +163,7 @@ pub fn Roadmap.refuse_unknown_node(self, node: Int) fails Refusal {
 }
 
 pub fn Roadmap.refuse_bad_edge_answer(self, edge: Int, answer: Answer) fails Refusal {
-  claim succeeds == @accepts(edge, answer)
+  claim succeeds == @accepts_edge_answer(edge, answer)
 
   @refuse_unknown_edge(edge)
   optimistic_cost = @edges[edge].optimistic_cost
@@ -166,7 +171,9 @@ pub fn Roadmap.refuse_bad_edge_answer(self, edge: Int, answer: Answer) fails Ref
     fail :below_optimistic(edge, cost, optimistic_cost)
   }
 
-  if @statuses[edge] is :answered(earlier) and earlier != answer { fail :already_answered(edge) }
+  if @edge_statuses[edge] is :answered(earlier) and earlier != answer {
+    fail :already_answered(edge)
+  }
 }
 
 pub fn Roadmap.refuse_bad_node_answer(self, node: Int, answer: NodeAnswer) fails Refusal {
@@ -181,9 +188,9 @@ pub fn Roadmap.refuse_bad_node_answer(self, node: Int, answer: NodeAnswer) fails
 // Records a question, an answer or a withdrawal. The caller has already refused a bad one.
 pub fn Roadmap.set_edge_status(edit self, edge: Int, status: Status) {
   proved require @allows_edge_status(edge, status)
-  claim @has_update(old self, edge, status)
+  claim @has_edge_update(old self, edge, status)
 
-  @statuses[edge] = status
+  @edge_statuses[edge] = status
 }
 
 pub fn Roadmap.set_node_status(edit self, node: Int, status: NodeStatus) {
@@ -197,7 +204,7 @@ pub fn Roadmap.revise(edit self, edge: Int, optimistic_cost: Int) fails Refusal 
   claim succeeds == (old self).accepts_revision(edge, optimistic_cost)
   claim if succeeds { @has_revision(old self, edge, optimistic_cost) } else { self == old self }
 
-  status = @status(edge)
+  status = @edge_status(edge)
   if optimistic_cost < 0 { fail :negative_cost(edge) }
   if status is :answered(:cost(cost)) and cost < optimistic_cost {
     fail :below_optimistic(edge, cost, optimistic_cost)
@@ -217,11 +224,11 @@ pub spec fn Roadmap.has_node(self, node: Int) -> Bool { 0 <= node < @touching.si
 pub spec fn Roadmap.has_edge(self, edge: Int) -> Bool { 0 <= edge < @edges.size }
 
 // Whether this is the earlier roadmap with one edge's status set, and nothing else changed.
-pub spec fn Roadmap.has_update(self, earlier: Roadmap, edge: Int, status: Status) -> Bool {
-  0 <= edge < earlier.statuses.size
+pub spec fn Roadmap.has_edge_update(self, earlier: Roadmap, edge: Int, status: Status) -> Bool {
+  0 <= edge < earlier.edge_statuses.size
     and @edges == earlier.edges
     and @touching == earlier.touching
-    and @statuses == earlier.statuses.with_item_at(edge, status)
+    and @edge_statuses == earlier.edge_statuses.with_item_at(edge, status)
     and @node_statuses == earlier.node_statuses
 }
 
@@ -230,7 +237,7 @@ pub spec fn Roadmap.has_node_update(self, earlier: Roadmap, node: Int, status: N
   0 <= node < earlier.node_statuses.size
     and @edges == earlier.edges
     and @touching == earlier.touching
-    and @statuses == earlier.statuses
+    and @edge_statuses == earlier.edge_statuses
     and @node_statuses == earlier.node_statuses.with_item_at(node, status)
 }
 
@@ -239,25 +246,25 @@ pub spec fn Roadmap.has_revision(self, earlier: Roadmap, edge: Int, optimistic_c
   earlier.edges.get(edge) is some(link)
     and @edges == earlier.edges.with_item_at(edge, Edge { ..link, optimistic_cost })
     and @touching == earlier.touching
-    and @statuses == earlier.statuses
+    and @edge_statuses == earlier.edge_statuses
     and @node_statuses == earlier.node_statuses
 }
 
 // Whether this has the earlier roadmap's edges, and all of its answers.
 pub spec fn Roadmap.extends(self, earlier: Roadmap) -> Bool {
   @edges == earlier.edges
-    and (every edge, status in earlier.statuses {
-      if status is :answered(_) { @statuses.get(edge) == status }
+    and (every edge, status in earlier.edge_statuses {
+      if status is :answered(_) { @edge_statuses.get(edge) == status }
     })
     and every node, status in earlier.node_statuses {
       if status is :answered(_) { @node_statuses.get(node) == status }
     }
 }
 
-pub spec fn Roadmap.accepts(self, edge: Int, answer: Answer) -> Bool {
+pub spec fn Roadmap.accepts_edge_answer(self, edge: Int, answer: Answer) -> Bool {
   0 <= edge < @edges.size
     and (if answer is :cost(cost) { cost >= @edges[edge].optimistic_cost })
-    and (if @statuses[edge] is :answered(earlier) { answer == earlier })
+    and (if @edge_statuses[edge] is :answered(earlier) { answer == earlier })
 }
 
 pub spec fn Roadmap.accepts_node_answer(self, node: Int, answer: NodeAnswer) -> Bool {
@@ -269,8 +276,8 @@ pub spec fn Roadmap.accepts_node_answer(self, node: Int, answer: NodeAnswer) -> 
 pub spec fn Roadmap.allows_edge_status(self, edge: Int, status: Status) -> Bool {
   @has_edge(edge) and match status {
     :unasked => true
-    :asked => @statuses[edge] is :unasked
-    :answered(answer) => @accepts(edge, answer)
+    :asked => @edge_statuses[edge] is :unasked
+    :answered(answer) => @accepts_edge_answer(edge, answer)
   }
 }
 
@@ -286,7 +293,7 @@ pub spec fn Roadmap.allows_node_status(self, node: Int, status: NodeStatus) -> B
 pub spec fn Roadmap.accepts_revision(self, edge: Int, optimistic_cost: Int) -> Bool {
   0 <= edge < @edges.size
     and optimistic_cost >= 0
-    and (if @statuses[edge] is :answered(:cost(cost)) { cost >= optimistic_cost })
+    and (if @edge_statuses[edge] is :answered(:cost(cost)) { cost >= optimistic_cost })
 }
 
 // No way over this many edges can cost more, since each cost is an Int.
@@ -313,7 +320,7 @@ pub spec fn Roadmap.connects(self, route: Route, start: Int, goal: Int) -> Bool 
 // What `least_cost` has to return.
 pub spec fn Roadmap.best_case(self, edge: Int) -> Int? {
   link = try @edges.get(edge)
-  match try @statuses.get(edge) {
+  match try @edge_statuses.get(edge) {
     :unasked | :asked => link.optimistic_cost
     :answered(:cost(cost)) => cost
     :answered(:blocked) => none
@@ -344,16 +351,16 @@ pub spec fn Roadmap.is_cheapest(self, route: Route, start: Int, goal: Int) -> Bo
     }
 }
 
-pub spec fn Roadmap.needs_check(self, edge: Int) -> Bool {
-  @statuses.get(edge) is not some(:answered(_))
+pub spec fn Roadmap.edge_needs_check(self, edge: Int) -> Bool {
+  @edge_statuses.get(edge) is not some(:answered(_))
 }
 
 pub spec fn Roadmap.checks_needed(self, edges: [Int]) -> Int {
-  edges.count(edge => @needs_check(edge))
+  edges.count(edge => @edge_needs_check(edge))
 }
 
 pub spec fn Roadmap.questions_needed(self, edges: [Int]) -> Int {
-  edges.count(edge => @statuses.get(edge) == :unasked)
+  edges.count(edge => @edge_statuses.get(edge) == :unasked)
 }
 
 pub spec fn Roadmap.node_needs_check(self, node: Int) -> Bool {
@@ -401,7 +408,7 @@ pub spec fn Roadmap.are_cleared(self, nodes: [Int], checks: Checks) -> Bool {
 }
 
 // Whether an edge is on a best route that lacks no node's answer.
-pub spec fn Roadmap.is_on_best_route(
+pub spec fn Roadmap.is_edge_on_best_route(
   self,
   edge: Int,
   start: Int,
@@ -424,7 +431,7 @@ pub spec fn Roadmap.is_node_on_best_route(self, node: Int, start: Int, goal: Int
 pub spec fn Roadmap.is_final(self, route: Route, start: Int, goal: Int, checks: Checks) -> Bool {
   @is_cheapest(route, start, goal)
     and @are_cleared(route.nodes, checks)
-    and every edge in route.edges { @statuses.get(edge) is some(:answered(:cost(_))) }
+    and every edge in route.edges { @edge_statuses.get(edge) is some(:answered(:cost(_))) }
 }
 
 pub spec fn Roadmap.is_unreachable(self, start: Int, goal: Int) -> Bool {
@@ -437,7 +444,7 @@ pub spec fn Roadmap.settles(self, start: Int, goal: Int, checks: Checks) -> Bool
 }
 
 pub spec fn Roadmap.has_nothing_to_ask(self, route: Route, checks: Checks) -> Bool {
-  (every edge in route.edges { @statuses.get(edge) != :unasked })
+  (every edge in route.edges { @edge_statuses.get(edge) != :unasked })
     and (checks is :edges or every node in route.nodes { @node_statuses.get(node) != :unasked })
 }
 

@@ -92,22 +92,25 @@ pub fn Search.best_route(edit self, roadmap: Roadmap) -> Route? {
 }
 
 // Brings the search up to date after one edge was asked about, answered or withdrawn.
-pub fn Search.repair(edit self, roadmap: Roadmap, edge: Int, before: ProofOnly<Roadmap>) {
+pub fn Search.repair_edge(edit self, roadmap: Roadmap, edge: Int, before: ProofOnly<Roadmap>) {
   proved require @is_valid(before),
     roadmap.has_edge(edge),
-    roadmap.has_update(before, edge, roadmap.statuses[edge])
-  proved require if roadmap.statuses[edge] is :answered(answer) { before.accepts(edge, answer) }
-  proved require if roadmap.statuses[edge] is :asked { before.statuses[edge] is :unasked }
+    roadmap.has_edge_update(before, edge, roadmap.edge_statuses[edge])
+  proved require if roadmap.edge_statuses[edge] is :answered(answer) {
+    before.accepts_edge_answer(edge, answer)
+  }
+
+  proved require if roadmap.edge_statuses[edge] is :asked { before.edge_statuses[edge] is :unasked }
 
   claim @is_valid(roadmap)
 
   // Asking about the best route's edge, or confirming it, helps that route as much as any other.
-  if @route is some(route) and not (roadmap.is_on_track(edge) and route.edges.has(edge)) {
+  if @route is some(route) and not (roadmap.is_edge_on_track(edge) and route.edges.has(edge)) {
     @route = none
   }
 
   proof if @route is some(route) {
-    progress_keeps_best(before, roadmap, edge, route, @start, @goal, @checks)
+    edge_progress_keeps_best(before, roadmap, edge, route, @start, @goal, @checks)
   }
 
   Edge { from, to, .. } = roadmap.edges[edge]
@@ -306,8 +309,8 @@ fn Search.weight_across(self, roadmap: Roadmap, edge: Int, from: Int) -> Weight?
   arrival = try weight_of_node(roadmap.node_statuses[to], @checks)
   Weight {
     cost: label.weight.cost + cost,
-    unasked: label.weight.unasked + Int(roadmap.is_unasked(edge)) + arrival.unasked,
-    unchecked: label.weight.unchecked + Int(not roadmap.is_checked(edge)) + arrival.unchecked,
+    unasked: label.weight.unasked + Int(roadmap.is_edge_unasked(edge)) + arrival.unasked,
+    unchecked: label.weight.unchecked + Int(not roadmap.is_edge_checked(edge)) + arrival.unchecked,
   }
 }
 

@@ -54,7 +54,7 @@ test "a route can cost more than an Int holds" {
 // Sets an edge's status, and repairs the search.
 fn change_edge(edit search: Search, edit roadmap: Roadmap, edge: Int, status: Status) {
   roadmap.set_edge_status(edge, status)
-  search.repair(roadmap, edge, proof_only(old roadmap))
+  search.repair_edge(roadmap, edge, proof_only(old roadmap))
 }
 
 test "a repair keeps the labels that didn't rely on the edge" {

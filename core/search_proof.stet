@@ -25,8 +25,8 @@ spec fn Search.depth_at(self, node: Int) -> Int { @depths.of.get(node) else 0 }
 spec fn edge_score(roadmap: Roadmap, edge: Int) -> Int {
   score_of(
     roadmap.best_case(edge) else 0,
-    Int(roadmap.statuses.get(edge) == :unasked),
-    Int(roadmap.needs_check(edge)),
+    Int(roadmap.edge_statuses.get(edge) == :unasked),
+    Int(roadmap.edge_needs_check(edge)),
   )
 }
 
@@ -229,13 +229,13 @@ proof fn rank_follows_order(search: Search, a: Int, b: Int) {
 }
 
 // Whether one edge has been asked about, or answered with a cost that the search already assumed.
-spec fn makes_progress(before: Roadmap, after: Roadmap, edge: Int) -> Bool {
-  (before.statuses.get(edge) == :unasked and after.has_update(before, edge, :asked))
+spec fn makes_edge_progress(before: Roadmap, after: Roadmap, edge: Int) -> Bool {
+  (before.edge_statuses.get(edge) == :unasked and after.has_edge_update(before, edge, :asked))
     or (before.best_case(edge) is some(cost)
-      and after.has_update(before, edge, :answered(:cost(cost))))
+      and after.has_edge_update(before, edge, :answered(:cost(cost))))
 }
 
-pub proof fn progress_keeps_best(
+pub proof fn edge_progress_keeps_best(
   before: Roadmap,
   after: Roadmap,
   edge: Int,
@@ -244,12 +244,12 @@ pub proof fn progress_keeps_best(
   goal: Int,
   checks: Checks,
 ) {
-  require makes_progress(before, after, edge),
+  require makes_edge_progress(before, after, edge),
     before.is_best(best, start, goal, checks),
     best.edges.has(edge)
   claim after.is_best(best, start, goal, checks)
   claim if before.are_cleared(best.nodes, checks) {
-    after.is_on_best_route(edge, start, goal, checks)
+    after.is_edge_on_best_route(edge, start, goal, checks)
   }
 
   prove every other: Route {
@@ -257,13 +257,13 @@ pub proof fn progress_keeps_best(
       route_score(after, best, checks) <= route_score(after, other, checks)
     }
   } by {
-    progress_keeps_lead(before, after, edge, best, other, start, goal, checks)
+    edge_progress_keeps_lead(before, after, edge, best, other, start, goal, checks)
   }
 }
 
 // Progress on an edge of the best route lowers its score. Another route could only save more by
 // crossing that edge twice, and then it has a shortcut that's at least as good.
-proof fn progress_keeps_lead(
+proof fn edge_progress_keeps_lead(
   before: Roadmap,
   after: Roadmap,
   edge: Int,
@@ -273,7 +273,7 @@ proof fn progress_keeps_lead(
   goal: Int,
   checks: Checks,
 ) {
-  require makes_progress(before, after, edge)
+  require makes_edge_progress(before, after, edge)
   require before.is_best(best, start, goal, checks), best.edges.has(edge)
   require after.is_possible(other, start, goal)
   decreases other.edges.size
@@ -285,24 +285,24 @@ proof fn progress_keeps_lead(
     spec to = if other.nodes[first] == other.nodes[second] { second } else { second + 1 }
     spec shorter = without_cycle(other, first, to)
     cycles_are_no_help(after, other, first, to, start, goal, checks)
-    progress_keeps_lead(before, after, edge, best, shorter, start, goal, checks)
+    edge_progress_keeps_lead(before, after, edge, best, shorter, start, goal, checks)
   } else {
-    progress_saves(before, after, edge, best.edges)
-    progress_saves(before, after, edge, other.edges)
+    edge_progress_saves(before, after, edge, best.edges)
+    edge_progress_saves(before, after, edge, other.edges)
     prove before.is_possible(other, start, goal)
     best_scores_least(before, best, other, start, goal, checks)
   }
 }
 
-proof fn progress_saves(before: Roadmap, after: Roadmap, edge: Int, edges: [Int]) {
-  require makes_progress(before, after, edge)
+proof fn edge_progress_saves(before: Roadmap, after: Roadmap, edge: Int, edges: [Int]) {
+  require makes_edge_progress(before, after, edge)
   claim after.least_total(edges) == before.least_total(edges)
   claim after.questions_needed(edges)
     == before.questions_needed(edges)
-      - if before.statuses.get(edge) == :unasked { edges.count(id => id == edge) } else { 0 }
+      - if before.edge_statuses.get(edge) == :unasked { edges.count(id => id == edge) } else { 0 }
   claim after.checks_needed(edges)
     == before.checks_needed(edges)
-      - if before.needs_check(edge) and not after.needs_check(edge) {
+      - if before.edge_needs_check(edge) and not after.edge_needs_check(edge) {
         edges.count(id => id == edge)
       } else {
         0

@@ -19,16 +19,16 @@ pub type Strategy =
 
 // Returns one of a route's edges that hasn't been asked about, if there's any. `turn` is the number
 // of questions so far.
-pub fn choose(strategy: Strategy, roadmap: Roadmap, edges: [Int], turn: Int) -> Int? {
+pub fn choose_edge(strategy: Strategy, roadmap: Roadmap, edges: [Int], turn: Int) -> Int? {
   proved require every edge in edges { roadmap.has_edge(edge) }
-  claim is_choice(roadmap.statuses, edges, result)
-  claim if result is some(edge) { prescribes(strategy, roadmap, edges, turn, edge) }
+  claim is_choice(roadmap.edge_statuses, edges, result)
+  claim if result is some(edge) { prescribes_edge(strategy, roadmap, edges, turn, edge) }
 
   if strategy is not :costliest {
-    return choose_by_place(strategy, roadmap.statuses, edges, turn)
+    return choose_by_place(strategy, roadmap.edge_statuses, edges, turn)
   }
 
-  unasked = edges.filter(edge => roadmap.is_unasked(edge))
+  unasked = edges.filter(edge => roadmap.is_edge_unasked(edge))
   unasked.max_by(edge => roadmap.edges[edge].optimistic_cost)
 }
 
@@ -101,7 +101,7 @@ spec fn is_choice<A>(statuses: [StatusOf<A>], ids: [Int], choice: Int?) -> Bool 
 }
 
 // Whether a strategy says to ask about this one of a route's edges.
-pub spec fn prescribes(
+pub spec fn prescribes_edge(
   strategy: Strategy,
   roadmap: Roadmap,
   edges: [Int],
@@ -109,10 +109,10 @@ pub spec fn prescribes(
   edge: Int,
 ) -> Bool {
   if strategy is not :costliest {
-    return is_in_place(strategy, roadmap.statuses, edges, turn, edge)
+    return is_in_place(strategy, roadmap.edge_statuses, edges, turn, edge)
   }
 
-  unasked = edges.filter(other => roadmap.statuses.get(other) == :unasked)
+  unasked = edges.filter(other => roadmap.edge_statuses.get(other) == :unasked)
   unasked.has(edge) and every other in unasked {
     roadmap.edges.get(other) is some(rival)
       and roadmap.edges.get(edge) is some(chosen)

@@ -12,9 +12,9 @@ fn line() -> Roadmap {
   Roadmap(8, edges)
 }
 
-fn asking_order(strategy: Strategy) -> List<Int> {
+fn edge_asking_order(strategy: Strategy) -> List<Int> {
   var roadmap = line(), order = List<Int>()
-  while choose(strategy, roadmap, route, order.size) is some(edge) {
+  while choose_edge(strategy, roadmap, route, order.size) is some(edge) {
     roadmap.set_edge_status(edge, :asked)
     order.push(edge)
   }
@@ -22,14 +22,14 @@ fn asking_order(strategy: Strategy) -> List<Int> {
   order
 }
 
-expect asking_order(:forward) == [0, 1, 2, 3, 4, 5, 6]
-expect asking_order(:backward) == [6, 5, 4, 3, 2, 1, 0]
-expect asking_order(:alternate) == [0, 6, 1, 5, 2, 4, 3]
-expect asking_order(:bisect) == [3, 1, 5, 0, 2, 4, 6]
-expect asking_order(:costliest) == [5, 4, 2, 0, 6, 1, 3]
+expect edge_asking_order(:forward) == [0, 1, 2, 3, 4, 5, 6]
+expect edge_asking_order(:backward) == [6, 5, 4, 3, 2, 1, 0]
+expect edge_asking_order(:alternate) == [0, 6, 1, 5, 2, 4, 3]
+expect edge_asking_order(:bisect) == [3, 1, 5, 0, 2, 4, 6]
+expect edge_asking_order(:costliest) == [5, 4, 2, 0, 6, 1, 3]
 
 test "a route with no edges has nothing to ask" {
-  expect choose(each(Strategy.all), line(), [], 0) is none
+  expect choose_edge(each(Strategy.all), line(), [], 0) is none
 }
 
 fn node_asking_order(strategy: Strategy) -> List<Int> {

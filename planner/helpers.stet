@@ -18,8 +18,8 @@ fn Planner.best_route(edit self, start: Int, goal: Int, checks: Checks) -> Route
 
 // These two put a question: they mark it as open, give it a number and count it.
 fn Planner.ask_edge(edit self, edge: Int) -> Question {
-  proved require @roadmap.statuses.get(edge) == :unasked
-  claim @roadmap.has_update(old @roadmap, edge, :asked)
+  proved require @roadmap.edge_statuses.get(edge) == :unasked
+  claim @roadmap.has_edge_update(old @roadmap, edge, :asked)
 
   @set_edge_status(edge, :asked)
   @edge_questions.put(edge)
@@ -41,10 +41,10 @@ fn Planner.ask_node(edit self, node: Int) {
 fn Planner.set_edge_status(edit self, edge: Int, status: Status) {
   proved require @roadmap.allows_edge_status(edge, status)
   proved require if status is :unasked { @edge_questions.has_none_current(edge) }
-  claim @roadmap.has_update(old @roadmap, edge, status)
+  claim @roadmap.has_edge_update(old @roadmap, edge, status)
 
   @roadmap.set_edge_status(edge, status)
-  if edit @search is some(search) { search.repair(@roadmap, edge, proof_only(old @roadmap)) }
+  if edit @search is some(search) { search.repair_edge(@roadmap, edge, proof_only(old @roadmap)) }
 }
 
 fn Planner.set_node_status(edit self, node: Int, status: NodeStatus) {
@@ -61,8 +61,11 @@ fn Planner.set_node_status(edit self, node: Int, status: NodeStatus) {
 
 // Claims can't name a closure's calls, so a whole query makes them all through these two. They take
 // self so that claims can say what was known at the time.
-fn Planner.consult<E>(self, question: Question, check: fn(Question) -> Answer fails E) -> Answer
-    fails E {
+fn Planner.consult_edge<E>(
+  self,
+  question: Question,
+  check: fn(Question) -> Answer fails E,
+) -> Answer fails E {
   check(question)
 }
 

@@ -12,14 +12,14 @@ spec fn names_fault_in_answer(refusal: Refusal, known: Roadmap, edge: Int, answe
     refusal == :below_optimistic(edge, cost, link.optimistic_cost)
   } else {
     refusal == :already_answered(edge)
-      and known.statuses.get(edge) is some(:answered(earlier))
+      and known.edge_statuses.get(edge) is some(:answered(earlier))
       and earlier != answer
   }
 }
 
 // The same for one of the answers that a whole query's edge check has given.
 spec fn names_fault_in_check(refusal: Refusal, known: Roadmap) -> Bool {
-  any Planner.consult(_, question) returned answer {
+  any Planner.consult_edge(_, question) returned answer {
     names_fault_in_answer(refusal, known, question.edge, answer)
   }
 }
@@ -30,7 +30,7 @@ spec fn names_fault_in_revision(
   edge: Int,
   optimistic_cost: Int,
 ) -> Bool {
-  status = known.statuses.get(edge) else return refusal == :unknown_edge(edge)
+  status = known.edge_statuses.get(edge) else return refusal == :unknown_edge(edge)
   if optimistic_cost < 0 { return refusal == :negative_cost(edge) }
   status is :answered(:cost(cost))
     and cost < optimistic_cost

@@ -66,7 +66,7 @@ spec fn is_due(
       known.is_best(route, start, goal, checks)
         and route.edges.has(question.edge)
         and known.are_cleared(route.nodes, checks)
-        and strategies.prescribes(
+        and strategies.prescribes_edge(
           strategy, known, route.edges, planner.question_count, question.edge,
         )
     }
@@ -75,10 +75,10 @@ spec fn is_due(
 // Whether a best route lacks the answers for just these edges, and all of them have been asked for.
 spec fn is_held_up(known: Roadmap, start: Int, goal: Int, edges: [Int]) -> Bool {
   edges.size > 0
-    and (every edge in edges { known.statuses.get(edge) == :asked })
+    and (every edge in edges { known.edge_statuses.get(edge) == :asked })
     and any route: Route {
       known.is_best(route, start, goal, :edges)
-        and edges == route.edges.filter(edge => known.needs_check(edge))
+        and edges == route.edges.filter(edge => known.edge_needs_check(edge))
     }
 }
 
@@ -93,9 +93,10 @@ spec fn is_held_up_with_nodes(
   nodes.size + edges.size > 0 and any route: Route {
     known.is_best(route, start, goal, :nodes_and_edges)
       and nodes == route.nodes.filter(node => known.node_needs_check(node))
-      and edges == route.edges.filter(edge => known.statuses.get(edge) == :asked)
+      and edges == route.edges.filter(edge => known.edge_statuses.get(edge) == :asked)
       and (every node in nodes { known.node_statuses.get(node) == :asked })
-      and (nodes.size > 0 or every edge in route.edges { known.statuses.get(edge) != :unasked })
+      and (nodes.size > 0
+        or every edge in route.edges { known.edge_statuses.get(edge) != :unasked })
   }
 }
 
