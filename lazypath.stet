@@ -112,8 +112,8 @@ pub type Planner {
       and @node_questions.put_count(subject) <= @question_count
   }
   // Only a withdrawal puts a question out of date, and nothing brings one back.
-  claim every method except [withdraw] { @edge_questions.extends(old @edge_questions) }
-  claim every method except [withdraw_node] { @node_questions.extends(old @node_questions) }
+  claim every method except [withdraw] { @edge_questions.keeps_standings(old @edge_questions) }
+  claim every method except [withdraw_node] { @node_questions.keeps_standings(old @node_questions) }
   claim every method except [
     next,
     next_with_nodes,
@@ -172,7 +172,7 @@ pub fn Planner.find_route<E>(
   check: fn(Question) -> Answer fails E,
   strategy: Strategy = default_strategy,
 ) -> Route? fails Refusal | Unanswered | E {
-  claim @roadmap.extends(old @roadmap)
+  claim @roadmap.keeps_answers(old @roadmap)
   claim if succeeds { is_verdict(result, @roadmap, start, goal, :edges) }
 
   // Each question is the one that `next` has just put, about a route that's best at that moment.
@@ -230,7 +230,7 @@ pub fn Planner.find_route_with_nodes<E>(
   check_edge: fn(Question) -> Answer fails E,
   strategy: Strategy = default_strategy,
 ) -> Route? fails Refusal | UnansweredWithNodes | E {
-  claim @roadmap.extends(old @roadmap)
+  claim @roadmap.keeps_answers(old @roadmap)
   claim if succeeds { is_verdict(result, @roadmap, start, goal, :nodes_and_edges) }
 
   // Each question is the one that a step has just put, about a route that's best at that moment.

@@ -28,13 +28,13 @@ fn make(edit planner: Planner, call: Call) -> Subject? {
   claim if call is :withdraw(edge) and planner.roadmap.has_edge(edge) {
     planner.edge_questions.has_withdrawn((old planner).edge_questions, edge)
   } else {
-    planner.edge_questions.extends((old planner).edge_questions)
+    planner.edge_questions.keeps_standings((old planner).edge_questions)
   }
 
   claim if call is :withdraw_node(node) and planner.roadmap.has_node(node) {
     planner.node_questions.has_withdrawn((old planner).node_questions, node)
   } else {
-    planner.node_questions.extends((old planner).node_questions)
+    planner.node_questions.keeps_standings((old planner).node_questions)
   }
 
   match call {

@@ -1,6 +1,6 @@
 // Estimates of the cost that's left, which steer a search toward its goal.
 
-import ./roadmap { Roadmap, cost_limit }
+import ./roadmap { Roadmap, max_way_cost }
 
 type Entry { cost: i128, node: Int }
 
@@ -14,7 +14,7 @@ pub fn costs_to_goal(roadmap: Roadmap, start: Int, goal: Int) -> List<i128> {
   proved require roadmap.has_node(goal)
   claim terminates
   claim is_consistent(roadmap, result)
-  claim every estimate in result { 0 <= estimate <= cost_limit(result.size) }
+  claim every estimate in result { 0 <= estimate <= max_way_cost(result.size) }
 
   var costs = List<i128?>.filled(roadmap.touching.size, none), queue = Heap<Entry>()
   var radius: i128 = 0
@@ -95,6 +95,6 @@ spec fn is_improvement(costs: [i128?], earlier: [i128?]) -> Bool {
 // A cost only passes all the earlier ones when one more node is reached.
 spec fn are_in_range(costs: [i128?]) -> Bool {
   every cost in costs {
-    0 <= (cost else 0) <= cost_limit(costs.size - unreached_count(costs))
+    0 <= (cost else 0) <= max_way_cost(costs.size - unreached_count(costs))
   }
 }

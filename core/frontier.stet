@@ -1,6 +1,6 @@
 // The state of an A* search: the best way found to each node, and the order to expand them in.
 
-import ./roadmap { cost_limit }
+import ./roadmap { max_way_cost }
 
 // Ways are compared by cost, then by how many questions they still need, and then by how many
 // answers. Otherwise the caller would be asked about a new route that only ties with one that
@@ -113,7 +113,7 @@ pub spec fn is_summable(cost: Int) -> Bool { 0 <= cost < 1 << 126 }
 
 // Whether a way over so many edges, and the nodes that they lead to, could have this weight.
 pub spec fn Weight.is_within(self, edge_count: Int) -> Bool {
-  0 <= @cost <= cost_limit(edge_count)
+  0 <= @cost <= max_way_cost(edge_count)
     and 0 <= @unasked <= 2 * edge_count
     and 0 <= @unchecked <= 2 * edge_count
 }
@@ -164,12 +164,12 @@ pub spec fn Frontier.open_count(self) -> Int {
   @labels.count(label => label is some(Label { is_open: true, .. }))
 }
 
-pub spec fn Frontier.total_score(self) -> Int {
+pub spec fn Frontier.labels_score(self) -> Int {
   @labels.sum(label => if label is some(Label { weight, .. }) { weight.score() } else { 0 })
 }
 
 // Whether the labels are the earlier ones, or else more nodes have one, or else they score less.
 pub spec fn Frontier.is_no_worse(self, earlier: Frontier) -> Bool {
   @labels == earlier.labels
-    or (@unlabeled_count(), @total_score()) < (earlier.unlabeled_count(), earlier.total_score())
+    or (@unlabeled_count(), @labels_score()) < (earlier.unlabeled_count(), earlier.labels_score())
 }

@@ -82,7 +82,7 @@ pub spec fn Ledger.has_withdrawn(self, earlier: Ledger, subject: Int) -> Bool {
 }
 
 // Whether each of the earlier ledger's questions is still current if it was, and else withdrawn.
-pub spec fn Ledger.extends(self, earlier: Ledger) -> Bool {
+pub spec fn Ledger.keeps_standings(self, earlier: Ledger) -> Bool {
   every subject: Int {
     @put_count(subject) >= earlier.put_count(subject)
       and @withdrawn_count(subject) >= earlier.withdrawn_count(subject)

@@ -251,7 +251,7 @@ pub spec fn Roadmap.has_revision(self, earlier: Roadmap, edge: Int, optimistic_c
 }
 
 // Whether this has the earlier roadmap's edges, and all of its answers.
-pub spec fn Roadmap.extends(self, earlier: Roadmap) -> Bool {
+pub spec fn Roadmap.keeps_answers(self, earlier: Roadmap) -> Bool {
   @edges == earlier.edges
     and (every edge, status in earlier.edge_statuses {
       if status is :answered(_) { @edge_statuses.get(edge) == status }
@@ -297,7 +297,7 @@ pub spec fn Roadmap.accepts_revision(self, edge: Int, optimistic_cost: Int) -> B
 }
 
 // No way over this many edges can cost more, since each cost is an Int.
-pub spec fn cost_limit(edge_count: Int) -> Int { edge_count * (1 << 63) }
+pub spec fn max_way_cost(edge_count: Int) -> Int { edge_count * (1 << 63) }
 
 pub spec fn Edge.opposite(self, node: Int) -> Int {
   if node == @from { @to } else { @from }
@@ -355,11 +355,11 @@ pub spec fn Roadmap.edge_needs_check(self, edge: Int) -> Bool {
   @edge_statuses.get(edge) is not some(:answered(_))
 }
 
-pub spec fn Roadmap.checks_needed(self, edges: [Int]) -> Int {
+pub spec fn Roadmap.edge_answers_missing(self, edges: [Int]) -> Int {
   edges.count(edge => @edge_needs_check(edge))
 }
 
-pub spec fn Roadmap.questions_needed(self, edges: [Int]) -> Int {
+pub spec fn Roadmap.edge_questions_left(self, edges: [Int]) -> Int {
   edges.count(edge => @edge_statuses.get(edge) == :unasked)
 }
 
@@ -367,20 +367,20 @@ pub spec fn Roadmap.node_needs_check(self, node: Int) -> Bool {
   @node_statuses.get(node) is not some(:answered(_))
 }
 
-pub spec fn Roadmap.node_checks_needed(self, nodes: [Int], checks: Checks) -> Int {
+pub spec fn Roadmap.node_answers_missing(self, nodes: [Int], checks: Checks) -> Int {
   if checks is :edges { 0 } else { nodes.count(node => @node_needs_check(node)) }
 }
 
-pub spec fn Roadmap.node_questions_needed(self, nodes: [Int], checks: Checks) -> Int {
+pub spec fn Roadmap.node_questions_left(self, nodes: [Int], checks: Checks) -> Int {
   if checks is :edges { 0 } else { nodes.count(node => @node_statuses.get(node) == :unasked) }
 }
 
 pub spec fn Roadmap.questions_left(self, route: Route, checks: Checks) -> Int {
-  @questions_needed(route.edges) + @node_questions_needed(route.nodes, checks)
+  @edge_questions_left(route.edges) + @node_questions_left(route.nodes, checks)
 }
 
 pub spec fn Roadmap.answers_missing(self, route: Route, checks: Checks) -> Int {
-  @checks_needed(route.edges) + @node_checks_needed(route.nodes, checks)
+  @edge_answers_missing(route.edges) + @node_answers_missing(route.nodes, checks)
 }
 
 pub spec fn has_no_repeats(nodes: [Int]) -> Bool {

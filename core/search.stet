@@ -20,7 +20,7 @@ pub type Search {
   depths: ProofOnly<Depths>,
 }
 
-pub fn Search.new(roadmap: Roadmap, start: Int, goal: Int, checks: Checks = :edges) -> Search {
+pub fn Search.new(roadmap: Roadmap, start: Int, goal: Int, checks: Checks) -> Search {
   proved require roadmap.has_node(start), roadmap.has_node(goal)
   claim result.is_valid(roadmap) and result.start == start and result.goal == goal
   claim result.checks == checks
@@ -53,7 +53,7 @@ pub fn Search.best_route(edit self, roadmap: Roadmap) -> Route? {
   if roadmap.is_node_blocked(@start) or roadmap.is_node_blocked(@goal) { return none }
   if @route is some(route) { return route }
   loop {
-    decreases (@frontier.unlabeled_count(), @frontier.total_score(), @frontier.open_count())
+    decreases (@frontier.unlabeled_count(), @frontier.labels_score(), @frontier.open_count())
     invariant @is_valid(roadmap)
 
     spec before = self
@@ -62,8 +62,8 @@ pub fn Search.best_route(edit self, roadmap: Roadmap) -> Route? {
 
     spec earlier = @frontier
     prove earlier.unlabeled_count() == before.frontier.unlabeled_count()
-    prove earlier.total_score() == before.frontier.total_score()
-    prove before.frontier.total_score() >= 0
+    prove earlier.labels_score() == before.frontier.labels_score()
+    prove before.frontier.labels_score() >= 0
     for at, edge in roadmap.touching[node] {
       invariant @frontier.is_no_worse(earlier)
       invariant @is_well_formed(roadmap) and every other: Int { @is_supported(roadmap, other) }
@@ -337,7 +337,7 @@ fn Search.trace(self, roadmap: Roadmap, weight: Weight) -> Route {
     }
 
     invariant @frontier.labels.get(node) is some(some(label))
-      and label.weight.score() + total_score(roadmap, edges) + nodes_score(roadmap, nodes, @checks)
+      and label.weight.score() + edges_score(roadmap, edges) + nodes_score(roadmap, nodes, @checks)
         <= weight.score() + node_score(roadmap, node, @checks)
 
     node = roadmap.edges[edge].other_end(node)

@@ -12,7 +12,7 @@ fn two_way(node_count: Size, edges: [(Int, Int, Int)]) -> Roadmap {
 fn diamond() -> Roadmap { two_way(4, [(0, 1, 10), (1, 3, 10), (0, 2, 15), (2, 3, 15)]) }
 
 fn best(roadmap: Roadmap, start: Int, goal: Int) -> Route? {
-  var search = Search(roadmap, start, goal)
+  var search = Search(roadmap, start, goal, :edges)
   search.best_route(roadmap)
 }
 
@@ -59,7 +59,7 @@ fn change_edge(edit search: Search, edit roadmap: Roadmap, edge: Int, status: St
 
 test "a repair keeps the labels that didn't rely on the edge" {
   var roadmap = two_way(5, [(0, 1, 1), (1, 2, 1), (2, 3, 1), (3, 4, 1), (2, 4, 5)])
-  var search = Search(roadmap, 0, 4)
+  var search = Search(roadmap, 0, 4, :edges)
   expect search.best_route(roadmap)?.cost == 4
 
   change_edge(edit search, edit roadmap, 2, :answered(:blocked))
@@ -74,7 +74,7 @@ test "a repair keeps the labels that didn't rely on the edge" {
 test "a cycle that costs nothing doesn't keep itself reachable" {
   var roadmap = two_way(5, [(0, 1, 1), (1, 2, 0), (2, 3, 0), (3, 1, 0), (3, 4, 1)])
   for edge in 1..=3 { roadmap.set_edge_status(edge, :answered(:cost(0))) }
-  var search = Search(roadmap, 0, 4)
+  var search = Search(roadmap, 0, 4, :edges)
   expect search.best_route(roadmap)?.cost == 2
 
   change_edge(edit search, edit roadmap, 0, :answered(:blocked))
@@ -83,7 +83,7 @@ test "a cycle that costs nothing doesn't keep itself reachable" {
 
 test "confirming the best route's edges needs no more searching" {
   var roadmap = diamond()
-  var search = Search(roadmap, 0, 3)
+  var search = Search(roadmap, 0, 3, :edges)
   route = search.best_route(roadmap)
   change_edge(edit search, edit roadmap, 0, :answered(:cost(10)))
   expect search.route == route
@@ -100,7 +100,7 @@ fn change_node(edit search: Search, edit roadmap: Roadmap, node: Int, status: No
 
 test "a repair keeps the labels that didn't rely on the node" {
   var roadmap = two_way(5, [(0, 1, 1), (1, 2, 1), (2, 3, 1), (3, 4, 1), (2, 4, 5)])
-  var search = Search(roadmap, 0, 4)
+  var search = Search(roadmap, 0, 4, :edges)
   expect search.best_route(roadmap)?.cost == 4
 
   change_node(edit search, edit roadmap, 3, :answered(:blocked))
@@ -114,7 +114,7 @@ test "a repair keeps the labels that didn't rely on the node" {
 
 test "without node checks, a node that's found clear leaves the search alone" {
   var roadmap = diamond()
-  var search = Search(roadmap, 0, 3)
+  var search = Search(roadmap, 0, 3, :edges)
   route = search.best_route(roadmap)
   change_node(edit search, edit roadmap, each(0..4), :answered(:clear))
   expect search.route == route

@@ -30,11 +30,11 @@ spec fn edge_score(roadmap: Roadmap, edge: Int) -> Int {
   )
 }
 
-spec fn total_score(roadmap: Roadmap, edges: [Int]) -> Int {
+spec fn edges_score(roadmap: Roadmap, edges: [Int]) -> Int {
   score_of(
     roadmap.least_total(edges),
-    roadmap.questions_needed(edges),
-    roadmap.checks_needed(edges),
+    roadmap.edge_questions_left(edges),
+    roadmap.edge_answers_missing(edges),
   )
 }
 
@@ -47,14 +47,14 @@ spec fn node_score(roadmap: Roadmap, node: Int, checks: Checks) -> Int {
 spec fn nodes_score(roadmap: Roadmap, nodes: [Int], checks: Checks) -> Int {
   score_of(
     0,
-    roadmap.node_questions_needed(nodes, checks),
-    roadmap.node_checks_needed(nodes, checks),
+    roadmap.node_questions_left(nodes, checks),
+    roadmap.node_answers_missing(nodes, checks),
   )
 }
 
 // This includes the start's own score, which the labels leave out.
 spec fn route_score(roadmap: Roadmap, route: Route, checks: Checks) -> Int {
-  total_score(roadmap, route.edges) + nodes_score(roadmap, route.nodes, checks)
+  edges_score(roadmap, route.edges) + nodes_score(roadmap, route.nodes, checks)
 }
 
 spec fn Search.is_well_formed(self, roadmap: Roadmap) -> Bool {
@@ -160,7 +160,7 @@ proof fn nothing_beats_goal(search: Search, roadmap: Roadmap, route: Route, step
   require roadmap.is_possible(route, search.start, search.goal), 0 <= steps <= route.edges.size
 
   spec node = route.nodes[steps]
-  spec spent = total_score(roadmap, route.edges[..steps])
+  spec spent = edges_score(roadmap, route.edges[..steps])
     + nodes_score(roadmap, route.nodes[..steps + 1], search.checks)
     - node_score(roadmap, search.start, search.checks)
   claim search.frontier.rules_out(search.goal, node, spent)
@@ -297,11 +297,11 @@ proof fn edge_progress_keeps_lead(
 proof fn edge_progress_saves(before: Roadmap, after: Roadmap, edge: Int, edges: [Int]) {
   require makes_edge_progress(before, after, edge)
   claim after.least_total(edges) == before.least_total(edges)
-  claim after.questions_needed(edges)
-    == before.questions_needed(edges)
+  claim after.edge_questions_left(edges)
+    == before.edge_questions_left(edges)
       - if before.edge_statuses.get(edge) == :unasked { edges.count(id => id == edge) } else { 0 }
-  claim after.checks_needed(edges)
-    == before.checks_needed(edges)
+  claim after.edge_answers_missing(edges)
+    == before.edge_answers_missing(edges)
       - if before.edge_needs_check(edge) and not after.edge_needs_check(edge) {
         edges.count(id => id == edge)
       } else {
@@ -370,12 +370,12 @@ proof fn node_progress_saves(before: Roadmap, after: Roadmap, node: Int, route: 
   require makes_node_progress(before, after, node)
 
   spec visits = route.nodes.count(id => id == node)
-  claim total_score(after, route.edges) == total_score(before, route.edges)
-  claim after.node_questions_needed(route.nodes, :nodes_and_edges)
-    == before.node_questions_needed(route.nodes, :nodes_and_edges)
+  claim edges_score(after, route.edges) == edges_score(before, route.edges)
+  claim after.node_questions_left(route.nodes, :nodes_and_edges)
+    == before.node_questions_left(route.nodes, :nodes_and_edges)
       - if before.node_statuses.get(node) == :unasked { visits } else { 0 }
-  claim after.node_checks_needed(route.nodes, :nodes_and_edges)
-    == before.node_checks_needed(route.nodes, :nodes_and_edges)
+  claim after.node_answers_missing(route.nodes, :nodes_and_edges)
+    == before.node_answers_missing(route.nodes, :nodes_and_edges)
       - if after.node_needs_check(node) { 0 } else { visits }
 }
 
@@ -421,17 +421,17 @@ proof fn cycles_are_no_help(
   spec cycle = route.edges[from..to]
   prove roadmap.least_total(route.edges)
       == roadmap.least_total(shorter.edges) + roadmap.least_total(cycle)
-    and roadmap.questions_needed(route.edges)
-      == roadmap.questions_needed(shorter.edges) + roadmap.questions_needed(cycle)
-    and roadmap.checks_needed(route.edges)
-      == roadmap.checks_needed(shorter.edges) + roadmap.checks_needed(cycle)
+    and roadmap.edge_questions_left(route.edges)
+      == roadmap.edge_questions_left(shorter.edges) + roadmap.edge_questions_left(cycle)
+    and roadmap.edge_answers_missing(route.edges)
+      == roadmap.edge_answers_missing(shorter.edges) + roadmap.edge_answers_missing(cycle)
     and roadmap.least_total(cycle) >= 0
 
   spec passed = route.nodes[from..to]
-  prove roadmap.node_questions_needed(route.nodes, checks)
-      == roadmap.node_questions_needed(shorter.nodes, checks)
-        + roadmap.node_questions_needed(passed, checks)
-    and roadmap.node_checks_needed(route.nodes, checks)
-      == roadmap.node_checks_needed(shorter.nodes, checks)
-        + roadmap.node_checks_needed(passed, checks)
+  prove roadmap.node_questions_left(route.nodes, checks)
+      == roadmap.node_questions_left(shorter.nodes, checks)
+        + roadmap.node_questions_left(passed, checks)
+    and roadmap.node_answers_missing(route.nodes, checks)
+      == roadmap.node_answers_missing(shorter.nodes, checks)
+        + roadmap.node_answers_missing(passed, checks)
 }
