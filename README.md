@@ -1,14 +1,26 @@
 # lazypath
 
-Finds a shortest path while asking the caller to check as few edges as it can, for graphs where
-learning an edge's true cost is expensive.
+This Stet package finds a shortest path while asking you to check as few edges as it can. It's for
+graphs where learning an edge's true cost is expensive, as in a motion planner, where testing whether
+one edge is clear can cost more than the whole search.
 
-You give an optimistic cost for every edge. The planner proposes an edge of the best route so far,
-you answer with its true cost or say that it's blocked, and the search repairs itself. A route is
-final once all its edges are checked and no other could be cheaper. The method is known as LazySP.
+You give every edge an *optimistic cost*, which is the least that it could turn out to cost. The
+planner asks about an edge of the best route so far, you answer with its true cost or say that it's
+blocked, and the search repairs itself. A route is *final* once all its edges are checked and no other
+could be cheaper. Your answers serve later queries too, until you withdraw them. The method is known
+as LazySP.
 
 ## Getting started
-Add this folder to your program with `stet add DIR local/lazypath`.
+Make a program and add the package to it, where DIR is the path of this folder:
+
+```sh
+stet new robot tool empty
+cd robot
+stet add DIR local/lazypath
+```
+
+Each example on this page is a whole program. Save it as src/main.stet, and run it with `stet run`.
+This one calls `find_route`, which runs a whole query and calls your check for each question.
 
 ```stet
 import local/lazypath { Answer, Edge, Planner, Question }
@@ -28,36 +40,70 @@ fn main() {
   ])
 
   match planner.find_route(0, 3, inspect) {
-    some(route) => Console.print("{route.nodes} costs {route.cost}")  // [0, 2, 3] costs 30
+    some(route) => Console.print("{route.nodes} costs {route.cost}")
     none => Console.print("there's no way through")
   }
 }
 ```
 
+It prints:
+
+```text
+[0, 2, 3] costs 30
+```
+
 - Nodes are numbered from 0, and an edge's number is its position in your list.
 - An edge goes both ways, and one answer covers both. If the two directions can differ, give two
   edges that have `is_one_way: true`.
-- Costs are Ints, from 0 up. Choose a small unit, such as millimeters, and round optimistic and true
-  costs the same way.
+- Costs are Ints, from 0 up, so that rounding never decides which route is cheapest. Choose a small
+  unit, such as millimeters, and round optimistic and true costs the same way.
 
-demo/main.stet draws a robot's way across a warehouse, before and after a door opens.
+For a larger example, run `stet run demo/main.stet` in this folder. It draws a robot's way across a
+warehouse, before and after a door opens.
 
 ## One question at a time
-To run the checks yourself, call `next` in place of `find_route`:
+To run the checks yourself, call `next` in place of `find_route`. Each call is a *step*, and a question
+that it puts is *open* until you answer or withdraw it.
 
 ```stet
-loop {
-  match planner.next(0, 3, :forward) {
-    :check(question) => {
-      id = planner.question_id(question.edge)  // Name it now, and keep that with the check.
-      answer = inspect(question)
-      planner.answer_question(id, answer) catch :out_of_date(_) {}  // It's been withdrawn since.
+import local/lazypath { Answer, Edge, Planner, Question }
+
+fn inspect(question: Question) -> Answer {
+  Console.print("checking edge {question.edge}")
+  if question.edge == 1 { :blocked } else { :cost(question.optimistic_cost) }
+}
+
+fn main() {
+  var planner = Planner(4, [
+    Edge { from: 0, to: 1, optimistic_cost: 10 },
+    Edge { from: 1, to: 3, optimistic_cost: 10 },
+    Edge { from: 0, to: 2, optimistic_cost: 15 },
+    Edge { from: 2, to: 3, optimistic_cost: 15 },
+  ])
+
+  loop {
+    match planner.next(0, 3, :forward) {
+      :check(question) => {
+        id = planner.question_id(question.edge)  // Name it now, and keep that with the check.
+        answer = inspect(question)
+        planner.answer_question(id, answer) catch :out_of_date(_) {}  // It's been withdrawn since.
+      }
+      :waiting(_) => panic("this loop answers each question at once")
+      :found(route) => return Console.print("{route.nodes} costs {route.cost}")
+      :unreachable => return Console.print("there's no way through")
     }
-    :waiting(_) => panic("this loop answers each question at once")
-    :found(route) => return Console.print("{route.nodes} costs {route.cost}")
-    :unreachable => return Console.print("there's no way through")
   }
 }
+```
+
+It prints:
+
+```text
+checking edge 0
+checking edge 1
+checking edge 2
+checking edge 3
+[0, 2, 3] costs 30
 ```
 
 A question is put only once. If you call `next` again before you answer, it proposes another edge of
@@ -75,7 +121,7 @@ the best route, so several checks can run at the same time. When that route has 
 | `revise(edge, optimistic_cost)` | Changes an edge's optimistic cost, and keeps its answer or its open question. |
 | `status(edge)` | Returns `:unasked`, `:asked` or `:answered(answer)`. |
 | `tentative_route(start, goal)` | Returns the best route so far, and asks nothing. |
-| `question_count` | The number of questions put so far. |
+| `question_count` | Holds the number of questions put so far. |
 
 **Only an answer that names its question is protected from coming too late.** Once you withdraw an
 edge, `answer_question` refuses every earlier question about it with `:out_of_date(edge)`, and changes
@@ -94,11 +140,37 @@ node or an edge that doesn't exist.
 
 ## Revising an optimistic cost
 When a speed limit changes, or you find a better estimate, call `revise`. You can do that between
-queries, or between the steps of one. With the planner from the first example, before its query:
+queries, or between the steps of one.
 
 ```stet
-planner.revise(0, 25)
-Console.print("{planner.tentative_route(0, 3)?.cost else 0}")  // 30, by node 2. It was 20.
+import local/lazypath { Edge, Planner }
+
+fn show_best_so_far(edit planner: Planner) {
+  match planner.tentative_route(0, 3) {
+    some(route) => Console.print("{route.nodes} costs at least {route.cost}")
+    none => Console.print("there's no way through")
+  }
+}
+
+fn main() {
+  var planner = Planner(4, [
+    Edge { from: 0, to: 1, optimistic_cost: 10 },
+    Edge { from: 1, to: 3, optimistic_cost: 10 },
+    Edge { from: 0, to: 2, optimistic_cost: 15 },
+    Edge { from: 2, to: 3, optimistic_cost: 15 },
+  ])
+
+  show_best_so_far(edit planner)
+  planner.revise(0, 25)
+  show_best_so_far(edit planner)
+}
+```
+
+It prints:
+
+```text
+[0, 1, 3] costs at least 20
+[0, 2, 3] costs at least 30
 ```
 
 **A revision above the edge's true cost can give you a dearer route, with no warning.** The planner
@@ -142,10 +214,16 @@ fn main() {
   ])
 
   match planner.find_route_with_nodes(0, 3, test_pose, sweep) {
-    some(route) => Console.print("{route.nodes} costs {route.cost}")  // [0, 2, 3] costs 30
+    some(route) => Console.print("{route.nodes} costs {route.cost}")
     none => Console.print("there's no way through")
   }
 }
+```
+
+It prints:
+
+```text
+[0, 2, 3] costs 30
 ```
 
 | Call | What it does |
