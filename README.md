@@ -292,17 +292,77 @@ is quick in a maze, or where every cost is above your estimate, so an ordinary s
   checks on or off counts as a switch, even for a tentative route.
 
 ## What's proved
-These hold on any graph, with any strategy, and after any earlier calls. A *step* is a call of `next`
-or `next_with_nodes`, and a question is *open* until you answer or withdraw it.
+These promises hold on any graph, with any strategy, and after any earlier calls.
 
-**Verdicts**
-- A final route leads from the start to the goal, each of its edges was answered as clear, and its
-  cost is the sum of those answers. With node checks, each of its nodes was answered as clear too.
+1. **A final route is clear.** It leads from the start to the goal, each of its edges was answered as
+   clear, and its cost is the sum of those answers. With node checks, each of its nodes was answered
+   as clear too.
+2. **No route is cheaper than a final one,** whatever the unchecked nodes and edges turn out to be, as
+   long as no edge costs less than its optimistic cost. The goal is only called unreachable if every
+   route has a node or an edge that's answered as blocked.
+3. **You never pay for a check twice.** Until you withdraw it, a node or an edge keeps its answer, and
+   isn't asked about if it has an answer or an open question.
+4. **A true cost below the optimistic one is refused,** and so is an answer that names a withdrawn
+   question.
+5. **No call panics or runs forever,** even with cycles that cost nothing, or the largest costs. So
+   your program can say `must not panic` and `must terminate`.
+
+[The last section](#the-rest-of-whats-proved) lists everything else that's proved.
+
+### Where the proofs stop
+- They take the answers that are accepted as true. It's up to you to withdraw what has changed, and to
+  name the question that your check was really for.
+- They take your optimistic costs on trust. One that's too high can hide a cheaper route, and is only
+  noticed if that edge is answered.
+- They don't cover running out of memory, or say how long a call takes.
+- `Planner` takes its number of nodes as a `Size`. A negative one panics in your code, before the call.
+- Your check is assumed to return or fail, without a panic. What's proved of a whole query's questions
+  also assumes that your check doesn't run a planner of its own.
+- They show that no question is off a best route, and not that a query takes the fewest checks
+  possible.
+
+## What's only tested
+- A step works on the query's tentative route, where several are best.
+- `:bisect` and `:costliest` take the first of the stretches or edges that tie, and `:bisect` is the
+  default.
+- A check can run a planner of its own.
+- A repair keeps the rest of the search, after a node's answer or an edge's, and the search's queue
+  stays small.
+- A whole query numbers its questions as steps would.
+- A query between two unknown nodes is refused for its start, and each failure has the right text.
+- No final route crosses an obstacle that appears while eight checks are running.
+- A thousand revisions add little to the next query's time, which test/revisions.sh measures.
+
+The tests compare steps and whole queries, with and without node checks, with a plain model on small
+graphs, and with Stet's `graph` library on a larger one. test/importer.sh adds the package to a new
+program, and proves and runs that. test/readme.sh runs the examples on this page.
+
+## Working on the package
+Run `stet prove --thorough` and then `stet test --thorough --scripts`. Both have to pass.
+
+Two messages look worse than they are:
+- `stet prove` prints "Not proved, since this program doesn't build their code" because the demo and
+  the benchmarks don't each call both whole queries. The lines that it names are proved through
+  proved.stet, which does call both.
+- `stet add` mentions 6 loops that may not terminate, since it doesn't try the claims that show that
+  they do.
+
+| Where | What's there |
+|-|-|
+| lazypath.stet | The public types and calls, with the claims about each |
+| planner/ | The planner's private helpers, and the terms that those claims use |
+| core/ | The graph and its answers, the numbering of questions, the search and the strategies |
+| proved.stet | Claims about several calls together, and about whole queries with any check |
+| lazypath.tests, tests/ | The tests, with a file for each rule, which the top of lazypath.tests lists |
+| NOTES.md | The rules that a change has to keep |
+
+## The rest of what's proved
+Like the five promises above, these hold on any graph, with any strategy, and after any earlier calls.
+A step is a call of `next` or `next_with_nodes`.
+
+**Routes**
 - No route, final or tentative, touches a node that's answered as blocked. Nor does it visit a node
   twice, even where a cycle costs nothing.
-- No route is cheaper than a final one, whatever the unchecked nodes and edges turn out to be, as long
-  as no edge costs less than its optimistic cost.
-- The goal is only called unreachable if every route has a node or an edge that's answered as blocked.
 
 **Questions.** A *best* route is the cheapest that isn't known to be blocked, counting each unanswered
 edge at its optimistic cost. Ties go to the fewest questions left to put, and then to the fewest open
@@ -315,8 +375,6 @@ ones. With node checks, that includes questions about nodes.
 - Nor is anything asked while a cheapest route lacks only the answers to open questions.
 - `:waiting` lists just a best route's open questions, and only comes when that route has nothing else
   that may be asked yet.
-- Until you withdraw it, a node or an edge keeps its answer, and isn't asked about if it has an answer
-  or an open question.
 - Asking about, answering or withdrawing one node or edge changes the status of no other.
 - `question_count` starts at 0 and rises by one for each question, up to the largest Int. Nothing
   else changes it.
@@ -350,7 +408,7 @@ ones. With node checks, that includes questions about nodes.
 - Each `Refusal` names a fault that the call really has, with the right node, edge and costs.
 
 **`find_route` and `find_route_with_nodes`,** whatever your checks answer, and even if they fail
-- The rules for verdicts and questions above hold for a whole query too.
+- The five promises, and the rules for routes and questions above, hold for a whole query too.
 - It asks about no node or edge twice, nor about one that already has an answer or an open question.
 - It records just what your checks returned, and refuses a cost below the optimistic one. Every other
   answer and open question stays as it was.
@@ -360,34 +418,3 @@ ones. With node checks, that includes questions about nodes.
   another planner, its numbers are that planner's.
 - It fails exactly when a node is unknown, your check fails or is refused, or a step would be waiting
   for questions that were already open.
-
-**No call panics or runs forever,** even with cycles that cost nothing, or the largest costs. So your
-program can say `must not panic` and `must terminate`. `stet add` still mentions 6 loops that may not
-terminate, since it doesn't try the claims that show they do.
-
-### Where the proofs stop
-- They take the answers that are accepted as true. It's up to you to withdraw what has changed, and to
-  name the question that your check was really for.
-- They take your optimistic costs on trust. One that's too high can hide a cheaper route, and is only
-  noticed if that edge is answered.
-- They don't cover running out of memory, or say how long a call takes.
-- `Planner` takes its number of nodes as a `Size`. A negative one panics in your code, before the call.
-- Your check is assumed to return or fail, without a panic. What's proved of a whole query's questions
-  also assumes that your check doesn't run a planner of its own.
-- They show that no question is off a best route, and not that a query takes the fewest checks
-  possible.
-
-## What's only tested
-- That a step works on the query's tentative route, where several are best.
-- That `:bisect` and `:costliest` take the first of the stretches or edges that tie, and that
-  `:bisect` is the default.
-- That a check can run a planner of its own.
-- That a repair keeps the rest of the search, after a node's answer or an edge's, and that the search's
-  queue stays small.
-- That a whole query numbers its questions as steps would.
-- That no final route crosses an obstacle that appears while eight checks are running.
-- That a thousand revisions add little to the next query's time, which test/revisions.sh measures.
-
-The tests compare steps and whole queries, with and without node checks, with a plain model on small
-graphs, and with Stet's `graph` library on a larger one. test/importer.sh adds the package to a new
-program, and proves and runs that.
